@@ -1,0 +1,94 @@
+// A dive is nine sightings: an animal at each range, on each length of rail, in a random order.
+// Since every rail meets every range, a rail can't seem better just for having had easier animals.
+import random { Rng }
+import ./animal { Animal, Range, Span }
+import ./call { Call, Guess, Sway }
+
+pub const sightings_per_dive = 9
+
+// How far apart the camera's stops are set, in centimeters.
+pub table Rail | label: Str | length: Sway {
+  short        | "Short"    | 10
+  medium       | "Medium"   | 30
+  long         | "Long"     | 80
+}
+
+pub data Sighting { animal: Animal, rail: Rail }
+pub data Answer { guess: Guess, sway: Sway }
+
+// `answers` has one for each sighting so far.
+pub type Dive { pub readonly sightings: List<Sighting>, pub readonly answers: List<Answer> }
+  claim @sightings.size == sightings_per_dive and @answers.size <= sightings_per_dive
+  claim every range: Range { @sightings.count(it => it.animal.range() == range) == 3 }
+  claim every range: Range {
+    every rail: Rail {
+      @sightings.count(it => it.animal.range() == range and it.rail == rail) == 1
+    }
+  }
+
+pub fn Dive.new(seed: Int) -> Dive {
+  claim result.answers.is_empty()
+
+  var rng = random.new(seed)
+  var sightings =
+    on_each_rail(:near, edit rng) + on_each_rail(:middle, edit rng) + on_each_rail(:far, edit rng)
+  rng.shuffle(edit sightings)
+  Dive { sightings, answers: [] }
+}
+
+fn on_each_rail(range: Range, edit rng: Rng) -> List<Sighting> {
+  claim result.size == 3
+  claim every other: Range {
+    result.count(it => it.animal.range() == other) == if other == range { 3 } else { 0 }
+  }
+
+  claim every other: Range {
+    every rail: Rail {
+      result.count(it => it.animal.range() == other and it.rail == rail)
+        == if other == range { 1 } else { 0 }
+    }
+  }
+
+  [
+    Sighting { animal: random_animal(range, edit rng), rail: :short },
+    Sighting { animal: random_animal(range, edit rng), rail: :medium },
+    Sighting { animal: random_animal(range, edit rng), rail: :long },
+  ]
+}
+
+// Sizes are spread evenly by ratio, since that's how they're judged. The looks are a draw of their
+// own, so they say nothing about the size.
+fn random_animal(range: Range, edit rng: Rng) -> Animal {
+  claim result.range() == range
+
+  ratio = F64(range.most_span) / F64(range.least_span)
+  span = (F64(range.least_span) * ratio.pow(rng.float())).round()
+  Animal {
+    span: span.to_int_clamped(range.least_span, range.most_span),
+    looks: u32.wrap(rng.next()),
+  }
+}
+
+pub fn Dive.is_finished(self) -> Bool { @answers.size == sightings_per_dive }
+
+pub fn Dive.next_sighting(self) -> Sighting? {
+  claim (result is none) == @is_finished()
+
+  @sightings.get(@answers.size)
+}
+
+// Answers the next sighting. Once a dive is finished, this does nothing.
+pub fn Dive.answer(edit self, answer: Answer) {
+  claim @sightings == old @sightings
+  claim @answers == if old @is_finished() { old @answers } else { old @answers + [answer] }
+
+  if not @is_finished() { @answers.push(answer) }
+}
+
+pub fn Dive.calls(self) -> List<Call> {
+  List.filled_by(@answers.size, i => Call {
+    animal: @sightings[i].animal,
+    guess: @answers[i].guess,
+    sway: @answers[i].sway,
+  })
+}
