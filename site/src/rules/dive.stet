@@ -13,6 +13,9 @@ pub table Rail | label: Str | length: Sway {
   long         | "Long"     | 80
 }
 
+// How far the camera can go to either side of the middle.
+pub fn Rail.reach(self) -> F64 { F64(@length) / 2.0 }
+
 pub data Sighting { animal: Animal, rail: Rail }
 pub data Answer { guess: Guess, sway: Sway }
 
