@@ -1,4 +1,5 @@
 // An animal's size and where it is. Lengths are in centimeters.
+import json { Json }
 import ./camera { Camera, Point }
 
 // From arm tip to arm tip.
@@ -15,7 +16,7 @@ pub table Range | label: Str | least_span: Span | most_span: Span {
 }
 
 // `looks` is the seed of its coloring and its pose.
-pub data Animal { span: Span, looks: u32 = 0 }
+pub data Animal is Json { span: Span, looks: u32 = 0 }
 
 pub fn Animal.distance(self) -> Int { @span * spans_away }
 

@@ -1,5 +1,6 @@
 // A dive is nine sightings: an animal at each range, on each length of rail, in a random order.
 // Since every rail meets every range, a rail can't seem better just for having had easier animals.
+import json { Json }
 import random { Rng }
 import ./animal { Animal, Range, Span }
 import ./call { Call, Guess, Sway }
@@ -16,18 +17,20 @@ pub table Rail | label: Str | length: Sway {
 // How far the camera can go to either side of the middle.
 pub fn Rail.reach(self) -> F64 { F64(@length) / 2.0 }
 
-pub data Sighting { animal: Animal, rail: Rail }
-pub data Answer { guess: Guess, sway: Sway }
+pub data Sighting is Json { animal: Animal, rail: Rail }
+pub data Answer is Json { guess: Guess, sway: Sway }
 
 // `answers` has one for each sighting so far.
 pub type Dive { pub readonly sightings: List<Sighting>, pub readonly answers: List<Answer> }
   claim @sightings.size == sightings_per_dive and @answers.size <= sightings_per_dive
-  claim every range: Range { @sightings.count(it => it.animal.range() == range) == 3 }
-  claim every range: Range {
-    every rail: Rail {
+  claim every range in Range.all { @sightings.count(it => it.animal.range() == range) == 3 }
+  claim every range in Range.all {
+    every rail in Rail.all {
       @sightings.count(it => it.animal.range() == range and it.rail == rail) == 1
     }
   }
+
+pub Dive is Json
 
 pub fn Dive.new(seed: Int) -> Dive {
   claim result.answers.is_empty()

@@ -1,0 +1,74 @@
+// What a set of calls says about how much sway the player needs.
+import ./call { Call, Sway }
+
+// Calls are grouped by the sway that was really used, which may be less than the rail allowed.
+pub table Band | label: Str    | least: Sway | most: Sway {
+  narrow       | "Up to 10 cm" | 0           | 10
+  moderate     | "11 to 30 cm" | 11          | 30
+  wide         | "31 to 80 cm" | 31          | 80
+}
+
+// Every sway is in just one band.
+claim every sway: Sway { Band.all.count(band => band.least <= sway <= band.most) == 1 }
+
+pub const fewest_calls = 3
+
+pub fn Band.holds(self, call: Call) -> Bool { @least <= call.sway <= @most }
+
+pub data Tally { good: Size, total: Size }
+
+pub fn tally(calls: [Call], least: Sway = 0, most: Sway = 80) -> Tally {
+  Tally {
+    good: calls.count(call => least <= call.sway <= most and call.is_good()),
+    total: calls.count(call => least <= call.sway <= most),
+  }
+}
+
+// To judge well is to get two calls in three good.
+fn Tally.is_reliable(self) -> Bool { @total >= fewest_calls and 3 * @good >= 2 * @total }
+
+// More sway can only show more. So if wider sways drag the record down, a band's success was luck.
+fn is_enough(band: Band, calls: [Call]) -> Bool {
+  tally(calls, least: band.least, most: band.most).is_reliable()
+    and tally(calls, least: band.least).is_reliable()
+}
+
+// The narrowest band in which the player judges well, if there's one.
+pub fn needed_band(calls: [Call]) -> Band? {
+  claim (result is none) == every band: Band { not is_enough(band, calls) }
+  claim if result is some(needed) {
+    is_enough(needed, calls)
+      and every band: Band { band.most >= needed.most or not is_enough(band, calls) }
+  }
+
+  // Nobody is told that a sway is enough on the strength of a call or two, or of mostly bad ones.
+  claim if result is some(needed) {
+    spec made = calls.count(call => needed.least <= call.sway <= needed.most)
+    spec good = calls.count(call => needed.least <= call.sway <= needed.most and call.is_good())
+    made >= 3 and 3 * good >= 2 * made
+  }
+
+  Band.all.first_where(band => is_enough(band, calls))
+}
+
+pub type Need = too_few_calls | not_found | found(band: Band, usual_sway: Int)
+
+pub fn need(calls: [Call]) -> Need {
+  if needed_band(calls) is some(band) {
+    sways = calls.filter(call => band.holds(call)).map(call => Int(call.sway))
+    return :found(band, median(sways) else panic("a band that's enough has calls"))
+  }
+
+  has_evidence = Band.all.any(band => calls.count(call => band.holds(call)) >= fewest_calls)
+  if has_evidence { :not_found } else { :too_few_calls }
+}
+
+// This is a median, so that one wild guess doesn't swamp the rest.
+pub fn typical_miss(calls: [Call]) -> Int? { median(calls.map(call => call.miss())) }
+
+// Halfway between two numbers, it rounds up.
+fn median(numbers: [Int]) -> Int? {
+  if numbers.is_empty() { return none }
+  sorted = numbers.sorted()
+  (sorted[(sorted.size - 1) / 2] + sorted[sorted.size / 2]).ceil_div(2)
+}
