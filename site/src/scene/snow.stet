@@ -1,0 +1,52 @@
+// Marine snow: specks that sink slowly at every distance. Lengths are in centimeters.
+import math { tau }
+import random { Rng }
+import ../rules/camera { Point }
+
+// The snow begins well in front of the nearest animal, and ends well behind the farthest.
+const nearest = 50.0
+const farthest = 4000.0
+
+// How far the snow spreads from the line of sight, for each centimeter of distance.
+pub const spread_across = 1.0
+pub const spread_down = 0.6
+
+// This keeps the edge of the snow out of sight when the camera is at a stop.
+const margin = 45.0
+
+pub data Speck { start: Point, radius: F64, brightness: F64, sinking_speed: F64, phase: F64 }
+
+// Returns the specks from the farthest to the nearest. Some waters are thicker than others, so
+// that the number of specks in front of an animal is a poor guide to its distance.
+pub fn scatter(seed: Int) -> List<Speck> {
+  var rng = random.new(seed)
+  count = rng.between(1100, 2200)
+  List.filled_by(count, _ => random_speck(edit rng)).sorted_by(speck => -speck.start.z)
+}
+
+fn random_speck(edit rng: Rng) -> Speck {
+  remoteness = rng.float().pow(0.8)
+  z = nearest * (farthest / nearest).pow(remoteness)
+  Speck {
+    start: Point {
+      x: (2.0 * rng.float() - 1.0) * (z * spread_across + margin),
+      y: (2.0 * rng.float() - 1.0) * z * spread_down,
+      z,
+    },
+    // In the distance, only the larger flakes catch enough light to show.
+    radius: (z / nearest).pow(0.62) * (0.09 + 0.17 * rng.float().powi(2)),
+    brightness: (0.35 + 0.65 * rng.float()) * (1.0 - 0.5 * remoteness),
+    sinking_speed: 0.5 + 1.1 * rng.float(),
+    phase: tau * rng.float(),
+  }
+}
+
+// A speck that sinks out of sight comes back in at the top.
+pub fn Speck.position(self, seconds: F64) -> Point {
+  bottom = @start.z * spread_down
+  Point {
+    x: @start.x + 0.4 * (0.5 * seconds + @phase).sin(),
+    y: (@start.y + bottom + @sinking_speed * seconds).floor_mod(2.0 * bottom) - bottom,
+    z: @start.z,
+  }
+}

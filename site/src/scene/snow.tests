@@ -1,0 +1,17 @@
+test "there are plenty of specks at each animal's distance, in front and behind" (seed: Int) {
+  distances = scatter(seed).map(speck => speck.start.z)
+  expect distances == distances.sorted().reversed()
+  for (from, to) in [
+    (50.0, 150.0), (150.0, 350.0), (350.0, 800.0), (800.0, 1800.0), (1800.0, 4000.0),
+  ] {
+    expect distances.count(z => from <= z < to) > 100
+  }
+}
+
+test "a speck keeps its distance, and wanders less than a centimeter sideways" (seconds: u16) {
+  for speck in scatter(1)[..200] {
+    position = speck.position(F64(seconds))
+    expect position.z == speck.start.z and (position.x - speck.start.x).abs() < 1.0
+    expect position.y.abs() <= position.z * spread_down + 1e-9
+  }
+}
