@@ -1,15 +1,15 @@
 import browser
 import ./paint/easel
-import ./paint/water
-import ./scene/snow
+import ./paint/porthole
+import ./rules/animal { Animal }
+import ./scene/scene { Scene }
 
 fn animate(canvas: HTMLCanvasElement) {
-  specks = snow.scatter(1)
+  scene = Scene.around(Animal { span: 200, looks: u32.wrap(Random.below(1_000_000)) }, 0.0)
   loop {
     seconds = await Window.next_frame() / 1000.0
     (pen, frame) = easel.prepare(canvas) else continue
-    water.paint_water(pen, frame, 0.0)
-    water.paint_specks(pen, frame, frame.camera_at(20.0 * seconds.sin()), specks, seconds)
+    porthole.paint_scene(pen, frame, frame.camera_at(20.0 * seconds.sin()), scene, seconds)
   }
 }
 

@@ -8,8 +8,8 @@ const nearest = 50.0
 const farthest = 4000.0
 
 // How far the snow spreads from the line of sight, for each centimeter of distance.
-pub const spread_across = 1.0
-pub const spread_down = 0.6
+pub const spread_across = 0.8
+pub const spread_down = 0.55
 
 // This keeps the edge of the snow out of sight when the camera is at a stop.
 const margin = 45.0
@@ -20,7 +20,7 @@ pub data Speck { start: Point, radius: F64, brightness: F64, sinking_speed: F64,
 // that the number of specks in front of an animal is a poor guide to its distance.
 pub fn scatter(seed: Int) -> List<Speck> {
   var rng = random.new(seed)
-  count = rng.between(1100, 2200)
+  count = rng.between(2200, 4000)
   List.filled_by(count, _ => random_speck(edit rng)).sorted_by(speck => -speck.start.z)
 }
 

@@ -1,0 +1,30 @@
+// The view out of the submarine. Everything in it is placed by the one camera that's passed in.
+import browser
+import ../rules/camera { Camera }
+import ../scene/frame { Frame }
+import ../scene/scene { Scene }
+import ./octopus
+import ./water
+
+// An animal isn't hazier or dimmer for being far off, since that would give its distance away.
+pub fn paint_scene(
+  pen: CanvasRenderingContext2D,
+  frame: Frame,
+  camera: Camera,
+  scene: Scene,
+  seconds: F64,
+) {
+  water.paint_water(pen, frame, scene.gloom)
+  var painted = 0
+  for resident in scene.residents {
+    behind = scene.specks.partition_point(speck => speck.start.z > resident.position.z)
+    water.paint_specks(pen, frame, camera, scene.specks[painted..behind], seconds)
+    painted = behind
+
+    spot = camera.project(resident.position)
+    width = resident.animal.width_seen_by(camera)
+    octopus.paint_octopus(pen, resident.looks, spot.x, spot.y, width, seconds)
+  }
+
+  water.paint_specks(pen, frame, camera, scene.specks[painted..], seconds)
+}
