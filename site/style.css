@@ -1,6 +1,75 @@
 @import "stet/look";
 
-@palette { color: #ffc857 }
+@palette { color: #ffc857; gray: cool }
 
-.cockpit { height: 100dvh }
-canvas { display: block; width: 100%; height: 100% }
+:root {
+  --abyss: #04101b;
+  --hull: #081a29;
+  --seam: #1c3a50;
+  --text: #e8f4fb;
+  --dim: #9db8ca;
+  --guess: #ffc857;
+  --truth: #6dffa8;
+  --coral: #ff8a73;
+  --font-heading: "Iowan Old Style", "Palatino Linotype", Palatino, Georgia, serif;
+  --font-sans: -apple-system, "Segoe UI", Roboto, Arial, sans-serif;
+  --font-size: 15px;
+  --radius: 10px;
+}
+
+/* The look's grays are replaced by deep-sea blues. */
+:root, .dark {
+  --background: var(--abyss);
+  --foreground: var(--text);
+  --card: var(--hull);
+  --popover: var(--hull);
+  --muted: #0d2436;
+  --secondary: #123047;
+  --accent: #173a55;
+  --muted-foreground: var(--dim);
+  --border: var(--seam);
+}
+
+h1, h2 { font-family: var(--font-heading); font-weight: 600; letter-spacing: -0.01em }
+h1, h2, h3, p { margin: 0 }
+
+/* The cockpit fills the window: a heading, the view outside, and a console. */
+
+.cockpit {
+  display: grid;
+  grid-template: auto minmax(11rem, 1fr) auto / minmax(0, 1fr);
+  min-height: 100dvh;
+}
+
+.stage {
+  width: 100%;
+  height: 100%;
+  contain: size;
+  cursor: ew-resize;
+  touch-action: none;
+  user-select: none;
+}
+
+.console {
+  display: flex;
+  align-items: center;
+  justify-content: center;
+  gap: 1rem 3rem;
+  min-height: 9.5rem;
+  padding: 1rem 2rem;
+  border-top: 1px solid var(--seam);
+  background: linear-gradient(var(--hull), var(--abyss));
+}
+
+/* The opening screen */
+
+.opening hgroup { padding: clamp(1rem, 4vh, 2.5rem) 1rem clamp(0.75rem, 3vh, 1.5rem); text-align: center }
+.opening h1 { font-size: clamp(1.7rem, min(6vw, 8vh), 3.6rem); line-height: 1.1 }
+.opening h1 em { color: var(--coral) }
+.opening hgroup p { margin-top: 0.5rem; color: var(--dim); font-size: clamp(0.95rem, 2vw, 1.15rem) }
+.opening .stage { mask-image: linear-gradient(transparent, #000 2.5rem) }
+
+.steps { display: flex; gap: 2rem; margin: 0; padding: 0; list-style: none; counter-reset: step }
+.steps li { flex: 1; max-width: 16rem; margin: 0; color: var(--dim); counter-increment: step }
+.steps b { display: block; color: var(--text); font-size: 1.05rem }
+.steps b::before { content: counter(step); margin-right: 0.5em; color: var(--guess) }

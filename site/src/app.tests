@@ -1,10 +1,40 @@
-import test_tabs { css, open_tab, wait }
+import test_tabs { BrowserTab, open_tab, wait }
+import ./pixels { octopus_along, stage }
 
 with test_tabs
 
-test "the page opens on blue water" {
+// Where the three heads are, from left to right.
+fn three_heads(tab: BrowserTab) -> List<F64> {
+  y = tab.bounding_box(stage()).height / 2.0 - 95.0
+  var heads = List<F64>(), from = 0.0
+  for _ in 0..3 {
+    head = octopus_along(tab, y, from: from)
+    heads.push(head.middle())
+    from = head.right + 70.0
+  }
+
+  heads
+}
+
+test "the opening scene sways until it's dragged, and a third of the size shifts three times as far" {
   tab = open_tab("/")
-  wait(100ms)
-  color = tab.color_at(css("canvas"), 100.0, 100.0)
-  expect color.a == 255 and color.b > color.r
+  tab.set_frame_rate(5)
+  wait(200ms)
+  at_first = three_heads(tab)
+  wait(800ms)
+  expect three_heads(tab)[0] < at_first[0] - 20.0
+
+  tab.point_at(stage(), 600.0, 100.0)
+  tab.pointer_down()
+  tab.point_at(stage(), 580.0, 100.0)
+  wait(1s)
+  before = three_heads(tab)
+  tab.point_at(stage(), 436.0, 100.0)
+  wait(1s)
+  after = three_heads(tab)
+
+  // That's a slide of 18 cm, and each animal is 305 pixels wide.
+  expect (after[0] - before[0]).is_near(305.0 * 18.0 / 60.0, 2.5)
+  expect (after[1] - before[1]).is_near(305.0 * 18.0 / 180.0, 2.5)
+  expect (after[2] - before[2]).is_near(305.0 * 18.0 / 540.0, 2.5)
 }

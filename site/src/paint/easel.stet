@@ -1,6 +1,8 @@
 import browser
 import ../scene/frame { Frame }
 
+const font_family = `-apple-system, "Segoe UI", Roboto, Arial, sans-serif`
+
 // Sizes a canvas to its box, and returns its pen, set to draw in CSS pixels from the middle.
 pub fn prepare(canvas: HTMLCanvasElement) -> (CanvasRenderingContext2D, Frame)? {
   pen = try canvas.get_context("2d")
@@ -20,4 +22,17 @@ pub fn prepare(canvas: HTMLCanvasElement) -> (CanvasRenderingContext2D, Frame)? 
 
 pub fn fill_frame(pen: CanvasRenderingContext2D, frame: Frame) {
   pen.fill_rect(-frame.width / 2.0, -frame.height / 2.0, frame.width, frame.height)
+}
+
+// Writes centered text, with a dark edge that keeps it readable over anything.
+pub fn write(pen: CanvasRenderingContext2D, text: Str, x: F64, y: F64, color: Str, size: Int = 14) {
+  pen.font = "600 {size}px {font_family}"
+  pen.text_align = :center
+  pen.text_baseline = :middle
+  pen.line_join = :round
+  pen.line_width = 4
+  pen.stroke_style = "rgb(4 16 27 / 0.7)"
+  pen.stroke_text(text, x, y)
+  pen.fill_style = color
+  pen.fill_text(text, x, y)
 }

@@ -3,6 +3,9 @@ import browser
 import ../rules/camera { Camera }
 import ../scene/frame { Frame }
 import ../scene/scene { Scene }
+import ../wording
+import ./colors
+import ./easel
 import ./octopus
 import ./water
 
@@ -27,4 +30,13 @@ pub fn paint_scene(
   }
 
   water.paint_specks(pen, frame, camera, scene.specks[painted..], seconds)
+}
+
+pub fn paint_name_tags(pen: CanvasRenderingContext2D, camera: Camera, scene: Scene) {
+  for resident in scene.residents {
+    (animal, spot) = (resident.animal, camera.project(resident.position))
+    y = spot.y + 0.48 * animal.width_seen_by(camera) + 10.0
+    easel.write(pen, "{wording.length(animal.span)} across", spot.x, y, colors.text, size: 17)
+    easel.write(pen, "{wording.length(animal.distance())} away", spot.x, y + 20.0, colors.muted)
+  }
 }

@@ -1,0 +1,59 @@
+// Turns drags, held keys and the passing of time into moves in the game.
+import extra/gestures
+import ./game
+
+// Centimeters a second.
+const key_speed = 60.0
+
+// A hidden tab gets no frames, so a long gap counts as a short one.
+const longest_frame_ms = 250.0
+
+var pointers = gestures.Pointers.new()
+var held_keys = Set<Text>()
+
+table direction_of(code: Str) -> Int {
+  "ArrowLeft" or "KeyA"  => -1
+  "ArrowRight" or "KeyD" => 1
+  else                   => 0
+}
+
+task keep_time {
+  var last_frame = await Window.next_frame()
+  loop {
+    now = await Window.next_frame()
+    elapsed = (now - last_frame).clamp(0.0, longest_frame_ms) / 1000.0
+    last_frame = now
+
+    var direction = 0
+    for code in @held_keys { direction += direction_of(code) }
+    if direction != 0 { game.push(F64(direction.clamp(-1, 1)) * key_speed * elapsed) }
+    game.advance(elapsed)
+  }
+}
+
+// A key that's let go in another window is never reported.
+task release_keys {
+  loop {
+    await Window.wait_for(["blur"])
+    @held_keys = Set<Text>()
+  }
+}
+
+pub fn press_key(event: KeyEvent) {
+  if direction_of(event.code) == 0 or event.ctrl or event.alt or event.meta { return }
+  event.prevent_default()
+  @held_keys.add(event.code)
+}
+
+pub fn release_key(event: KeyEvent) { @held_keys.swap_remove(event.code) }
+
+pub fn press(event: PointerEvent) { @pointers.press(event) }
+pub fn lift(event: PointerEvent) { @pointers.lift(event) }
+pub fn cancel(event: PointerEvent) { @pointers.cancel(event) }
+
+// A drag moves the camera just as far on every rail, so that the hand can learn the scale.
+pub fn drag(event: PointerEvent) {
+  motion = @pointers.move(event) else return
+  pixels_per_meter = min(0.75 * event.width, 800.0)
+  game.push(100.0 * motion.dx / pixels_per_meter)
+}

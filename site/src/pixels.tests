@@ -1,0 +1,37 @@
+// Reads the canvas back, as a player's eye would.
+import test_tabs { BrowserTab, TestColor, css }
+
+pub fn stage() -> Text { css("canvas.stage") }
+
+// The water and the specks are bluish, and only an octopus is mostly red.
+pub fn is_octopus(color: TestColor) -> Bool { color.r > color.g + 12 and color.r > 90 }
+
+// Starting from a point on something, finds where it ends to the left (-1) or to the right (1).
+pub fn edge(
+  tab: BrowserTab,
+  x: F64,
+  y: F64,
+  direction: F64,
+  is_inside: fn(TestColor) -> Bool,
+) -> F64 {
+  var inside = x
+  for stride in [16.0, 4.0, 1.0] {
+    while is_inside(tab.color_at(stage(), inside + direction * stride, y)) {
+      inside += direction * stride
+    }
+  }
+
+  inside
+}
+
+pub data Extent { left: F64, right: F64 }
+
+pub fn Extent.middle(self) -> F64 { (@left + @right) / 2.0 }
+pub fn Extent.width(self) -> F64 { @right - @left }
+
+// The first octopus that a row of pixels crosses, from `from` rightward.
+pub fn octopus_along(tab: BrowserTab, y: F64, from: F64 = 0.0) -> Extent {
+  var x = from
+  while not is_octopus(tab.color_at(stage(), x, y)) { x += 40.0 }
+  Extent { left: edge(tab, x, y, -1.0, is_octopus), right: edge(tab, x, y, 1.0, is_octopus) }
+}

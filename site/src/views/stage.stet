@@ -1,0 +1,38 @@
+// The big canvas, which is repainted at every frame.
+import browser
+import ../game
+import ../helm
+import ../paint/easel
+import ../paint/porthole
+import ../scene/frame { Frame }
+import ../scene/showcase
+
+var row_of_three = showcase.in_a_row()
+var huddle_of_three = showcase.in_a_huddle()
+
+pub view Stage(label: Str) {
+  <canvas
+    class="stage"
+    role="img"
+    aria-label={label}
+    on.pointerdown={helm.press(event)}
+    on.pointermove={helm.drag(event)}
+    on.pointerup={helm.lift(event)}
+    on.pointercancel={helm.cancel(event)}
+    on.mount={await keep_painting(element)}
+  ></canvas>
+}
+
+fn keep_painting(canvas: HTMLCanvasElement) {
+  loop {
+    if easel.prepare(canvas) is some((pen, frame)) { paint_showcase(pen, frame) }
+    _ = await Window.next_frame()
+  }
+}
+
+fn paint_showcase(pen: CanvasRenderingContext2D, frame: Frame) {
+  camera = showcase.camera_at(frame, game.carriage.x)
+  scene = if showcase.fits_a_row(frame) { @row_of_three } else { @huddle_of_three }
+  porthole.paint_scene(pen, frame, camera, scene, game.seconds)
+  porthole.paint_name_tags(pen, camera, scene)
+}

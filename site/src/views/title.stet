@@ -1,0 +1,19 @@
+import ./stage { Stage }
+
+pub view Title() {
+  <div class="cockpit opening">
+    <hgroup>
+      <h1>"How big was that " <em>"octopus"</em> "?"</h1>
+      <p>"With nothing familiar nearby, these three look the same size. Then the camera moves."</p>
+    </hgroup>
+    <Stage label="Three octopuses that look the same size, but are 60 cm, 1.8 m and 5.4 m across"/>
+    <section class="console">
+      <ol class="steps">
+        <li>
+          <b>"Sway"</b>
+          "Drag the water, or hold ← and →. Small, near things shift most. Try it now."
+        </li>
+      </ol>
+    </section>
+  </div>
+}
