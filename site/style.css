@@ -73,3 +73,44 @@ h1, h2, h3, p { margin: 0 }
 .steps li { flex: 1; max-width: 16rem; margin: 0; color: var(--dim); counter-increment: step }
 .steps b { display: block; color: var(--text); font-size: 1.05rem }
 .steps b::before { content: counter(step); margin-right: 0.5em; color: var(--guess) }
+
+.choices { display: flex; flex-direction: column; gap: 0.5rem }
+
+/* A sighting */
+
+.bar {
+  display: flex;
+  align-items: center;
+  gap: 1.25rem;
+  height: 3.25rem;
+  padding: 0 1.25rem;
+  border-bottom: 1px solid var(--seam);
+}
+
+.bar h1 { font-size: 1.15rem; white-space: nowrap }
+
+.prompt { flex: 0 1 19rem }
+.prompt h2 { font-size: 1.6rem; line-height: 1.2 }
+.prompt p { min-height: 2lh; margin-top: 0.25rem; color: var(--dim) }
+
+.look { position: relative; outline: none }
+.fuse { position: absolute; top: -2px; left: 50%; height: 3px; translate: -50%; background: var(--guess) }
+
+.rail { flex: 0 1 28rem; min-width: 0; fill: none; stroke-linecap: round }
+.rail .track, .rail .tick { stroke: #2c506b; stroke-width: 0.35 }
+.rail .stops { stroke: var(--text); stroke-width: 0.55 }
+.rail .covered { stroke: var(--guess); stroke-width: 1.2; stroke-linecap: butt }
+.rail .camera { fill: var(--guess) }
+.rail .beam { opacity: 0.14 }
+
+.dials { display: flex; flex: 0 1 19rem; gap: 1.5rem; margin: 0 }
+.dials div { min-width: 5.5rem }
+.dials dt { color: var(--dim); font-size: 0.85rem }
+.dials dd { margin: 0; font-size: 1.75rem; font-variant-numeric: tabular-nums; line-height: 1.2 }
+
+.guess { flex: 0 1 28rem; color: var(--dim); text-align: center }
+.guess strong { color: var(--guess); font-size: 2rem; font-variant-numeric: tabular-nums }
+.guess input { width: 100%; accent-color: var(--guess) }
+
+.console button { margin: 0; white-space: nowrap }
+.console .primary { min-width: 11rem; min-height: 3rem; font-size: 1.05rem; font-weight: 600 }

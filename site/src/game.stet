@@ -1,21 +1,71 @@
 // The state of the game, and everything that changes it.
 import ./rules/carriage { Carriage }
+import ./rules/dive { Answer, Dive, sightings_per_dive }
+import ./rules/look { Look }
+import ./rules/sizing { Sizing }
+import ./scene/scene { Scene }
+
+pub type Phase = title | looking(Look) | sizing(Sizing)
+
+pub var phase = Phase.title
+pub var dive = new_dive()
+pub var scene = Scene { residents: [], specks: [] }
 
 // How long the water has been drifting.
 pub var seconds = 0.0
 
-pub var carriage = Carriage(:long)
+// This carries the camera outside a look, when its moves aren't timed or logged.
+var free_carriage = Carriage(:long)
 
 // The opening scene sways by itself until the player takes over.
 var is_swaying_itself = true
 
+pub live carriage = if @phase is :looking(look) { look.carriage } else { @free_carriage }
+
+fn new_dive() -> Dive { Dive(Random.below(1 << 48)) }
+
+pub fn start_dive() {
+  @dive = new_dive()
+  go_on()
+}
+
+fn go_on() {
+  sighting = @dive.next_sighting() else {
+    @phase = :title
+    return
+  }
+
+  @scene = Scene.around(sighting.animal, F64(@dive.answers.size) / F64(sightings_per_dive - 1))
+  @phase = :looking(Look(sighting))
+}
+
 pub fn push(distance: F64) {
+  if edit @phase is :looking(look) { return look.push(distance) }
   @is_swaying_itself = false
-  @carriage.push(distance)
+  @free_carriage.push(distance)
+}
+
+pub fn set_guess(notch: Int) {
+  if edit @phase is :sizing(sizing) { sizing.set_notch(notch) }
+}
+
+pub fn nudge_guess(notches: F64) {
+  if edit @phase is :sizing(sizing) { sizing.nudge(notches) }
+}
+
+pub fn lock_in() {
+  :sizing(sizing) = @phase else return
+  @dive.answer(Answer { guess: sizing.guess(), sway: sizing.sway })
+  go_on()
 }
 
 pub fn advance(elapsed: F64) {
   @seconds += elapsed
-  if @is_swaying_itself { @carriage.send_to(14.0 * (1.3 * @seconds).sin()) }
-  @carriage.glide(elapsed)
+  if @is_swaying_itself { @free_carriage.send_to(14.0 * (1.3 * @seconds).sin()) }
+  @free_carriage.glide(elapsed)
+
+  if edit @phase is :looking(look) { look.advance(elapsed) }
+  if @phase is :looking(look) and look.is_over() {
+    @phase = :sizing(Sizing(look.animal, look.sway()))
+  }
 }

@@ -11,6 +11,8 @@ const longest_frame_ms = 250.0
 var pointers = gestures.Pointers.new()
 var held_keys = Set<Text>()
 
+live is_sizing = game.phase is :sizing(_)
+
 table direction_of(code: Str) -> Int {
   "ArrowLeft" or "KeyA"  => -1
   "ArrowRight" or "KeyD" => 1
@@ -31,6 +33,13 @@ task keep_time {
   }
 }
 
+// The look often ends in the middle of a drag, which mustn't go on to change the guess.
+task drop_drag {
+  restart on @is_sizing
+
+  @pointers = gestures.Pointers.new()
+}
+
 // A key that's let go in another window is never reported.
 task release_keys {
   loop {
@@ -41,6 +50,9 @@ task release_keys {
 
 pub fn press_key(event: KeyEvent) {
   if direction_of(event.code) == 0 or event.ctrl or event.alt or event.meta { return }
+
+  // The arrows now belong to the slider, unless they've been held since the look.
+  if @is_sizing and not @held_keys.has(event.code) { return }
   event.prevent_default()
   @held_keys.add(event.code)
 }
@@ -54,6 +66,9 @@ pub fn cancel(event: PointerEvent) { @pointers.cancel(event) }
 // A drag moves the camera just as far on every rail, so that the hand can learn the scale.
 pub fn drag(event: PointerEvent) {
   motion = @pointers.move(event) else return
-  pixels_per_meter = min(0.75 * event.width, 800.0)
-  game.push(100.0 * motion.dx / pixels_per_meter)
+
+  // A drag of this length is a meter on the rail, or the whole of the slider.
+  full_drag = min(0.75 * event.width, 800.0)
+  amount = 100.0 * motion.dx / full_drag
+  if @is_sizing { game.nudge_guess(amount) } else { game.push(amount) }
 }

@@ -4,6 +4,7 @@ import ../game
 import ../helm
 import ../paint/easel
 import ../paint/porthole
+import ../paint/water
 import ../scene/frame { Frame }
 import ../scene/showcase
 
@@ -25,8 +26,17 @@ pub view Stage(label: Str) {
 
 fn keep_painting(canvas: HTMLCanvasElement) {
   loop {
-    if easel.prepare(canvas) is some((pen, frame)) { paint_showcase(pen, frame) }
+    if easel.prepare(canvas) is some((pen, frame)) { paint(pen, frame) }
     _ = await Window.next_frame()
+  }
+}
+
+fn paint(pen: CanvasRenderingContext2D, frame: Frame) {
+  camera = frame.camera_at(game.carriage.x)
+  match game.phase {
+    :title => paint_showcase(pen, frame)
+    :looking(_) => porthole.paint_scene(pen, frame, camera, game.scene, game.seconds)
+    :sizing(_) => water.paint_water(pen, frame, 1.0)
   }
 }
 

@@ -1,3 +1,4 @@
+import ../game
 import ./stage { Stage }
 
 pub view Title() {
@@ -13,7 +14,11 @@ pub view Title() {
           <b>"Sway"</b>
           "Drag the water, or hold ← and →. Small, near things shift most. Try it now."
         </li>
+        <li><b>"Size it"</b> "After six seconds, set the animal's size against a diver."</li>
       </ol>
+      <div class="choices">
+        <button class="primary" autofocus on.click={game.start_dive()}>"Dive"</button>
+      </div>
     </section>
   </div>
 }

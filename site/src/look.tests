@@ -1,0 +1,90 @@
+import test_tabs { css, wait }
+import ./pixels { stage }
+import ./playing { open_dive, rail_length, slide, sway, text_of }
+
+with test_tabs
+
+test "the clock waits for the first move, and the look lasts six seconds" {
+  tab = open_dive()
+  wait(8s)
+  expect text_of(tab, ".dials dd") == "0 cm|6.0 s"
+  slide(tab, 4)
+  expect text_of(tab, ".dials dd") == "4 cm|5.0 s"
+  slide(tab, -7)
+  wait(3800ms)
+  expect text_of(tab, ".dials dd") == "7 cm|0.2 s"
+  wait(400ms)
+  expect tab.has_text(css(".sizing"), "You swayed 7 cm.")
+}
+
+test "the keys take the camera from stop to stop, and the gauge follows" {
+  tab = open_dive()
+  length = rail_length(tab)
+  for key in ["left", "d"] {
+    tab.key_down(key)
+    wait(2400ms)
+    tab.key_up(key)
+  }
+
+  expect text_of(tab, ".sway") == "{length} cm"
+  (camera, stops) = (tab.bounding_box(css(".camera rect")), tab.bounding_box(css(".stops")))
+  expect (camera.x + camera.width / 2.0).is_near(stops.x + stops.width, 3.0)
+}
+
+test "the clock stops while the tab is hidden" {
+  tab = open_dive()
+  slide(tab, 4)
+  tab.hide()
+  wait(1m)
+  tab.show()
+  wait(400ms)
+  expect tab.is_visible(css(".look"))
+}
+
+test "a touch that's interrupted stops steering, and the next one steers" {
+  tab = open_dive()
+  tab.finger_down(stage(), 600.0, 100.0)
+  tab.finger_move(stage(), 624.0, 100.0)
+  tab.cancel_touch()
+  wait(1s)
+  tab.point_at(stage(), 100.0, 100.0)
+  wait(1s)
+  expect text_of(tab, ".sway") == "3 cm"
+  tab.finger_down(stage(), 300.0, 100.0)
+  tab.finger_move(stage(), 260.0, 100.0)
+  wait(1s)
+  expect text_of(tab, ".sway") == "5 cm"
+}
+
+test "a drag that outlasts the look leaves the guess alone, and a new one changes it" {
+  tab = open_dive()
+  tab.point_at(stage(), 600.0, 100.0)
+  tab.pointer_down()
+  tab.point_at(stage(), 640.0, 100.0)
+  wait(6400ms)
+  tab.point_at(stage(), 900.0, 100.0)
+  tab.pointer_up()
+  expect text_of(tab, ".guess p") == "1.7 m across"
+  slide(tab, 10)
+  expect text_of(tab, ".guess p") == "2.4 m across"
+}
+
+test "a key that's held past the look leaves the guess alone, and a new press changes it" {
+  tab = open_dive()
+  tab.key_down("right")
+  wait(6400ms)
+  for _ in 0..3 { tab.key_repeat("right") }
+  tab.key_up("right")
+  expect text_of(tab, ".guess p") == "1.7 m across"
+  tab.key_down("right")
+  tab.key_repeat("right")
+  tab.key_up("right")
+  expect text_of(tab, ".guess p") == "1.8 m across"
+}
+
+test "Enter gives the guess" {
+  tab = open_dive()
+  sway(tab, 10)
+  tab.press("enter")
+  expect not tab.is_visible(css(".sizing"))
+}

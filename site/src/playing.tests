@@ -1,0 +1,43 @@
+// The steps that page tests share.
+import test_tabs { BrowserTab, css, open_tab, wait }
+import ./pixels { stage }
+
+pub fn open_page() -> BrowserTab {
+  tab = open_tab("/")
+  tab.set_frame_rate(5)
+  tab
+}
+
+pub fn open_dive() -> BrowserTab {
+  tab = open_page()
+  tab.click("Dive")
+  wait(200ms)
+  tab
+}
+
+pub fn text_of(tab: BrowserTab, selector: Str) -> Text { tab.texts(css(selector)).join("|") }
+
+pub fn rail_length(tab: BrowserTab) -> Int {
+  match text_of(tab, ".look h2") {
+    "Short rail: 10 cm" => 10
+    "Medium rail: 30 cm" => 30
+    "Long rail: 80 cm" => 80
+    else => panic("no rail is shown")
+  }
+}
+
+// Drags the water and waits for the camera. In the tests' window, a centimeter is 8 pixels.
+pub fn slide(tab: BrowserTab, centimeters: Int) {
+  tab.point_at(stage(), 640.0 - 4.0 * F64(centimeters), 60.0)
+  tab.pointer_down()
+  tab.point_at(stage(), 640.0 + 4.0 * F64(centimeters), 60.0)
+  tab.pointer_up()
+  wait(1s)
+}
+
+// Uses up a look, in which the camera covers this stretch if the rail allows.
+pub fn sway(tab: BrowserTab, centimeters: Int) {
+  slide(tab, centimeters / 2)
+  slide(tab, -centimeters)
+  wait(4200ms)
+}
