@@ -27,6 +27,7 @@
   --secondary: #123047;
   --accent: #173a55;
   --muted-foreground: var(--dim);
+  --primary-text: var(--guess);
   --border: var(--seam);
 }
 
@@ -51,12 +52,13 @@ h1, h2, h3, p { margin: 0 }
 }
 
 .console {
-  display: flex;
+  display: grid;
+  grid-template-columns: minmax(0, 20rem) minmax(0, 28rem) minmax(13rem, 20rem);
   align-items: center;
   justify-content: center;
-  gap: 1rem 3rem;
+  gap: 0.75rem clamp(1rem, 3.5vw, 3rem);
   min-height: 9.5rem;
-  padding: 1rem 2rem;
+  padding: 0.75rem clamp(1rem, 2.5vw, 2rem);
   border-top: 1px solid var(--seam);
   background: linear-gradient(var(--hull), var(--abyss));
 }
@@ -68,6 +70,8 @@ h1, h2, h3, p { margin: 0 }
 .opening h1 em { color: var(--coral) }
 .opening hgroup p { margin-top: 0.5rem; color: var(--dim); font-size: clamp(0.95rem, 2vw, 1.15rem) }
 .opening .stage { mask-image: linear-gradient(transparent, #000 2.5rem) }
+
+.opening .console { grid-template-columns: minmax(0, 54rem) auto }
 
 .steps { display: flex; gap: 2rem; margin: 0; padding: 0; list-style: none; counter-reset: step }
 .steps li { flex: 1; max-width: 16rem; margin: 0; color: var(--dim); counter-increment: step }
@@ -89,28 +93,28 @@ h1, h2, h3, p { margin: 0 }
 
 .bar h1 { font-size: 1.15rem; white-space: nowrap }
 
-.prompt { flex: 0 1 19rem }
 .prompt h2 { font-size: 1.6rem; line-height: 1.2 }
 .prompt p { min-height: 2lh; margin-top: 0.25rem; color: var(--dim) }
 
 .look { position: relative; outline: none }
 .fuse { position: absolute; top: -2px; left: 50%; height: 3px; translate: -50%; background: var(--guess) }
 
-.rail { flex: 0 1 28rem; min-width: 0; fill: none; stroke-linecap: round }
+.rail { width: 100%; fill: none; stroke-linecap: round }
 .rail .track, .rail .tick { stroke: #2c506b; stroke-width: 0.35 }
 .rail .stops { stroke: var(--text); stroke-width: 0.55 }
 .rail .covered { stroke: var(--guess); stroke-width: 1.2; stroke-linecap: butt }
 .rail .camera { fill: var(--guess) }
 .rail .beam { opacity: 0.14 }
 
-.dials { display: flex; flex: 0 1 19rem; gap: 1.5rem; margin: 0 }
+.dials { display: flex; justify-content: end; gap: 1.5rem; margin: 0 }
 .dials div { min-width: 5.5rem }
 .dials dt { color: var(--dim); font-size: 0.85rem }
 .dials dd { margin: 0; font-size: 1.75rem; font-variant-numeric: tabular-nums; line-height: 1.2 }
 
-.guess { flex: 0 1 28rem; color: var(--dim); text-align: center }
+.guess { color: var(--dim); text-align: center }
 .guess strong { color: var(--guess); font-size: 2rem; font-variant-numeric: tabular-nums }
 .guess input { width: 100%; accent-color: var(--guess) }
 
+.console > button { place-self: center end }
 .console button { margin: 0; white-space: nowrap }
 .console .primary { min-width: 11rem; min-height: 3rem; font-size: 1.05rem; font-weight: 600 }

@@ -6,6 +6,15 @@ pub fn stage() -> Text { css("canvas.stage") }
 // The water and the specks are bluish, and only an octopus is mostly red.
 pub fn is_octopus(color: TestColor) -> Bool { color.r > color.g + 12 and color.r > 90 }
 
+pub fn is_amber(color: TestColor) -> Bool {
+  color.r > 245 and 190 < color.g < 210 and 77 < color.b < 97
+}
+
+pub fn is_pale(color: TestColor) -> Bool { color.r > 150 and color.g > 170 and color.b > 180 }
+
+// This takes in her dark body too, since the outline of a small diver is under a pixel wide.
+pub fn is_diver(color: TestColor) -> Bool { color.b >= 68 }
+
 // Starting from a point on something, finds where it ends to the left (-1) or to the right (1).
 pub fn edge(
   tab: BrowserTab,
@@ -33,5 +42,22 @@ pub fn Extent.width(self) -> F64 { @right - @left }
 pub fn octopus_along(tab: BrowserTab, y: F64, from: F64 = 0.0) -> Extent {
   var x = from
   while not is_octopus(tab.color_at(stage(), x, y)) { x += 40.0 }
-  Extent { left: edge(tab, x, y, -1.0, is_octopus), right: edge(tab, x, y, 1.0, is_octopus) }
+  extent_around(tab, x, y, is_octopus)
+}
+
+// Goes along a column of pixels, two at a time, until it meets something.
+pub fn row_with(
+  tab: BrowserTab,
+  x: F64,
+  from: F64,
+  direction: F64,
+  is_wanted: fn(TestColor) -> Bool,
+) -> F64 {
+  var y = from
+  while not is_wanted(tab.color_at(stage(), x, y)) { y += 2.0 * direction }
+  y
+}
+
+pub fn extent_around(tab: BrowserTab, x: F64, y: F64, is_inside: fn(TestColor) -> Bool) -> Extent {
+  Extent { left: edge(tab, x, y, -1.0, is_inside), right: edge(tab, x, y, 1.0, is_inside) + 1.0 }
 }

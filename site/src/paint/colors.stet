@@ -1,3 +1,4 @@
 // These match the variables in style.css.
 pub const text = "#e8f4fb"
 pub const muted = "#9db8ca"
+pub const guess = "#ffc857"

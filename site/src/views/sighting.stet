@@ -6,11 +6,16 @@ import ./sizing_console { SizingConsole }
 import ./stage { Stage }
 
 pub view Sighting() {
+  live picture = match game.phase {
+    :sizing(_) => "The octopus at the size that you've set, above a diver who is 2 m long"
+    else => "An octopus among drifting specks"
+  }
+
   <div class="cockpit">
     <header class="bar">
       <h1>"Sighting {game.dive.answers.size + 1} of {sightings_per_dive}"</h1>
     </header>
-    <Stage label="An octopus among drifting specks"/>
+    <Stage label={@picture}/>
     match game.phase {
       :looking(look) => <LookConsole look={look}/>
       :sizing(sizing) => <SizingConsole sizing={sizing}/>

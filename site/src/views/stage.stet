@@ -2,9 +2,10 @@
 import browser
 import ../game
 import ../helm
+import ../paint/comparison
 import ../paint/easel
 import ../paint/porthole
-import ../paint/water
+import ../scene/anatomy { Looks }
 import ../scene/frame { Frame }
 import ../scene/showcase
 
@@ -36,7 +37,10 @@ fn paint(pen: CanvasRenderingContext2D, frame: Frame) {
   match game.phase {
     :title => paint_showcase(pen, frame)
     :looking(_) => porthole.paint_scene(pen, frame, camera, game.scene, game.seconds)
-    :sizing(_) => water.paint_water(pen, frame, 1.0)
+    :sizing(sizing) => {
+      looks = Looks(sizing.animal.looks)
+      comparison.paint_comparison(pen, frame, looks, sizing.guess(), game.seconds)
+    }
   }
 }
 
