@@ -18,7 +18,7 @@
 }
 
 /* The look's grays are replaced by deep-sea blues. */
-:root, .dark {
+.dark {
   --background: var(--abyss);
   --foreground: var(--text);
   --card: var(--hull);
@@ -31,6 +31,7 @@
   --border: var(--seam);
 }
 
+html { background: var(--abyss) }
 h1, h2 { font-family: var(--font-heading); font-weight: 600; letter-spacing: -0.01em }
 h1, h2, h3, p { margin: 0 }
 
@@ -118,3 +119,26 @@ h1, h2, h3, p { margin: 0 }
 .console > button { place-self: center end }
 .console button { margin: 0; white-space: nowrap }
 .console .primary { min-width: 11rem; min-height: 3rem; font-size: 1.05rem; font-weight: 600 }
+
+/* The truth */
+
+.real { color: var(--truth) }
+.guessed { color: var(--guess) }
+.grade-spot_on, .grade-good { color: var(--truth) }
+.grade-off, .grade-fooled { color: var(--coral) }
+
+.from-above { width: 100%; max-height: 7.75rem; font-size: 13px }
+.from-above text { fill: currentColor; text-anchor: middle }
+.from-above > text { fill: var(--dim); font-size: 11px }
+.from-above .wedge { fill: rgb(120 190 235 / 0.1) }
+.from-above .submarine { fill: var(--text) }
+.from-above .hatch { fill: var(--seam) }
+.from-above :is(.real, .guessed) path { stroke: currentColor; stroke-width: 4; stroke-linecap: round }
+
+.onward { display: grid; justify-items: end; gap: 0.4rem; color: var(--dim); text-align: end }
+
+.pips { display: flex; gap: 0.4rem; margin: 0; padding: 0; list-style: none }
+.pips li { width: 0.7rem; height: 0.7rem; margin: 0; border: 2px solid #3a607d; border-radius: 50% }
+.pips [aria-current] { border-color: var(--text) }
+.pips :is(.grade-spot_on, .grade-good) { border-color: currentColor; background: currentColor }
+.pips :is(.grade-off, .grade-fooled) { border-color: currentColor; border-radius: 2px }

@@ -1,11 +1,13 @@
 // The state of the game, and everything that changes it.
+import ./rules/call { Call }
 import ./rules/carriage { Carriage }
 import ./rules/dive { Answer, Dive, sightings_per_dive }
 import ./rules/look { Look }
 import ./rules/sizing { Sizing }
+import ./scene/timeline { Timeline }
 import ./scene/scene { Scene }
 
-pub type Phase = title | looking(Look) | sizing(Sizing)
+pub type Phase = title | looking(Look) | sizing(Sizing) | measuring(Call, Timeline)
 
 pub var phase = Phase.title
 pub var dive = new_dive()
@@ -29,7 +31,7 @@ pub fn start_dive() {
   go_on()
 }
 
-fn go_on() {
+pub fn go_on() {
   sighting = @dive.next_sighting() else {
     @phase = :title
     return
@@ -53,10 +55,13 @@ pub fn nudge_guess(notches: F64) {
   if edit @phase is :sizing(sizing) { sizing.nudge(notches) }
 }
 
-pub fn lock_in() {
+pub fn fire_lasers() {
   :sizing(sizing) = @phase else return
   @dive.answer(Answer { guess: sizing.guess(), sway: sizing.sway })
-  go_on()
+  call = @dive.calls().last() else panic("an answer was just given")
+  @free_carriage = Carriage(:long)
+  @is_swaying_itself = false
+  @phase = :measuring(call, Timeline {})
 }
 
 pub fn advance(elapsed: F64) {
@@ -64,6 +69,7 @@ pub fn advance(elapsed: F64) {
   if @is_swaying_itself { @free_carriage.send_to(14.0 * (1.3 * @seconds).sin()) }
   @free_carriage.glide(elapsed)
 
+  if edit @phase is :measuring(_, timeline) { timeline.seconds += elapsed }
   if edit @phase is :looking(look) { look.advance(elapsed) }
   if @phase is :looking(look) and look.is_over() {
     @phase = :sizing(Sizing(look.animal, look.sway()))

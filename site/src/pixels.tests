@@ -12,6 +12,8 @@ pub fn is_amber(color: TestColor) -> Bool {
 
 pub fn is_pale(color: TestColor) -> Bool { color.r > 150 and color.g > 170 and color.b > 180 }
 
+pub fn is_green(color: TestColor) -> Bool { color.g > 225 and color.r < 140 and color.b < 200 }
+
 // This takes in her dark body too, since the outline of a small diver is under a pixel wide.
 pub fn is_diver(color: TestColor) -> Bool { color.b >= 68 }
 

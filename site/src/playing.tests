@@ -41,3 +41,17 @@ pub fn sway(tab: BrowserTab, centimeters: Int) {
   slide(tab, -centimeters)
   wait(4200ms)
 }
+
+pub fn fire(tab: BrowserTab) {
+  tab.click("Fire the lasers")
+  wait(800ms)
+}
+
+// Reads a length such as "86 cm" or "2.35 m".
+pub fn centimeters(words: Str) -> F64 {
+  (number, unit) = words.cut(' ')
+  value = number.to_float() else panic("that isn't a length")
+  if unit == "m" { (100.0 * value).round() } else { value }
+}
+
+pub fn real_span(tab: BrowserTab) -> F64 { centimeters(text_of(tab, "b.real")) }

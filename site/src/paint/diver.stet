@@ -26,6 +26,8 @@ table Part    | path: Str                                         | thickness: F
   lower_fin   | "M -60 15 Q -80 14 -98.5 17 L -96 33 Q -78 28 -60 22 Z" | 3.0
 }
 
+const glass_and_strap = "M 91 -14 L 98 -13 V -6 L 91 -5 V -8.5 L 77 -10 V -12 L 91 -11.5 Z"
+
 // `scale` is in pixels to the centimeter.
 pub fn paint_diver(pen: CanvasRenderingContext2D, x: F64, y: F64, scale: F64) {
   pen.save()
@@ -37,6 +39,8 @@ pub fn paint_diver(pen: CanvasRenderingContext2D, x: F64, y: F64, scale: F64) {
   // A pale body, and then a slightly thinner dark one, leave just the outline of the whole.
   paint_parts(pen, "#d7ecf8", thinned_by: 0.0)
   paint_parts(pen, "#0f3047", thinned_by: min(3.6 / scale, 2.6))
+  pen.fill_style = "#8fd0f0"
+  pen.fill(Path2D(glass_and_strap))
   pen.restore()
 }
 

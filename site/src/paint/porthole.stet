@@ -1,10 +1,11 @@
 // The view out of the submarine. Everything in it is placed by the one camera that's passed in.
 import browser
-import ../rules/camera { Camera }
+import ../rules/camera { Camera, Point }
 import ../scene/frame { Frame }
 import ../scene/scene { Scene }
 import ../wording
 import ./colors
+import ./diver
 import ./easel
 import ./octopus
 import ./water
@@ -16,6 +17,7 @@ pub fn paint_scene(
   camera: Camera,
   scene: Scene,
   seconds: F64,
+  diver_mask: Point? = none,
 ) {
   water.paint_water(pen, frame, scene.gloom)
   var painted = 0
@@ -23,6 +25,11 @@ pub fn paint_scene(
     behind = scene.specks.partition_point(speck => speck.start.z > resident.position.z)
     water.paint_specks(pen, frame, camera, scene.specks[painted..behind], seconds)
     painted = behind
+
+    if diver_mask is some(mask) {
+      middle = camera.project(Point { ..mask, x: mask.x - F64(diver.length) / 2.0 })
+      diver.paint_diver(pen, middle.x, middle.y, middle.scale)
+    }
 
     spot = camera.project(resident.position)
     width = resident.animal.width_seen_by(camera)

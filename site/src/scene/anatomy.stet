@@ -16,7 +16,7 @@ const joints_per_arm = 44
 pub fn Looks.new(seed: u32) -> Looks {
   var rng = random.new(seed)
   Looks {
-    hue: 318.0 + 72.0 * rng.float(),
+    hue: 284.0 + 106.0 * rng.float(),
     has_fins: rng.chance(0.45),
     webbing: 0.26 + 0.2 * rng.float(),
     freckles: List.filled_by(rng.between(18, 60), _ => random_freckle(edit rng)),

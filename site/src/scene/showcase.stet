@@ -7,9 +7,9 @@ import ./frame { Frame }
 import ./scene { Resident, Scene }
 import ./snow
 
-const large = Animal { span: 540, looks: 21 }
-const middling = Animal { span: 180, looks: 3 }
-const small = Animal { span: 60, looks: 16 }
+const large = Animal { span: 540, looks: 9 }
+const middling = Animal { span: 180, looks: 8 }
+const small = Animal { span: 60, looks: 22 }
 
 pub fn in_a_row() -> Scene {
   scene_of([placed(large, 1.25, 0.0), placed(middling, 0.0, 0.0), placed(small, -1.25, 0.0)])

@@ -4,22 +4,42 @@ import ../rules/dive { sightings_per_dive }
 import ./look_console { LookConsole }
 import ./sizing_console { SizingConsole }
 import ./stage { Stage }
+import ./truth_console { TruthConsole }
 
 pub view Sighting() {
+  live number = game.dive.answers.size + if game.phase is :measuring(_, _) { 0 } else { 1 }
+  live is_graded = game.phase is :measuring(_, timeline) and timeline.has_landed()
   live picture = match game.phase {
     :sizing(_) => "The octopus at the size that you've set, above a diver who is 2 m long"
+    :measuring(_, _) => "The octopus with two laser dots on its body, and a diver beside it"
     else => "An octopus among drifting specks"
   }
 
   <div class="cockpit">
     <header class="bar">
-      <h1>"Sighting {game.dive.answers.size + 1} of {sightings_per_dive}"</h1>
+      <h1>"Sighting {@number} of {sightings_per_dive}"</h1>
+      <Pips graded={if @is_graded { @number } else { @number - 1 }} current={@number - 1}/>
     </header>
     <Stage label={@picture}/>
     match game.phase {
       :looking(look) => <LookConsole look={look}/>
       :sizing(sizing) => <SizingConsole sizing={sizing}/>
+      :measuring(call, _) => <TruthConsole call={call} has_landed={@is_graded}/>
       else => {}
     }
   </div>
+}
+
+view Pips(graded: Int, current: Int) {
+  live calls = game.dive.calls()
+
+  <ol class="pips" aria-label="This dive's calls">
+    for i in 0..sightings_per_dive {
+      if i < graded and @calls.get(i) is some(call) {
+        <li class="grade-{call.grade().name}" aria-label={call.grade().label}></li>
+      } else {
+        <li aria-current={if i == current { some("step") } else { none }} aria-label="To come"></li>
+      }
+    }
+  </ol>
 }

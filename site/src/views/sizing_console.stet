@@ -5,7 +5,7 @@ import ../wording
 pub view SizingConsole(sizing: Sizing) {
   live guess = wording.length(sizing.guess())
 
-  <form class="console sizing" on.submit={game.lock_in()}>
+  <form class="console sizing" on.submit={game.fire_lasers()}>
     <div class="prompt">
       <h2>"How big was it?"</h2>
       <p>"Drag to set its size against the diver. You swayed {sizing.sway} cm."</p>

@@ -4,6 +4,7 @@ import ../game
 import ../helm
 import ../paint/comparison
 import ../paint/easel
+import ../paint/measurement
 import ../paint/porthole
 import ../scene/anatomy { Looks }
 import ../scene/frame { Frame }
@@ -40,6 +41,11 @@ fn paint(pen: CanvasRenderingContext2D, frame: Frame) {
     :sizing(sizing) => {
       looks = Looks(sizing.animal.looks)
       comparison.paint_comparison(pen, frame, looks, sizing.guess(), game.seconds)
+    }
+    :measuring(call, timeline) => {
+      diver_mask = timeline.diver_mask(call.animal)
+      porthole.paint_scene(pen, frame, camera, game.scene, game.seconds, diver_mask: diver_mask)
+      measurement.paint_measurement(pen, camera, call, timeline)
     }
   }
 }

@@ -15,6 +15,9 @@ pub view Title() {
           "Drag the water, or hold ← and →. Small, near things shift most. Try it now."
         </li>
         <li><b>"Size it"</b> "After six seconds, set the animal's size against a diver."</li>
+        <li>
+          <b>"Measure"</b> "Two laser dots, 10 cm apart, land on its body and tell the truth."
+        </li>
       </ol>
       <div class="choices">
         <button class="primary" autofocus on.click={game.start_dive()}>"Dive"</button>

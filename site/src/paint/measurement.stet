@@ -1,0 +1,72 @@
+// The truth, painted over the scene: the laser dots, and a ruler that's marked in their gaps.
+import browser
+import math { tau }
+import ../rules/call { Call }
+import ../rules/camera { Camera, Spot }
+import ../rules/lasers { Beam, dot_gap }
+import ../scene/timeline { Timeline }
+import ../wording
+import ./bars
+import ./colors
+import ./easel
+
+pub fn paint_measurement(
+  pen: CanvasRenderingContext2D,
+  camera: Camera,
+  call: Call,
+  timeline: Timeline,
+) {
+  (left, right) = lasers.beams_at(call.animal)
+  for beam in [left, right] { paint_beam(pen, camera, beam, timeline.beam_progress()) }
+  if not timeline.has_landed() { return }
+
+  (left_dot, right_dot) = (camera.project(left.dot), camera.project(right.dot))
+  gap = right_dot.x - left_dot.x
+  for dot in [left_dot, right_dot] { paint_dot(pen, dot, min(0.3 * gap, 4.5)) }
+  easel.write(
+    pen,
+    "{dot_gap} cm",
+    left_dot.x + gap / 2.0,
+    left_dot.y - 19.0,
+    colors.truth,
+    size: 13,
+  )
+  paint_rulers(pen, camera, call, timeline.ruler_progress())
+}
+
+// A beam is a thin rod in the same water, so it narrows with distance.
+fn paint_beam(pen: CanvasRenderingContext2D, camera: Camera, beam: Beam, progress: F64) {
+  (from, to) = (camera.project(beam.from), camera.project(beam.dot))
+  (x, y) = (from.x + (to.x - from.x) * progress, from.y + (to.y - from.y) * progress)
+  pen.begin_path()
+  pen.move_to(from.x - 0.14 * from.scale, from.y)
+  pen.line_to(x - 0.5, y)
+  pen.line_to(x + 0.5, y)
+  pen.line_to(from.x + 0.14 * from.scale, from.y)
+  pen.fill_style = "rgb(109 255 168 / {if progress < 1.0 { 0.7 } else { 0.26 }})"
+  pen.fill()
+}
+
+// The dark rim keeps two dots apart when they're only a few pixels from each other.
+fn paint_dot(pen: CanvasRenderingContext2D, dot: Spot, radius: F64) {
+  for (size, color) in [(1.6, "rgb(0 50 25 / 0.7)"), (1.0, colors.truth)] {
+    pen.begin_path()
+    pen.arc(dot.x, dot.y, size * radius, 0, tau)
+    pen.fill_style = color
+    pen.fill()
+  }
+}
+
+fn paint_rulers(pen: CanvasRenderingContext2D, camera: Camera, call: Call, progress: F64) {
+  spot = camera.project(call.animal.position())
+  width = call.animal.width_seen_by(camera)
+  y = spot.y - 0.41 * width - 10.0
+  left = spot.x - width / 2.0
+
+  bars.paint_ruler(pen, left, y, width * progress, F64(dot_gap) * spot.scale, colors.truth)
+  pen.global_alpha = progress
+  easel.write(pen, wording.length(call.animal.span), left + width + 38.0, y, colors.truth, size: 18)
+  bars.paint_bar(pen, spot.x, y - 20.0, F64(call.guess) * spot.scale, colors.guess)
+  easel.write(pen, "You said {wording.length(call.guess)}", spot.x, y - 36.0, colors.guess)
+  pen.global_alpha = 1
+}

@@ -1,0 +1,107 @@
+import test_tabs { BrowserTab, css, wait }
+import ./pixels { Extent, edge, extent_around, is_amber, is_diver, is_green, octopus_along, stage }
+import ./playing { centimeters, fire, open_dive, rail_length, real_span, slide, sway, text_of }
+
+with test_tabs
+
+// In the tests' window, the canvas is 1280 by 596, and every animal should be this wide.
+const animal_width = 369.5
+const mantle_y = 224.0
+const ruler_y = 133.0
+const guess_bar_y = 116.0
+
+fn mantle(tab: BrowserTab) -> Extent { octopus_along(tab, mantle_y, from: 240.0) }
+
+// Finds the dot on one side a pixel at a time, since a longer stride could land on the other dot.
+fn dot_x(tab: BrowserTab, side: F64) -> F64 {
+  var near_edge = 640.0 + 0.5 * side
+  while not is_green(tab.color_at(stage(), near_edge, mantle_y)) { near_edge += side }
+  var far_edge = near_edge
+  while is_green(tab.color_at(stage(), far_edge + side, mantle_y)) { far_edge += side }
+  (near_edge + far_edge) / 2.0
+}
+
+test "through a whole dive, what the eye sees agrees with what the lasers say" {
+  set_time_limit(3m)
+  tab = open_dive()
+  var distances = List<F64>()
+  for number in 1..=9 {
+    expect text_of(tab, "h1") == "Sighting {number} of 9"
+    at_first = mantle(tab)
+    expect at_first.middle().is_near(640.0, 1.5) and 106.0 <= at_first.width() <= 114.0
+
+    reach = F64(rail_length(tab)) / 2.0
+    slide(tab, 50)
+    shift = 640.0 - mantle(tab).middle()
+    wait(5200ms)
+    fire(tab)
+
+    span = real_span(tab)
+    expect shift.is_near(animal_width * reach / span, 1.5)
+    expect (dot_x(tab, 1.0) - dot_x(tab, -1.0)).is_near(animal_width * 10.0 / span, 1.5)
+    distances.push(centimeters(text_of(tab, "g.real").replace(" away", "")))
+    expect distances.last() == 3.0 * span
+    tab.click(if number < 9 { "Next sighting" } else { "Surface" })
+    wait(200ms)
+  }
+
+  expect distances.count(it => it < 350.0) == 3 and distances.count(it => it >= 800.0) == 3
+}
+
+test "the animal stays where it is while the camera does" {
+  tab = open_dive()
+  slide(tab, 4)
+  at_first = mantle(tab).middle()
+  for _ in 0..4 {
+    wait(1s)
+    expect mantle(tab).middle().is_near(at_first, 1.0)
+  }
+}
+
+// The first animal of the tests' first dive is 91 cm across.
+test "the verdict, the rulers and the plan all compare the guess with the real size" {
+  tab = open_dive()
+  sway(tab, 10)
+  tab.type("Its size", "25")
+  fire(tab)
+  wait(2s)
+  expect text_of(tab, ".truth h2") == "Good call"
+  expect text_of(tab, ".truth p") == "It's 91 cm across. You said 80 cm, which is 12% too small."
+  expect tab.name_of(css(".pips li:first-child")) == "Good call"
+
+  expect extent_around(tab, 640.0, ruler_y - 1.0, is_green).width().is_near(animal_width, 2.0)
+  guess_bar = extent_around(tab, 640.0, guess_bar_y, is_amber)
+  expect guess_bar.width().is_near(animal_width * 80.0 / 91.0, 2.0)
+
+  // The diver's tank is 56 cm long, and its middle is 60 cm behind her mask and 17 cm above it.
+  scale = animal_width / 91.0
+  (tank_x, tank_y) = (640.0 - 0.55 * animal_width - 60.0 * scale, 298.0 - 16.0 * scale)
+  expect (tank_x - edge(tab, tank_x, tank_y, -1.0, is_diver)).is_near(28.0 * scale, 6.0)
+
+  expect text_of(tab, ".from-above text") == "From above|You: 2.4 m away|2.73 m away"
+  (guessed, real) = (tab.bounding_box(css("g.guessed path")), tab.bounding_box(css("g.real path")))
+  nose = tab.bounding_box(css(".wedge")).x
+  expect ((guessed.x - nose) / (real.x - nose)).is_near(80.0 / 91.0, 0.01)
+}
+
+test "swaying after the truth keeps the dots on the body" {
+  tab = open_dive()
+  sway(tab, 10)
+  fire(tab)
+  slide(tab, 20)
+  left_dot = 640.0 - animal_width * 25.0 / real_span(tab)
+  expect is_green(tab.color_at(stage(), left_dot, mantle_y))
+  expect mantle(tab).left < left_dot - 20.0
+}
+
+test "a double click or a second Enter gives one answer, and doesn't skip the truth" {
+  tab = open_dive()
+  sway(tab, 10)
+  tab.double_click("Fire the lasers")
+  tab.press("enter")
+  expect text_of(tab, ".truth h2") == "Measuring…"
+  wait(1s)
+  expect text_of(tab, "h1") == "Sighting 1 of 9" and tab.is_focused("Next sighting")
+  tab.double_click("Next sighting")
+  expect text_of(tab, "h1") == "Sighting 2 of 9" and text_of(tab, ".dials dd") == "0 cm|6.0 s"
+}
