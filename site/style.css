@@ -142,3 +142,39 @@ h1, h2, h3, p { margin: 0 }
 .pips [aria-current] { border-color: var(--text) }
 .pips :is(.grade-spot_on, .grade-good) { border-color: currentColor; background: currentColor }
 .pips :is(.grade-off, .grade-fooled) { border-color: currentColor; border-radius: 2px }
+
+/* The log */
+
+.brand { display: block; font: 600 1.15rem var(--font-heading); white-space: nowrap }
+.brand em { color: var(--coral) }
+.bar .end { margin-inline-start: auto }
+
+.log { display: grid; gap: 1.25rem; grid-template-columns: minmax(0, 1fr); max-width: 72rem; margin: 0 auto; padding: 2rem 1.25rem 3rem }
+.log hgroup { display: grid; justify-items: center; gap: 0.5rem; margin-bottom: 0.5rem; text-align: center }
+.log hgroup p { max-width: 40rem; margin: 0; color: var(--dim) }
+.log h1 { outline: none; font-size: clamp(1.7rem, 4.5vw, 2.8rem); line-height: 1.15 }
+.log h1 em { color: var(--truth); font-style: normal; white-space: nowrap }
+.log .eyebrow { font-size: 0.8rem; letter-spacing: 0.12em; text-transform: uppercase }
+
+.bands, .ranges { display: grid; grid-template-columns: repeat(3, minmax(0, 1fr)); gap: 1rem; margin: 0 }
+
+.band { padding: 1rem; border: 1px solid var(--seam); border-radius: 14px; background: var(--hull) }
+.band.needed { border-color: var(--truth) }
+.band header { display: flex; align-items: center; justify-content: space-between; gap: 0.5rem }
+.band h2 { font-size: 1.25rem }
+.band .badge { background: var(--truth); color: var(--abyss) }
+.band p { margin: 0.15rem 0 0.75rem; color: var(--dim) }
+.band b { color: var(--text) }
+.band svg { display: block; width: 100% }
+.band text { fill: var(--dim); font-size: 12px; text-anchor: middle }
+.band .scale text { text-anchor: end }
+.band .axis { stroke: var(--seam) }
+.band .good-zone { fill: var(--truth); opacity: 0.1 }
+.band circle { fill: var(--hull); stroke: var(--coral); stroke-width: 2 }
+.band circle.good { fill: var(--truth); stroke: var(--hull); stroke-width: 1 }
+
+.log > section h2 { font-size: 1.5rem }
+.by-distance { display: grid; grid-template-columns: 11rem 1fr; align-items: center; gap: 0.75rem; padding: 0.75rem 0 }
+.ranges div { padding-inline-start: 1rem; border-inline-start: 2px solid var(--seam) }
+.ranges dt { color: var(--dim) }
+.ranges dd { margin: 0; font-size: 1.15rem; font-weight: 600 }

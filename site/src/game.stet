@@ -1,13 +1,17 @@
 // The state of the game, and everything that changes it.
+import storage
 import ./rules/call { Call }
 import ./rules/carriage { Carriage }
 import ./rules/dive { Answer, Dive, sightings_per_dive }
+import ./rules/logbook { Logbook }
 import ./rules/look { Look }
 import ./rules/sizing { Sizing }
 import ./scene/timeline { Timeline }
 import ./scene/scene { Scene }
 
-pub type Phase = title | looking(Look) | sizing(Sizing) | measuring(Call, Timeline)
+pub type Phase = title | looking(Look) | sizing(Sizing) | measuring(Call, Timeline) | log
+
+pub live logbook = storage.slot("logbook", Logbook())
 
 pub var phase = Phase.title
 pub var dive = new_dive()
@@ -31,12 +35,15 @@ pub fn start_dive() {
   go_on()
 }
 
-pub fn go_on() {
-  sighting = @dive.next_sighting() else {
-    @phase = :title
-    return
-  }
+pub fn show_title() {
+  @is_swaying_itself = true
+  @phase = :title
+}
 
+pub fn show_log() { @phase = :log }
+
+pub fn go_on() {
+  sighting = @dive.next_sighting() else return show_log()
   @scene = Scene.around(sighting.animal, F64(@dive.answers.size) / F64(sightings_per_dive - 1))
   @phase = :looking(Look(sighting))
 }
@@ -59,10 +66,13 @@ pub fn fire_lasers() {
   :sizing(sizing) = @phase else return
   @dive.answer(Answer { guess: sizing.guess(), sway: sizing.sway })
   call = @dive.calls().last() else panic("an answer was just given")
+  if @dive.is_finished() { log_dive(@dive) }
   @free_carriage = Carriage(:long)
   @is_swaying_itself = false
   @phase = :measuring(call, Timeline {})
 }
+
+fn log_dive(finished: Dive) { @logbook.change(it => it.add(finished)) }
 
 pub fn advance(elapsed: F64) {
   @seconds += elapsed

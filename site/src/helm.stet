@@ -50,6 +50,7 @@ task release_keys {
 
 pub fn press_key(event: KeyEvent) {
   if direction_of(event.code) == 0 or event.ctrl or event.alt or event.meta { return }
+  if game.phase is :log { return }
 
   // The arrows now belong to the slider, unless they've been held since the look.
   if @is_sizing and not @held_keys.has(event.code) { return }

@@ -36,7 +36,7 @@ fn keep_painting(canvas: HTMLCanvasElement) {
 fn paint(pen: CanvasRenderingContext2D, frame: Frame) {
   camera = frame.camera_at(game.carriage.x)
   match game.phase {
-    :title => paint_showcase(pen, frame)
+    :title | :log => paint_showcase(pen, frame)
     :looking(_) => porthole.paint_scene(pen, frame, camera, game.scene, game.seconds)
     :sizing(sizing) => {
       looks = Looks(sizing.animal.looks)

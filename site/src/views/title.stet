@@ -21,6 +21,9 @@ pub view Title() {
       </ol>
       <div class="choices">
         <button class="primary" autofocus on.click={game.start_dive()}>"Dive"</button>
+        if not game.logbook.value.dives.is_empty() {
+          <button on.click={game.show_log()}>"Dive log"</button>
+        }
       </div>
     </section>
   </div>

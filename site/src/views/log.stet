@@ -1,0 +1,77 @@
+// The dive log, which says how much sway the player needs.
+import ../game
+import ../rules/animal { Range }
+import ../rules/call { Call, good_percent }
+import ../rules/findings { Band, Need }
+import ../rules/logbook { recent_dives }
+import ./band_card { BandCard }
+
+pub view DiveLog() {
+  live dives = game.logbook.value.dives
+
+  <header class="bar">
+    <button class="plain brand" on.click={game.show_title()}>
+      "How big was that " <em>"octopus"</em> "?"
+    </button>
+    <button class="primary end" on.click={game.start_dive()}>"New dive"</button>
+  </header>
+  <div class="log">
+    if @dives.is_empty() {
+      <hgroup>
+        <h1>"The log is empty"</h1>
+        <p>"Finish a dive, and it will show how much sway you need."</p>
+      </hgroup>
+    } else {
+      <Findings calls={game.logbook.value.recent_calls()} dives={min(@dives.size, recent_dives)}/>
+    }
+  </div>
+}
+
+view Findings(calls: [Call], dives: Int) {
+  live need = findings.need(calls)
+
+  <hgroup>
+    <p class="eyebrow">
+      if dives == 1 { "A first estimate, from one dive" } else { "From your last {dives} dives" }
+    </p>
+    <h1 tabindex="-1" autofocus>
+      if @need is :found(_, sway) {
+        "You judge well with about " <em>"{sway} cm"</em> " of sway"
+      } else {
+        "No sway has been enough yet"
+      }
+    </h1>
+    <p>
+      "A good call is within {good_percent}% of the real size. A sway is enough when two calls in "
+      "three are good, both at that sway and with your wider ones counted in."
+    </p>
+  </hgroup>
+  <div class="bands">
+    for band in Band.all {
+      <BandCard
+        band={band}
+        calls={calls.filter(call => band.holds(call))}
+        is_needed={@need is :found(needed, _) and needed == band}
+      />
+    }
+  </div>
+  <section class="by-distance">
+    <h2>"By distance"</h2>
+    <dl class="ranges">
+      for range in Range.all {
+        <div>
+          <dt>"{range.label} animals"</dt>
+          <dd>{need_in_brief(findings.need(calls.filter(call => call.animal.range() == range)))}</dd>
+        </div>
+      }
+    </dl>
+  </section>
+}
+
+fn need_in_brief(need: Need) -> Text {
+  match need {
+    :found(_, sway) => "About {sway} cm is enough"
+    :not_found => "Nothing is enough yet"
+    :too_few_calls => "Dive more to find out"
+  }
+}
