@@ -178,3 +178,12 @@ h1, h2, h3, p { margin: 0 }
 .ranges div { padding-inline-start: 1rem; border-inline-start: 2px solid var(--seam) }
 .ranges dt { color: var(--dim) }
 .ranges dd { margin: 0; font-size: 1.15rem; font-weight: 600 }
+
+.record { display: grid; grid-template-columns: minmax(0, 1fr); gap: 0.75rem; margin-top: 1rem }
+.record > header, .log > footer { display: flex; align-items: center; justify-content: space-between; gap: 1rem }
+.record select { width: auto }
+.portrait { overflow-x: auto; border: 1px solid var(--seam); border-radius: 14px }
+.portrait canvas { display: block; width: 100%; min-width: 66rem; height: 16.5rem }
+.record tr { --row-background: var(--abyss) }
+.record th { background: var(--abyss) }
+.log > footer { color: var(--dim) }

@@ -74,6 +74,8 @@ pub fn fire_lasers() {
 
 fn log_dive(finished: Dive) { @logbook.change(it => it.add(finished)) }
 
+pub fn erase_log() { @logbook.set(Logbook()) }
+
 pub fn advance(elapsed: F64) {
   @seconds += elapsed
   if @is_swaying_itself { @free_carriage.send_to(14.0 * (1.3 * @seconds).sin()) }

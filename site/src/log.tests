@@ -1,4 +1,5 @@
 import test_tabs { BrowserTab, css, open_blank_tab, wait }
+import ./pixels { is_octopus }
 import ./playing { text_of }
 
 with test_tabs
@@ -97,4 +98,54 @@ test "a damaged log doesn't stop the game" {
   expect not tab.is_visible("Dive log")
   tab.click("Dive")
   expect text_of(tab, "h1") == "Sighting 1 of 9"
+}
+
+test "the table lists the latest dive, sorts by size, and can show an earlier dive" {
+  tab = open_log([poor_dive(), mixed_dive()])
+  expect tab.texts(css("tbody tr")) == [
+    "1 Near, 3 m 10 cm 1 m 1.1 m 10% too big",
+    "2 Middle, 6 m 9 cm 2 m 1 m 50% too small",
+    "3 Far, 12 m 10 cm 4 m 9 m 125% too big",
+    "4 Near, 1.5 m 24 cm 50 cm 50 cm exactly right",
+    "5 Middle, 4.5 m 30 cm 1.5 m 1.8 m 20% too big",
+    "6 Far, 15 m 26 cm 5 m 3 m 40% too small",
+    "7 Near, 2.4 m 80 cm 80 cm 84 cm 5% too big",
+    "8 Middle, 7.5 m 60 cm 2.5 m 2 m 20% too small",
+    "9 Far, 9 m 75 cm 3 m 3.3 m 10% too big",
+  ]
+  tab.click("Real size")
+  expect tab.texts(css("tbody tr"))[1] == "7 Near, 2.4 m 80 cm 80 cm 84 cm 5% too big"
+  tab.type("Dive", "Dive 1: 3 of 9 good")
+  expect tab.texts(css("tbody tr"))[8] == "6 Far, 15 m 30 cm 5 m 30 cm 94% too small"
+  tab.type("Dive", "Dive 2: 6 of 9 good")
+  expect tab.texts(css("tbody tr"))[8] == "6 Far, 15 m 26 cm 5 m 3 m 40% too small"
+}
+
+test "erasing the log asks first, and lasts" {
+  tab = open_log([mixed_dive()])
+  tab.click("Erase the log")
+  tab.click("Cancel")
+  expect tab.count(css("tbody tr")) == 9
+  tab.click("Erase the log")
+  tab.click("Erase")
+  expect text_of(tab, "h1") == "The log is empty"
+  tab.reload()
+  expect tab.is_visible("Dive") and not tab.is_visible("Dive log")
+}
+
+test "a dive that's finished in another tab shows up" {
+  tab = open_log([mixed_dive()])
+  tab.store(:local, "logbook", "\{\"dives\":[{mixed_dive()},{poor_dive()}]}")
+  expect tab.texts(css("tbody tr"))[0] == "1 Near, 3 m 8 cm 1 m 1 m exactly right"
+}
+
+test "the portrait ends with the two largest animals, at one scale" {
+  tab = open_log([mixed_dive()])
+  canvas = css(".portrait canvas")
+
+  // At 0.39 pixels to the centimeter, these are the middles of their mantles.
+  for (x, y, span) in [(991.0, 71.0, 500.0), (806.0, 98.0, 400.0)] {
+    across = List.filled_by(90, i => tab.color_at(canvas, x + F64(i - 45), y)).count(is_octopus)
+    expect F64(across).is_near(0.3 * 0.39 * span, 3.0)
+  }
 }

@@ -1,10 +1,12 @@
 // The dive log, which says how much sway the player needs.
+import widgets/dialog
 import ../game
 import ../rules/animal { Range }
 import ../rules/call { Call, good_percent }
 import ../rules/findings { Band, Need }
 import ../rules/logbook { recent_dives }
 import ./band_card { BandCard }
+import ./dive_record { DiveRecord }
 
 pub view DiveLog() {
   live dives = game.logbook.value.dives
@@ -23,8 +25,24 @@ pub view DiveLog() {
       </hgroup>
     } else {
       <Findings calls={game.logbook.value.recent_calls()} dives={min(@dives.size, recent_dives)}/>
+      <DiveRecord dives={@dives} key={@dives.size}/>
+      <footer>
+        <p>"The log is kept in this browser only."</p>
+        <button class="ghost" on.click={await offer_to_erase()}>"Erase the log"</button>
+      </footer>
     }
   </div>
+  <dialog.ConfirmDialog/>
+}
+
+fn offer_to_erase() {
+  is_sure = await dialog.confirm(
+    "Erase the log?",
+    detail: "Every dive in it will be gone for good.",
+    accept: "Erase",
+    is_destructive: true,
+  )
+  if is_sure { game.erase_log() }
 }
 
 view Findings(calls: [Call], dives: Int) {
@@ -61,7 +79,9 @@ view Findings(calls: [Call], dives: Int) {
       for range in Range.all {
         <div>
           <dt>"{range.label} animals"</dt>
-          <dd>{need_in_brief(findings.need(calls.filter(call => call.animal.range() == range)))}</dd>
+          <dd>
+            {need_in_brief(findings.need(calls.filter(call => call.animal.range() == range)))}
+          </dd>
         </div>
       }
     </dl>
