@@ -80,6 +80,9 @@ h1, h2, h3, p { margin: 0 }
 .steps b::before { content: counter(step); margin-right: 0.5em; color: var(--guess) }
 
 .choices { display: flex; flex-direction: column; gap: 0.5rem }
+.choices .row { flex-wrap: nowrap }
+.choices .row:empty { display: none }
+.choices .row button { flex: 1 }
 
 /* A sighting */
 
@@ -147,7 +150,7 @@ h1, h2, h3, p { margin: 0 }
 
 .brand { display: block; font: 600 1.15rem var(--font-heading); white-space: nowrap }
 .brand em { color: var(--coral) }
-.bar .end { margin-inline-start: auto }
+.bar > button:last-child { margin-inline-start: auto }
 
 .log { display: grid; gap: 1.25rem; grid-template-columns: minmax(0, 1fr); max-width: 72rem; margin: 0 auto; padding: 2rem 1.25rem 3rem }
 .log hgroup { display: grid; justify-items: center; gap: 0.5rem; margin-bottom: 0.5rem; text-align: center }

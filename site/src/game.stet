@@ -1,6 +1,7 @@
 // The state of the game, and everything that changes it.
+import json { Json }
 import storage
-import ./rules/call { Call }
+import ./rules/call { Call, Sway }
 import ./rules/carriage { Carriage }
 import ./rules/dive { Answer, Dive, sightings_per_dive }
 import ./rules/logbook { Logbook }
@@ -11,7 +12,19 @@ import ./scene/scene { Scene }
 
 pub type Phase = title | looking(Look) | sizing(Sizing) | measuring(Call, Timeline) | log
 
+// `sway` is there once the next sighting's look has begun. Resuming then goes straight to the
+// guess, since a second look would be movement that the log never heard of.
+data Bookmark is Json { dive: Dive? = none, sway: Sway? = none }
+
 pub live logbook = storage.slot("logbook", Logbook())
+live bookmark = storage.slot("bookmark", Bookmark {}, area: :session)
+
+// The number of the sighting at which an unfinished dive can be resumed.
+pub live resumable_at = if @bookmark.value.dive is some(left) and not left.is_finished() {
+  some(left.answers.size + 1)
+} else {
+  none
+}
 
 pub var phase = Phase.title
 pub var dive = new_dive()
@@ -32,7 +45,16 @@ fn new_dive() -> Dive { Dive(Random.below(1 << 48)) }
 
 pub fn start_dive() {
   @dive = new_dive()
+  @bookmark.set(Bookmark {})
   go_on()
+}
+
+pub fn resume_dive() {
+  @dive = @bookmark.value.dive else return
+  go_on()
+  if @phase is :looking(look) and @bookmark.value.sway is some(sway) {
+    @phase = :sizing(Sizing(look.animal, sway))
+  }
 }
 
 pub fn show_title() {
@@ -66,6 +88,7 @@ pub fn fire_lasers() {
   :sizing(sizing) = @phase else return
   @dive.answer(Answer { guess: sizing.guess(), sway: sizing.sway })
   call = @dive.calls().last() else panic("an answer was just given")
+  @bookmark.set(Bookmark { dive: @dive })
   if @dive.is_finished() { log_dive(@dive) }
   @free_carriage = Carriage(:long)
   @is_swaying_itself = false
@@ -82,8 +105,15 @@ pub fn advance(elapsed: F64) {
   @free_carriage.glide(elapsed)
 
   if edit @phase is :measuring(_, timeline) { timeline.seconds += elapsed }
+  advance_look(elapsed)
+}
+
+fn advance_look(elapsed: F64) {
   if edit @phase is :looking(look) { look.advance(elapsed) }
-  if @phase is :looking(look) and look.is_over() {
-    @phase = :sizing(Sizing(look.animal, look.sway()))
+  :looking(look) = @phase else return
+  if look.has_started and @bookmark.value.sway != look.sway() {
+    @bookmark.set(Bookmark { dive: @dive, sway: look.sway() })
   }
+
+  if look.is_over() { @phase = :sizing(Sizing(look.animal, look.sway())) }
 }

@@ -1,22 +1,8 @@
 import test_tabs { BrowserTab, css, open_blank_tab, wait }
 import ./pixels { is_octopus }
-import ./playing { text_of }
+import ./playing { saved_dive, spans, text_of }
 
 with test_tabs
-
-// The same nine animals in each dive: near, middle and far on the short rail, then on the medium
-// one and on the long one.
-const spans = [100, 200, 400, 50, 150, 500, 80, 250, 300]
-
-fn saved_dive(guesses: [Int], sways: [Int]) -> Text {
-  rails = ["short", "medium", "long"]
-  sightings = List.filled_by(
-    9,
-    i => "\{\"animal\":\{\"span\":{spans[i]},\"looks\":{i}},\"rail\":\"{rails[i / 3]}\"}",
-  )
-  answers = List.filled_by(9, i => "\{\"guess\":{guesses[i]},\"sway\":{sways[i]}}")
-  "\{\"sightings\":[{sightings.join(",")}],\"answers\":[{answers.join(",")}]}"
-}
 
 // The misses are +10, −50, +125; 0, +20, −40; +5, −20, +10.
 fn mixed_dive() -> Text {

@@ -1,5 +1,5 @@
 // The steps that page tests share.
-import test_tabs { BrowserTab, css, open_tab, wait }
+import test_tabs { BrowserTab, css, open_blank_tab, open_tab, wait }
 import ./pixels { stage }
 
 pub fn open_page() -> BrowserTab {
@@ -55,3 +55,33 @@ pub fn centimeters(words: Str) -> F64 {
 }
 
 pub fn real_span(tab: BrowserTab) -> F64 { centimeters(text_of(tab, "b.real")) }
+
+// The same nine animals in each dive: near, middle and far on the short rail, then on the medium
+// one and on the long one.
+pub const spans = [100, 200, 400, 50, 150, 500, 80, 250, 300]
+
+// It has an answer for each guess.
+pub fn saved_dive(guesses: [Int], sways: [Int]) -> Text {
+  rails = ["short", "medium", "long"]
+  sightings = List.filled_by(
+    9,
+    i => "\{\"animal\":\{\"span\":{spans[i]},\"looks\":{i}},\"rail\":\"{rails[i / 3]}\"}",
+  )
+  answers = List.filled_by(guesses.size, i => "\{\"guess\":{guesses[i]},\"sway\":{sways[i]}}")
+  "\{\"sightings\":[{sightings.join(",")}],\"answers\":[{answers.join(",")}]}"
+}
+
+// Opens a dive of those animals, in which the first few have been guessed exactly.
+pub fn resume_after(answers: Int) -> BrowserTab {
+  tab = open_blank_tab()
+  tab.store(
+    :session,
+    "bookmark",
+    "\{\"dive\":{saved_dive(spans[..answers], [10, 10, 10, 30, 30, 30, 80, 80])}}",
+  )
+  tab.visit("/")
+  tab.set_frame_rate(5)
+  tab.click("Resume at sighting {answers + 1}")
+  wait(200ms)
+  tab
+}

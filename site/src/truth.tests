@@ -1,6 +1,8 @@
 import test_tabs { BrowserTab, css, wait }
 import ./pixels { Extent, edge, extent_around, is_amber, is_diver, is_green, octopus_along, stage }
-import ./playing { centimeters, fire, open_dive, rail_length, real_span, slide, sway, text_of }
+import ./playing {
+  centimeters, fire, open_dive, rail_length, real_span, resume_after, slide, sway, text_of,
+}
 
 with test_tabs
 
@@ -58,30 +60,29 @@ test "the animal stays where it is while the camera does" {
   }
 }
 
-// The first animal of the tests' first dive is 91 cm across.
 test "the verdict, the rulers and the plan all compare the guess with the real size" {
-  tab = open_dive()
+  tab = resume_after(0)
   sway(tab, 10)
   tab.type("Its size", "25")
   fire(tab)
   wait(2s)
   expect text_of(tab, ".truth h2") == "Good call"
-  expect text_of(tab, ".truth p") == "It's 91 cm across. You said 80 cm, which is 12% too small."
+  expect text_of(tab, ".truth p") == "It's 1 m across. You said 80 cm, which is 20% too small."
   expect tab.name_of(css(".pips li:first-child")) == "Good call"
 
   expect extent_around(tab, 640.0, ruler_y - 1.0, is_green).width().is_near(animal_width, 2.0)
   guess_bar = extent_around(tab, 640.0, guess_bar_y, is_amber)
-  expect guess_bar.width().is_near(animal_width * 80.0 / 91.0, 2.0)
+  expect guess_bar.width().is_near(animal_width * 80.0 / 100.0, 2.0)
 
   // The diver's tank is 56 cm long, and its middle is 60 cm behind her mask and 17 cm above it.
-  scale = animal_width / 91.0
+  scale = animal_width / 100.0
   (tank_x, tank_y) = (640.0 - 0.55 * animal_width - 60.0 * scale, 298.0 - 16.0 * scale)
   expect (tank_x - edge(tab, tank_x, tank_y, -1.0, is_diver)).is_near(28.0 * scale, 6.0)
 
-  expect text_of(tab, ".from-above text") == "From above|You: 2.4 m away|2.73 m away"
+  expect text_of(tab, ".from-above text") == "From above|You: 2.4 m away|3 m away"
   (guessed, real) = (tab.bounding_box(css("g.guessed path")), tab.bounding_box(css("g.real path")))
   nose = tab.bounding_box(css(".wedge")).x
-  expect ((guessed.x - nose) / (real.x - nose)).is_near(80.0 / 91.0, 0.01)
+  expect ((guessed.x - nose) / (real.x - nose)).is_near(80.0 / 100.0, 0.01)
 }
 
 test "swaying after the truth keeps the dots on the body" {

@@ -6,6 +6,7 @@ import ../rules/call { Call, good_percent }
 import ../rules/findings { Band, Need }
 import ../rules/logbook { recent_dives }
 import ./band_card { BandCard }
+import ./dive_button { DiveButton }
 import ./dive_record { DiveRecord }
 
 pub view DiveLog() {
@@ -15,7 +16,7 @@ pub view DiveLog() {
     <button class="plain brand" on.click={game.show_title()}>
       "How big was that " <em>"octopus"</em> "?"
     </button>
-    <button class="primary end" on.click={game.start_dive()}>"New dive"</button>
+    <DiveButton/>
   </header>
   <div class="log">
     if @dives.is_empty() {

@@ -19,6 +19,7 @@ pub view Sighting() {
     <header class="bar">
       <h1>"Sighting {@number} of {sightings_per_dive}"</h1>
       <Pips graded={if @is_graded { @number } else { @number - 1 }} current={@number - 1}/>
+      <button class="ghost" on.click={game.show_title()}>"Leave"</button>
     </header>
     <Stage label={@picture}/>
     match game.phase {

@@ -1,4 +1,5 @@
 import ../game
+import ./dive_button { DiveButton }
 import ./stage { Stage }
 
 pub view Title() {
@@ -20,10 +21,15 @@ pub view Title() {
         </li>
       </ol>
       <div class="choices">
-        <button class="primary" autofocus on.click={game.start_dive()}>"Dive"</button>
-        if not game.logbook.value.dives.is_empty() {
-          <button on.click={game.show_log()}>"Dive log"</button>
-        }
+        <DiveButton autofocus/>
+        <div class="row">
+          if game.resumable_at is not none {
+            <button on.click={game.start_dive()}>"Start over"</button>
+          }
+          if not game.logbook.value.dives.is_empty() {
+            <button on.click={game.show_log()}>"Dive log"</button>
+          }
+        </div>
       </div>
     </section>
   </div>
