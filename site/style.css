@@ -40,13 +40,12 @@ h1, h2, h3, p { margin: 0 }
 .cockpit {
   display: grid;
   grid-template: auto minmax(11rem, 1fr) auto / minmax(0, 1fr);
-  min-height: 100dvh;
+  height: 100dvh;
 }
 
 .stage {
   width: 100%;
   height: 100%;
-  contain: size;
   cursor: ew-resize;
   touch-action: none;
   user-select: none;
@@ -190,3 +189,48 @@ h1, h2, h3, p { margin: 0 }
 .record tr { --row-background: var(--abyss) }
 .record th { background: var(--abyss) }
 .log > footer { color: var(--dim) }
+
+/* Narrow windows */
+
+@media (width < 52rem) {
+  .console { grid-template-columns: minmax(0, 1fr) auto; align-content: space-between; height: 15.5rem; gap: 0.25rem 1rem }
+  .console > * { grid-column: 1 / -1 }
+  .prompt h2 { font-size: 1.35rem }
+  .console > button, .onward .primary { width: 100% }
+  .rail { max-height: 5rem }
+  .dials { justify-content: center; text-align: center }
+  .guess strong { font-size: 1.6rem; line-height: 1.2 }
+  .from-above { max-height: 5.5rem; font-size: 17px }
+  .from-above > text, .onward small { display: none }
+
+  .opening .console { grid-template-columns: minmax(0, 1fr); height: auto; gap: 0.75rem }
+  .steps { flex-direction: column; gap: 0.3rem; font-size: 0.9rem }
+  .steps li { max-width: none }
+  .steps b { display: inline; margin-right: 0.5em; font-size: 1em }
+
+  .bar { gap: 0.75rem; padding-inline: 1rem 0.5rem }
+  .bar h1, .brand { font-size: 1rem }
+  .pips { gap: 0.2rem }
+
+  .log { padding: 1.5rem 1rem }
+  .bands, .ranges, .by-distance { grid-template-columns: minmax(0, 1fr) }
+  .band svg { max-height: 16rem }
+}
+
+/* Short windows, such as a phone on its side */
+
+@media (height < 32rem) and (width >= 36rem) {
+  .cockpit > .bar { height: 2.5rem }
+  .console { grid-template-columns: minmax(0, 1.3fr) minmax(0, 1fr) auto; height: 6rem; min-height: 0; padding-block: 0.25rem }
+  .console > * { grid-column: auto }
+  .prompt h2 { font-size: 1.15rem }
+  .prompt p { font-size: 0.85rem }
+  .dials { gap: 0.5rem }
+  .from-above { max-height: 5.25rem; font-size: 17px }
+  .from-above > text, .onward small, .opening hgroup p { display: none }
+  .opening hgroup { padding-block: 0.5rem }
+  .opening .console { grid-template-columns: minmax(0, 1fr) auto; height: auto; padding-block: 0.5rem }
+  .steps { flex-direction: column; gap: 0.1rem; font-size: 0.85rem }
+  .steps li { max-width: none }
+  .steps b { display: inline; margin-right: 0.5em; font-size: 1em }
+}

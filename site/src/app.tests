@@ -1,5 +1,6 @@
-import test_tabs { BrowserTab, open_tab, wait }
+import test_tabs { BrowserTab, css, open_blank_tab, open_tab, wait }
 import ./pixels { octopus_along, stage }
+import ./playing { fire, resume_after }
 
 with test_tabs
 
@@ -37,4 +38,50 @@ test "the opening scene sways until it's dragged, and a third of the size shifts
   expect (after[0] - before[0]).is_near(305.0 * 18.0 / 60.0, 2.5)
   expect (after[1] - before[1]).is_near(305.0 * 18.0 / 180.0, 2.5)
   expect (after[2] - before[2]).is_near(305.0 * 18.0 / 540.0, 2.5)
+}
+
+test "with reduced motion, the opening scene keeps still until it's moved" {
+  tab = open_blank_tab()
+  tab.set_reduced_motion(true)
+  tab.visit("/")
+  tab.set_frame_rate(5)
+  wait(200ms)
+  at_first = three_heads(tab)
+  wait(1s)
+  expect three_heads(tab) == at_first
+  tab.key_down("left")
+  wait(200ms)
+  expect three_heads(tab)[0] > at_first[0] + 20.0
+}
+
+fn fits(tab: BrowserTab, height: Int) -> Bool {
+  console = tab.bounding_box(css(".console"))
+  console.y + console.height <= F64(height) + 1.0 and not tab.overflows_horizontally(css("html"))
+}
+
+test "every screen fits a phone, upright or on its side" {
+  set_time_limit(2m)
+  for (width, height) in [(360, 640), (800, 370)] {
+    tab = resume_after(8)
+    tab.resize(width, height)
+    wait(400ms)
+    expect fits(tab, height)
+    tab.key_down("left")
+    wait(6400ms)
+    tab.key_up("left")
+    expect fits(tab, height)
+    fire(tab)
+    expect fits(tab, height)
+    tab.click("Surface")
+    expect not tab.overflows_horizontally(css("html"))
+    tab.click(css(".brand"))
+    expect fits(tab, height)
+    tab.close()
+  }
+}
+
+test "random clicks and keys don't break the page" {
+  set_time_limit(3m)
+  tab = resume_after(8)
+  tab.run_random_steps(40)
 }

@@ -30,6 +30,9 @@ pub var phase = Phase.title
 pub var dive = new_dive()
 pub var scene = Scene { residents: [], specks: [] }
 
+// For someone who has asked for less motion, nothing drifts, ripples or sways by itself.
+var is_calm = Window.matches_media("(prefers-reduced-motion: reduce)")
+
 // How long the water has been drifting.
 pub var seconds = 0.0
 
@@ -100,7 +103,7 @@ fn log_dive(finished: Dive) { @logbook.change(it => it.add(finished)) }
 pub fn erase_log() { @logbook.set(Logbook()) }
 
 pub fn advance(elapsed: F64) {
-  @seconds += elapsed
+  if not @is_calm { @seconds += elapsed }
   if @is_swaying_itself { @free_carriage.send_to(14.0 * (1.3 * @seconds).sin()) }
   @free_carriage.glide(elapsed)
 

@@ -125,12 +125,12 @@ test "a dive that's finished in another tab shows up" {
   expect tab.texts(css("tbody tr"))[0] == "1 Near, 3 m 8 cm 1 m 1 m exactly right"
 }
 
-test "the portrait ends with the two largest animals, at one scale" {
+test "the portrait begins with the two largest animals, at one scale" {
   tab = open_log([mixed_dive()])
   canvas = css(".portrait canvas")
 
   // At 0.39 pixels to the centimeter, these are the middles of their mantles.
-  for (x, y, span) in [(991.0, 71.0, 500.0), (806.0, 98.0, 400.0)] {
+  for (x, y, span) in [(207.0, 71.0, 500.0), (392.0, 98.0, 400.0)] {
     across = List.filled_by(90, i => tab.color_at(canvas, x + F64(i - 45), y)).count(is_octopus)
     expect F64(across).is_near(0.3 * 0.39 * span, 3.0)
   }

@@ -4,6 +4,7 @@ import math { tau }
 import ../rules/call { Call }
 import ../rules/camera { Camera, Spot }
 import ../rules/lasers { Beam, dot_gap }
+import ../scene/frame { Frame }
 import ../scene/timeline { Timeline }
 import ../wording
 import ./bars
@@ -12,6 +13,7 @@ import ./easel
 
 pub fn paint_measurement(
   pen: CanvasRenderingContext2D,
+  frame: Frame,
   camera: Camera,
   call: Call,
   timeline: Timeline,
@@ -22,7 +24,7 @@ pub fn paint_measurement(
 
   (left_dot, right_dot) = (camera.project(left.dot), camera.project(right.dot))
   gap = right_dot.x - left_dot.x
-  for dot in [left_dot, right_dot] { paint_dot(pen, dot, min(0.3 * gap, 4.5)) }
+  for dot in [left_dot, right_dot] { paint_dot(pen, dot, (0.3 * gap).clamp(1.2, 4.5)) }
   easel.write(
     pen,
     "{dot_gap} cm",
@@ -31,7 +33,7 @@ pub fn paint_measurement(
     colors.truth,
     size: 13,
   )
-  paint_rulers(pen, camera, call, timeline.ruler_progress())
+  paint_rulers(pen, frame, camera, call, timeline.ruler_progress())
 }
 
 // A beam is a thin rod in the same water, so it narrows with distance.
@@ -57,10 +59,16 @@ fn paint_dot(pen: CanvasRenderingContext2D, dot: Spot, radius: F64) {
   }
 }
 
-fn paint_rulers(pen: CanvasRenderingContext2D, camera: Camera, call: Call, progress: F64) {
+fn paint_rulers(
+  pen: CanvasRenderingContext2D,
+  frame: Frame,
+  camera: Camera,
+  call: Call,
+  progress: F64,
+) {
   spot = camera.project(call.animal.position())
   width = call.animal.width_seen_by(camera)
-  y = spot.y - 0.41 * width - 10.0
+  y = max(spot.y - 0.41 * width - 10.0, 46.0 - frame.height / 2.0)
   left = spot.x - width / 2.0
 
   bars.paint_ruler(pen, left, y, width * progress, F64(dot_gap) * spot.scale, colors.truth)

@@ -42,8 +42,17 @@ pub fn paint_scene(
 pub fn paint_name_tags(pen: CanvasRenderingContext2D, camera: Camera, scene: Scene) {
   for resident in scene.residents {
     (animal, spot) = (resident.animal, camera.project(resident.position))
-    y = spot.y + 0.48 * animal.width_seen_by(camera) + 10.0
-    easel.write(pen, "{wording.length(animal.span)} across", spot.x, y, colors.text, size: 17)
-    easel.write(pen, "{wording.length(animal.distance())} away", spot.x, y + 20.0, colors.muted)
+    width = animal.width_seen_by(camera)
+    y = spot.y + 0.48 * width + 10.0
+    size = (width / 8.0).to_int_clamped(12, 17)
+    easel.write(pen, "{wording.length(animal.span)} across", spot.x, y, colors.text, size: size)
+    easel.write(
+      pen,
+      "{wording.length(animal.distance())} away",
+      spot.x,
+      y + F64(size + 3),
+      colors.muted,
+      size: min(size, 14),
+    )
   }
 }

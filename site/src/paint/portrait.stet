@@ -14,7 +14,7 @@ import ./water
 const caption_height = 60.0
 
 pub fn paint_portrait(pen: CanvasRenderingContext2D, frame: Frame, calls: [Call], seconds: F64) {
-  by_size = calls.sorted_by(call => call.animal.span)
+  by_size = calls.sorted_by(call => -call.animal.span)
   widths = [diver.length] + by_size.map(call => Int(call.animal.span))
   tallest = 0.9 * F64(widths.max() else diver.length)
   lineup =

@@ -82,7 +82,7 @@ view CallTable(calls: [Call]) {
   live rows = List.filled_by(calls.size, i => row_of(i, calls[i]))
   live table = data_table.table(@rows, row => "{row.number}", @columns)
 
-  <data_table.Table table={@table} label="This dive's calls" cards={false}>
+  <data_table.Table table={@table} label="This dive's calls">
     view cell(row, field) {
       call = calls.get(row.number - 1) else return
       match field {
@@ -91,7 +91,10 @@ view CallTable(calls: [Call]) {
         "span" => "{wording.length(row.span)}"
         "guess" => "{wording.length(row.guess)}"
         "miss" => <span class="grade-{call.grade().name}">{wording.miss(call)}</span>
-        else => "{row.number}"
+        else => {
+          <span class="narrow-only">"Sighting "</span>
+          "{row.number}"
+        }
       }
     }
   </data_table.Table>

@@ -45,7 +45,7 @@ fn paint(pen: CanvasRenderingContext2D, frame: Frame) {
     :measuring(call, timeline) => {
       diver_mask = timeline.diver_mask(call.animal)
       porthole.paint_scene(pen, frame, camera, game.scene, game.seconds, diver_mask: diver_mask)
-      measurement.paint_measurement(pen, camera, call, timeline)
+      measurement.paint_measurement(pen, frame, camera, call, timeline)
     }
   }
 }
