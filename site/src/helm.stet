@@ -11,6 +11,7 @@ const longest_frame_ms = 250.0
 var pointers = gestures.Pointers.new()
 var held_keys = Set<Text>()
 
+live is_diving = game.phase is not :title | :log
 live is_sizing = game.phase is :sizing(_)
 
 table direction_of(code: Str) -> Int {
@@ -34,8 +35,9 @@ task keep_time {
 }
 
 // The look often ends in the middle of a drag, which mustn't go on to change the guess.
+// A drag also ends when its screen does, since a canvas that's gone never reports the release.
 task drop_drag {
-  restart on @is_sizing
+  restart on @is_sizing, @is_diving
 
   @pointers = gestures.Pointers.new()
 }

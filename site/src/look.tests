@@ -1,6 +1,6 @@
 import test_tabs { css, wait }
 import ./pixels { stage }
-import ./playing { open_dive, rail_length, slide, sway, text_of }
+import ./playing { open_dive, open_page, rail_length, slide, sway, text_of }
 
 with test_tabs
 
@@ -87,4 +87,17 @@ test "Enter gives the guess" {
   sway(tab, 10)
   tab.press("enter")
   expect not tab.is_visible(css(".sizing"))
+}
+
+test "a drag that's cut off by the start of a dive doesn't go on steering" {
+  tab = open_page()
+  tab.point_at(stage(), 600.0, 100.0)
+  tab.pointer_down()
+  tab.point_at(stage(), 640.0, 100.0)
+  tab.press_in("Dive", "enter")
+  tab.point_at(css(".console"), 600.0, 50.0)
+  tab.pointer_up()
+  tab.point_at(stage(), 900.0, 100.0)
+  wait(1s)
+  expect text_of(tab, ".dials dd") == "0 cm|6.0 s"
 }
