@@ -1,6 +1,7 @@
 import test_tabs { css, wait }
 import ./pixels { stage }
-import ./playing { open_dive, open_page, rail_length, slide, sway, text_of }
+import ./playing { open_dive, open_page, rail_length, resume_after, slide, sway, text_of }
+import ./scene/snow
 
 with test_tabs
 
@@ -100,4 +101,28 @@ test "a drag that's cut off by the start of a dive doesn't go on steering" {
   tab.point_at(stage(), 900.0, 100.0)
   wait(1s)
   expect text_of(tab, ".dials dd") == "0 cm|6.0 s"
+}
+
+test "the specks shift by the same camera as the animal, each by its own distance" {
+  // With reduced motion the specks don't drift. This dive's first scene has the snow of seed 1.
+  tab = resume_after(0)
+  tab.set_reduced_motion(true)
+  tab.reload()
+  tab.set_frame_rate(5)
+  tab.click("Resume at sighting 1")
+  slide(tab, 50)
+
+  var checked = List<F64>()
+  for speck in snow.scatter(1) {
+    // The camera is at the short rail's stop, and its focal length is three animals wide.
+    (at, scale) = (speck.position(0.0), 3.0 * 0.62 * 596.0 / speck.start.z)
+    (x, y) = (640.0 + (at.x - 5.0) * scale, 298.0 + at.y * scale)
+    is_in_the_clear = 5.0 < x < 400.0 and 5.0 < y < 590.0
+    if is_in_the_clear and speck.brightness > 0.55 and speck.radius * scale > 1.4 {
+      expect tab.color_at(stage(), x, y).r > 60
+      checked.push(at.z)
+    }
+  }
+
+  expect checked.any(z => z < 100.0) and checked.any(z => z > 500.0)
 }

@@ -92,6 +92,13 @@ pub fn Dive.answer(edit self, answer: Answer) {
 }
 
 pub fn Dive.calls(self) -> List<Call> {
+  claim result.size == @answers.size
+  claim every i, call in result {
+    call.animal == @sightings[i].animal
+      and call.guess == @answers[i].guess
+      and call.sway == @answers[i].sway
+  }
+
   List.filled_by(@answers.size, i => Call {
     animal: @sightings[i].animal,
     guess: @answers[i].guess,

@@ -28,7 +28,8 @@ pub fn Look.new(sighting: Sighting) -> Look {
 pub fn Look.is_over(self) -> Bool { @seconds_left <= 0.0 }
 
 pub fn Look.push(edit self, distance: F64) {
-  claim @animal == old @animal
+  claim @animal == old @animal and @carriage.x == old @carriage.x
+  claim @leftmost == old @leftmost and @rightmost == old @rightmost
 
   if distance == 0.0 { return }
   @has_started = true
