@@ -125,8 +125,10 @@ test "a dive that's finished in another tab shows up" {
   expect tab.texts(css("tbody tr"))[0] == "1 Near, 3 m 8 cm 1 m 1 m exactly right"
 }
 
-test "the portrait begins with the two largest animals, at one scale" {
-  tab = open_log([mixed_dive()])
+test "the chosen dive's portrait begins with its two largest animals, at one scale" {
+  tab = open_log([mixed_dive(), poor_dive().replace("500", "270").replace("400", "280")])
+  tab.type("Dive", "Dive 1: 6 of 9 good")
+  wait(200ms)
   canvas = css(".portrait canvas")
 
   // At 0.39 pixels to the centimeter, these are the middles of their mantles.

@@ -1,4 +1,4 @@
-import test_tabs { css, wait }
+import test_tabs { BrowserTab, css, wait }
 import ./pixels { stage }
 import ./playing { open_dive, open_page, rail_length, resume_after, slide, sway, text_of }
 import ./scene/snow
@@ -30,6 +30,7 @@ test "the keys take the camera from stop to stop, and the gauge follows" {
   expect text_of(tab, ".sway") == "{length} cm"
   (camera, stops) = (tab.bounding_box(css(".camera rect")), tab.bounding_box(css(".stops")))
   expect (camera.x + camera.width / 2.0).is_near(stops.x + stops.width, 3.0)
+  expect tab.bounding_box(css(".covered")).width.is_near(stops.width, 3.0)
 }
 
 test "the clock stops while the tab is hidden" {
@@ -103,13 +104,20 @@ test "a drag that's cut off by the start of a dive doesn't go on steering" {
   expect text_of(tab, ".dials dd") == "0 cm|6.0 s"
 }
 
-test "the specks shift by the same camera as the animal, each by its own distance" {
-  // With reduced motion the specks don't drift. This dive's first scene has the snow of seed 1.
+// With reduced motion the specks don't drift. The snow is that of seed 1, and the animal is 3 m
+// away.
+fn open_still_water() -> BrowserTab {
   tab = resume_after(0)
   tab.set_reduced_motion(true)
   tab.reload()
   tab.set_frame_rate(5)
   tab.click("Resume at sighting 1")
+  wait(200ms)
+  tab
+}
+
+test "the specks shift by the same camera as the animal, each by its own distance" {
+  tab = open_still_water()
   slide(tab, 50)
 
   var checked = List<F64>()
@@ -125,4 +133,31 @@ test "the specks shift by the same camera as the animal, each by its own distanc
   }
 
   expect checked.any(z => z < 100.0) and checked.any(z => z > 500.0)
+}
+
+test "the animal hides the specks behind it, and not those in front" {
+  tab = open_still_water()
+  var shown = List<F64>(), hidden = List<F64>()
+  for speck in snow.scatter(1) {
+    (at, scale) = (speck.position(0.0), 3.0 * 0.62 * 596.0 / speck.start.z)
+    (x, y) = (640.0 + at.x * scale, 298.0 + at.y * scale)
+    if (x - 640.0).hypot(y - 230.0) > 48.0 or speck.radius * scale < 1.0 { continue }
+
+    // A speck makes the red skin less red.
+    color = tab.color_at(stage(), x, y)
+    if color.r - color.g < 100 { shown.push(at.z) } else { hidden.push(at.z) }
+  }
+
+  expect not shown.is_empty() and shown.all(z => z < 300.0)
+  expect not hidden.is_empty() and hidden.all(z => z > 300.0)
+}
+
+test "a key that's let go in another tab doesn't stay held" {
+  tab = resume_after(6)
+  tab.key_down("right")
+  wait(200ms)
+  tab.hide()
+  tab.show()
+  wait(2s)
+  expect text_of(tab, ".sway") == "12 cm"
 }

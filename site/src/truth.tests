@@ -1,4 +1,4 @@
-import test_tabs { BrowserTab, css, wait }
+import test_tabs { BrowserTab, TestColor, css, wait }
 import ./pixels { Extent, edge, extent_around, is_amber, is_diver, is_green, octopus_along, stage }
 import ./playing {
   centimeters, fire, open_dive, rail_length, real_span, resume_after, slide, sway, text_of,
@@ -78,6 +78,15 @@ test "the verdict, the rulers and the plan all compare the guess with the real s
   scale = animal_width / 100.0
   (tank_x, tank_y) = (640.0 - 0.55 * animal_width - 60.0 * scale, 298.0 - 16.0 * scale)
   expect (tank_x - edge(tab, tank_x, tank_y, -1.0, is_diver)).is_near(28.0 * scale, 6.0)
+
+  (mask_x, mask_y) = (640.0 - 0.55 * animal_width, 298.0 - 9.5 * scale)
+  expect tab.color_at(stage(), mask_x - 5.0 * scale, mask_y)
+    == TestColor { r: 143, g: 208, b: 240, a: 255 }
+
+  // The ruler's stripes are as long as the gap between the dots.
+  stripes =
+    List.filled_by(10, i => tab.color_at(stage(), 640.0 + (10.0 * F64(i) - 45.0) * scale, 136.0))
+  expect stripes.map(is_green) == List.filled_by(10, i => i % 2 == 0)
 
   expect text_of(tab, ".from-above text") == "From above|You: 2.4 m away|3 m away"
   (guessed, real) = (tab.bounding_box(css("g.guessed path")), tab.bounding_box(css("g.real path")))
