@@ -53,12 +53,12 @@ h1, h2, h3, p { margin: 0 }
 
 .console {
   display: grid;
-  grid-template-columns: minmax(0, 20rem) minmax(0, 28rem) minmax(13rem, 20rem);
+  grid-template-columns: minmax(12rem, 5fr) minmax(0, 7fr) minmax(12.5rem, 5fr);
   align-items: center;
   justify-content: center;
   gap: 0.75rem clamp(1rem, 3.5vw, 3rem);
   min-height: 9.5rem;
-  padding: 0.75rem clamp(1rem, 2.5vw, 2rem);
+  padding: 0.75rem max(1rem, 2.5vw, 50vw - 37rem);
   border-top: 1px solid var(--seam);
   background: linear-gradient(var(--hull), var(--abyss));
 }

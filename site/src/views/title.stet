@@ -13,7 +13,7 @@ pub view Title() {
       <ol class="steps">
         <li>
           <b>"Sway"</b>
-          "Drag the water, or hold ← and →. Small, near things shift most. Try it now."
+          "Try it: drag the water, or hold ← and →. Small, near things shift most."
         </li>
         <li><b>"Size it"</b> "After six seconds, set the animal's size against a diver."</li>
         <li>
