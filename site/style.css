@@ -124,6 +124,7 @@ h1, h2, h3, p { margin: 0 }
 
 /* The truth */
 
+.prompt b { white-space: nowrap }
 .real { color: var(--truth) }
 .guessed { color: var(--guess) }
 .grade-spot_on, .grade-good { color: var(--truth) }
