@@ -17,6 +17,16 @@ pub fn is_green(color: TestColor) -> Bool { color.g > 225 and color.r < 140 and 
 // This takes in her dark body too, since the outline of a small diver is under a pixel wide.
 pub fn is_diver(color: TestColor) -> Bool { color.b >= 68 }
 
+// Starting from a place on something, finds the last one that's still on it.
+fn last_inside(from: F64, direction: F64, is_inside: fn(F64) -> Bool) -> F64 {
+  var inside = from
+  for stride in [16.0, 4.0, 1.0] {
+    while is_inside(inside + direction * stride) { inside += direction * stride }
+  }
+
+  inside
+}
+
 // Starting from a point on something, finds where it ends to the left (-1) or to the right (1).
 pub fn edge(
   tab: BrowserTab,
@@ -25,14 +35,7 @@ pub fn edge(
   direction: F64,
   is_inside: fn(TestColor) -> Bool,
 ) -> F64 {
-  var inside = x
-  for stride in [16.0, 4.0, 1.0] {
-    while is_inside(tab.color_at(stage(), inside + direction * stride, y)) {
-      inside += direction * stride
-    }
-  }
-
-  inside
+  last_inside(x, direction, at => is_inside(tab.color_at(stage(), at, y)))
 }
 
 pub data Extent { left: F64, right: F64 }
@@ -40,11 +43,22 @@ pub data Extent { left: F64, right: F64 }
 pub fn Extent.middle(self) -> F64 { (@left + @right) / 2.0 }
 pub fn Extent.width(self) -> F64 { @right - @left }
 
-// The first octopus that a row of pixels crosses, from `from` rightward.
+// A speck in front of an octopus hides up to 12 pixels of it, so these look past one on both sides.
+// That can't make a mantle seem any larger, if the middle line is where it's widest.
+const past_a_speck = [0.0, -4.0, 4.0, -8.0, 8.0]
+
+// The first mantle that a row of pixels crosses, from `from` rightward.
 pub fn octopus_along(tab: BrowserTab, y: F64, from: F64 = 0.0) -> Extent {
   var x = from
-  while not is_octopus(tab.color_at(stage(), x, y)) { x += 40.0 }
-  extent_around(tab, x, y, is_octopus)
+  while not has_octopus_near(tab, x, y) { x += 40.0 }
+  Extent {
+    left: last_inside(x, -1.0, at => has_octopus_near(tab, at, y)),
+    right: last_inside(x, 1.0, at => has_octopus_near(tab, at, y)) + 1.0,
+  }
+}
+
+fn has_octopus_near(tab: BrowserTab, x: F64, y: F64) -> Bool {
+  past_a_speck.any(offset => is_octopus(tab.color_at(stage(), x, y + offset)))
 }
 
 // Goes along a column of pixels, two at a time, until it meets something.

@@ -1,6 +1,8 @@
 // The steps that page tests share.
+import json
 import test_tabs { BrowserTab, css, open_blank_tab, open_tab, wait }
 import ./pixels { stage }
+import ./rules/dive { Dive }
 
 pub fn open_page() -> BrowserTab {
   tab = open_tab("/")
@@ -73,15 +75,18 @@ pub fn saved_dive(guesses: [Int], sways: [Int]) -> Text {
 
 // Opens a dive of those animals, in which the first few have been guessed exactly.
 pub fn resume_after(answers: Int) -> BrowserTab {
+  resume(saved_dive(spans[..answers], [10, 10, 10, 30, 30, 30, 80, 80]), answers + 1)
+}
+
+// Opens the dive that the page would play if it drew this seed.
+pub fn open_dive_of(seed: Int) -> BrowserTab { resume(json.encode(Dive(seed)), 1) }
+
+fn resume(dive: Str, number: Int) -> BrowserTab {
   tab = open_blank_tab()
-  tab.store(
-    :session,
-    "bookmark",
-    "\{\"dive\":{saved_dive(spans[..answers], [10, 10, 10, 30, 30, 30, 80, 80])}}",
-  )
+  tab.store(:session, "bookmark", "\{\"dive\":{dive}}")
   tab.visit("/")
   tab.set_frame_rate(5)
-  tab.click("Resume at sighting {answers + 1}")
+  tab.click("Resume at sighting {number}")
   wait(200ms)
   tab
 }

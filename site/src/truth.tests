@@ -1,7 +1,8 @@
 import test_tabs { BrowserTab, TestColor, css, wait }
 import ./pixels { Extent, edge, extent_around, is_amber, is_diver, is_green, octopus_along, stage }
 import ./playing {
-  centimeters, fire, open_dive, rail_length, real_span, resume_after, slide, sway, text_of,
+  centimeters, fire, open_dive, open_dive_of, rail_length, real_span, resume_after, slide, sway,
+  text_of,
 }
 
 with test_tabs
@@ -23,9 +24,7 @@ fn dot_x(tab: BrowserTab, side: F64) -> F64 {
   (near_edge + far_edge) / 2.0
 }
 
-test "through a whole dive, what the eye sees agrees with what the lasers say" {
-  set_time_limit(3m)
-  tab = open_dive()
+fn measure_each_sighting(tab: BrowserTab) {
   var distances = List<F64>()
   for number in 1..=9 {
     expect text_of(tab, "h1") == "Sighting {number} of 9"
@@ -48,6 +47,17 @@ test "through a whole dive, what the eye sees agrees with what the lasers say" {
   }
 
   expect distances.count(it => it < 350.0) == 3 and distances.count(it => it >= 800.0) == 3
+}
+
+test "through a whole dive, what the eye sees agrees with what the lasers say" {
+  set_time_limit(3m)
+  measure_each_sighting(open_dive())
+}
+
+// At this dive's second sighting, a pale speck is just inside the mantle's right edge.
+test "the eye and the lasers still agree when a speck is in front of the mantle" {
+  set_time_limit(3m)
+  measure_each_sighting(open_dive_of(0))
 }
 
 test "the animal stays where it is while the camera does" {
