@@ -55,6 +55,25 @@ test "starting over forgets the unfinished dive" {
   expect tab.is_visible("Dive") and not tab.is_visible("Start over")
 }
 
+// The page first saves a dive when its first look begins.
+fn begin_and_leave(tab: BrowserTab) -> Dive {
+  slide(tab, 4)
+  tab.click("Leave")
+  saved = json.decode<Bookmark>(tab.stored(:session, "bookmark") else "")
+  saved.dive else panic("no dive was saved")
+}
+
+test "each dive has new animals, so their sizes can't be learned by heart" {
+  tab = open_dive()
+  first = begin_and_leave(tab)
+  tab.click("Start over")
+  second = begin_and_leave(tab)
+  reload(tab)
+  tab.click("Start over")
+  third = begin_and_leave(tab)
+  expect Set.of([first, second, third].flat_map(it => it.sightings).map(it => it.animal)).size == 27
+}
+
 test "two tabs that finish dives together both get into the log" {
   set_time_limit(2m)
   tabs = [resume_after(8), resume_after(8)]

@@ -75,6 +75,17 @@ fn random_animal(range: Range, edit rng: Rng) -> Animal {
   }
 }
 
+// The same random numbers give the same looks at every range, and so at sizes that never overlap.
+pub proof fn looks_say_nothing_of_range(rng: Rng, one: Range, other: Range) {
+  claim looks_drawn(one, rng) == looks_drawn(other, rng)
+}
+
+spec fn looks_drawn(range: Range, rng: Rng) -> [u32] {
+  var drawing = copy rng
+  sightings = on_each_rail(range, edit drawing)
+  sightings.map(it => it.animal.looks)
+}
+
 pub fn Dive.is_finished(self) -> Bool { @answers.size == sightings_per_dive }
 
 pub fn Dive.next_sighting(self) -> Sighting? {
