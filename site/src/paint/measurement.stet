@@ -18,6 +18,13 @@ pub fn paint_measurement(
   call: Call,
   timeline: Timeline,
 ) {
+  // Once the beams have landed, there are two dots, each where the camera shows a beam's end.
+  spec beams = lasers.beams_at(call.animal)
+  claim paint_dot.calls.size == if timeline.has_landed() { 2 } else { 0 }
+  claim before paint_dot(_, spot, _) {
+    camera.shows_at(if paint_dot called { beams.1.dot } else { beams.0.dot }, spot.x, spot.y)
+  }
+
   (left, right) = lasers.beams_at(call.animal)
   for beam in [left, right] { paint_beam(pen, camera, beam, timeline.beam_progress()) }
   if not timeline.has_landed() { return }

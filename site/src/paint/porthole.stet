@@ -19,6 +19,26 @@ pub fn paint_scene(
   seconds: F64,
   diver_mask: Point? = none,
 ) {
+  // An animal is painted where the camera shows it, at any time, and they all move at one pace.
+  claim before octopus.paint_octopus(_, looks, x, y, width, time) {
+    identical(time, seconds) and any resident in scene.residents {
+      camera.shows_at(resident.position, x, y)
+        and identical(width, resident.animal.width_seen_by(camera))
+        and identical(looks, resident.looks)
+    }
+  }
+
+  claim octopus.paint_octopus.calls.size == scene.residents.size
+
+  // The specks are the scene's own, and have the same camera and clock.
+  claim before water.paint_specks(_, _, seen_by, specks, time) {
+    identical(seen_by, camera) and identical(time, seconds) and every speck in specks {
+      any own in scene.specks { identical(speck, own) }
+    }
+  }
+
+  claim before water.paint_water(_, _, gloom) { identical(gloom, scene.gloom) }
+
   water.paint_water(pen, frame, scene.gloom)
   var painted = 0
   for resident in scene.residents {

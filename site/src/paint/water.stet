@@ -30,6 +30,10 @@ pub fn paint_specks(
   specks: [Speck],
   seconds: F64,
 ) {
+  claim before paint_disc(_, x, y, _, _) {
+    any speck in specks { camera.shows_at(speck.position(seconds), x, y) }
+  }
+
   pen.fill_style = "#cdeeff"
   for speck in specks {
     spot = camera.project(speck.position(seconds))

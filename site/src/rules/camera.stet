@@ -17,6 +17,11 @@ pub fn Camera.project(self, point: Point) -> Spot {
   Spot { x: (point.x - @x) * scale, y: point.y * scale, scale }
 }
 
+// The claims about painting use this to say where a thing is put.
+pub spec fn Camera.shows_at(self, point: Point, x: F64, y: F64) -> Bool {
+  identical(x, @project(point).x) and identical(y, @project(point).y)
+}
+
 // These limits are far wider than anything that the page uses.
 spec fn is_in_reach(camera: Camera, point: Point) -> Bool {
   camera.x.abs() <= 100.0

@@ -43,6 +43,8 @@ fn random_speck(edit rng: Rng) -> Speck {
 
 // A speck that sinks out of sight comes back in at the top.
 pub fn Speck.position(self, seconds: F64) -> Point {
+  claim identical(result.z, @start.z)
+
   bottom = @start.z * spread_down
   Point {
     x: @start.x + 0.4 * (0.5 * seconds + @phase).sin(),

@@ -3,6 +3,7 @@ import browser
 import ../game
 import ../helm
 import ../paint/comparison
+import ../paint/diver
 import ../paint/easel
 import ../paint/measurement
 import ../paint/porthole
@@ -34,6 +35,33 @@ fn keep_painting(canvas: HTMLCanvasElement) {
 }
 
 fn paint(pen: CanvasRenderingContext2D, frame: Frame) {
+  spec phase = old game.phase
+  spec from_carriage = frame.camera_at(old game.carriage.x)
+
+  // A sighting and its dots are all seen through one camera, and keep the game's own time.
+  claim before measurement.paint_measurement(_, _, seen_by, _, _) {
+    identical(seen_by, from_carriage)
+  }
+
+  claim before porthole.paint_scene(_, _, seen_by, scene, seconds, _) {
+    phase is :title | :log
+      or (identical(seen_by, from_carriage)
+        and identical(scene, old game.scene)
+        and identical(seconds, old game.seconds))
+  }
+
+  // The dots and the ruler wait for the answer, and there's no diver to judge a look by.
+  claim before measurement.paint_measurement { phase is :measuring(_, _) }
+  claim before diver.paint_diver { phase is :sizing(_) | :measuring(_, _) }
+
+  // While a size is being set, the picture has only the guess to go by.
+  claim before comparison.paint_comparison(_, _, looks, guess, seconds) {
+    phase is :sizing(sizing)
+      and guess == sizing.guess()
+      and identical(looks, Looks(sizing.animal.looks))
+      and identical(seconds, old game.seconds)
+  }
+
   camera = frame.camera_at(game.carriage.x)
   match game.phase {
     :title | :log => paint_showcase(pen, frame)
