@@ -57,6 +57,14 @@ pub fn octopus_along(tab: BrowserTab, y: F64, from: F64 = 0.0) -> Extent {
   }
 }
 
+// How far down a mantle's middle is. Its top rises as it breathes, in proportion to its width.
+pub fn mantle_height(tab: BrowserTab, across: Extent, y: F64) -> F64 {
+  top = last_inside(y, -1.0, at => {
+    past_a_speck.any(offset => is_octopus(tab.color_at(stage(), across.middle() + offset, at)))
+  })
+  top + across.width() / 2.0 * 0.165 / 0.145
+}
+
 fn has_octopus_near(tab: BrowserTab, x: F64, y: F64) -> Bool {
   past_a_speck.any(offset => is_octopus(tab.color_at(stage(), x, y + offset)))
 }

@@ -63,11 +63,11 @@ pub fn real_span(tab: BrowserTab) -> F64 { centimeters(text_of(tab, "b.real")) }
 pub const spans = [100, 200, 400, 50, 150, 500, 80, 250, 300]
 
 // It has an answer for each guess.
-pub fn saved_dive(guesses: [Int], sways: [Int]) -> Text {
+pub fn saved_dive(guesses: [Int], sways: [Int], sizes: [Int] = spans) -> Text {
   rails = ["short", "medium", "long"]
   sightings = List.filled_by(
     9,
-    i => "\{\"animal\":\{\"span\":{spans[i]},\"looks\":{i}},\"rail\":\"{rails[i / 3]}\"}",
+    i => "\{\"animal\":\{\"span\":{sizes[i]},\"looks\":{i}},\"rail\":\"{rails[i / 3]}\"}",
   )
   answers = List.filled_by(guesses.size, i => "\{\"guess\":{guesses[i]},\"sway\":{sways[i]}}")
   "\{\"sightings\":[{sightings.join(",")}],\"answers\":[{answers.join(",")}]}"
@@ -81,7 +81,8 @@ pub fn resume_after(answers: Int) -> BrowserTab {
 // Opens the dive that the page would play if it drew this seed.
 pub fn open_dive_of(seed: Int) -> BrowserTab { resume(json.encode(Dive(seed)), 1) }
 
-fn resume(dive: Str, number: Int) -> BrowserTab {
+// Opens a saved dive at the sighting with this number.
+pub fn resume(dive: Str, number: Int) -> BrowserTab {
   tab = open_blank_tab()
   tab.store(:session, "bookmark", "\{\"dive\":{dive}}")
   tab.visit("/")

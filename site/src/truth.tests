@@ -1,5 +1,7 @@
 import test_tabs { BrowserTab, TestColor, css, wait }
-import ./pixels { Extent, edge, extent_around, is_amber, is_diver, is_green, octopus_along, stage }
+import ./pixels {
+  Extent, edge, extent_around, is_amber, is_diver, is_green, mantle_height, octopus_along, stage,
+}
 import ./playing {
   centimeters, fire, open_dive, open_dive_of, rail_length, real_span, resume_after, slide, sway,
   text_of,
@@ -68,6 +70,25 @@ test "the animal stays where it is while the camera does" {
     wait(1s)
     expect mantle(tab).middle().is_near(at_first, 1.0)
   }
+}
+
+test "the animal keeps its height and its size through a look, wherever the camera goes" {
+  // These are the smallest and the largest animal of the dive.
+  tab = resume_after(each(3, 5))
+  tab.key_down("left")
+  for moment in 0..14 {
+    if moment == 7 {
+      tab.key_up("left")
+      tab.key_down("right")
+    }
+
+    wait(400ms)
+    across = mantle(tab)
+    expect 106.0 <= across.width() <= 114.0
+    expect mantle_height(tab, across, mantle_y).is_near(mantle_y, 1.5)
+  }
+
+  expect text_of(tab, ".dials dd") == "30 cm|0.4 s"
 }
 
 test "the verdict, the rulers and the plan all compare the guess with the real size" {

@@ -1,0 +1,87 @@
+// Plays one sighting twice, changing nothing but the animal's size, and compares what's shown.
+import test_tabs { BrowserTab, TestColor, wait }
+import ./pixels { is_octopus, stage }
+import ./playing { resume, saved_dive, slide }
+import ./scene/snow { Speck }
+
+with test_tabs
+
+// A coarse grid over the whole canvas, and a fine one over the animal.
+const places = List.filled_by(32 * 15, i => (F64(20 + 40 * (i % 32)), F64(18 + 40 * (i / 32))))
+  + List.filled_by(38 * 32, i => (F64(455 + 10 * (i % 38)), F64(155 + 10 * (i / 38))))
+
+data Snapshot { words: Text, colors: List<TestColor> }
+data Shown { waiting: Snapshot, looking: Snapshot, sizing: Snapshot }
+
+fn snapshot(tab: BrowserTab) -> Snapshot {
+  Snapshot {
+    words: "{tab.title()} | {tab.name_of(stage())} | {tab.screen()}",
+    colors: places.map(((x, y)) => tab.color_at(stage(), x, y)),
+  }
+}
+
+// The fourth sighting has the first of these two sizes, and the sixth has the other.
+fn shown_with(span: Int, other_span: Int) -> Shown {
+  sizes = [100, 200, 400, span, 150, other_span, 80, 250, 300]
+  tab = resume(saved_dive(sizes[..3], [10, 10, 10], sizes: sizes), 4)
+  wait(800ms)
+  waiting = snapshot(tab)
+
+  // The camera goes out and back, so that the clock is running but nothing has shifted.
+  slide(tab, 4)
+  slide(tab, -4)
+  wait(2s)
+  looking = snapshot(tab)
+
+  wait(2400ms)
+  sizing = snapshot(tab)
+  tab.close()
+  Shown { waiting, looking, sizing }
+}
+
+// A speck between the twins' distances is in front of one and behind the other. That's the one hint
+// that README.md owns up to, so this gives the places that differ for any other reason.
+fn unexplained(near: Snapshot, far: Snapshot, seconds: F64) -> List<(F64, F64)> {
+  between = snow.scatter(4).filter(speck => 150.0 < speck.start.z <= 1800.0)
+  var found = List<(F64, F64)>()
+  for i, (x, y) in places {
+    if near.colors[i] == far.colors[i] { continue }
+    if not between.any(speck => covers(speck, seconds, x, y)) { found.push((x, y)) }
+  }
+
+  found
+}
+
+// This allows for its halo, its soft edge, and a frame's worth of sinking.
+fn covers(speck: Speck, seconds: F64, x: F64, y: F64) -> Bool {
+  (at, scale) = (speck.position(seconds), 3.0 * 0.62 * 596.0 / speck.start.z)
+  reach = (1.9 * speck.radius + 0.2 * speck.sinking_speed) * scale + 2.0
+  (640.0 + at.x * scale - x).hypot(298.0 + at.y * scale - y) <= reach
+}
+
+test "the smallest and the largest animal look just the same, unless the camera shifts them" {
+  set_time_limit(3m)
+  (small, large) = (shown_with(50, 600), shown_with(600, 50))
+
+  expect small.waiting.words.contains("The clock starts when you do.")
+  expect small.waiting.words == large.waiting.words
+  expect unexplained(small.waiting, large.waiting, 1.0) == []
+
+  expect small.looking.words.contains("The more it shifts")
+  expect small.looking.words == large.looking.words
+  expect unexplained(small.looking, large.looking, 5.0) == []
+
+  expect small.sizing.words.contains("How big was it?")
+  expect small.sizing == large.sizing
+
+  // The grid does meet the animal, and is fine enough to see its arms move.
+  for shot in [small.waiting, small.looking, small.sizing] {
+    expect shot.colors.count(is_octopus) > 100
+  }
+
+  moved = List.filled_by(places.size, i => {
+    is_octopus(small.waiting.colors[i]) != is_octopus(small.looking.colors[i])
+  })
+
+  expect moved.count(it => it) > 40
+}
