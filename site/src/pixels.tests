@@ -62,6 +62,7 @@ pub fn mantle_height(tab: BrowserTab, across: Extent, y: F64) -> F64 {
   top = last_inside(y, -1.0, at => {
     past_a_speck.any(offset => is_octopus(tab.color_at(stage(), across.middle() + offset, at)))
   })
+
   top + across.width() / 2.0 * 0.165 / 0.145
 }
 

@@ -21,6 +21,7 @@ pub type Look {
 pub fn Look.new(sighting: Sighting) -> Look {
   claim result.animal == sighting.animal and result.carriage.rail == sighting.rail
   claim result.carriage.x == 0.0 and result.leftmost == 0.0 and result.rightmost == 0.0
+  claim not result.has_started and result.seconds_left == 6.0
 
   Look { animal: sighting.animal, carriage: Carriage(sighting.rail) }
 }
@@ -30,6 +31,8 @@ pub fn Look.is_over(self) -> Bool { @seconds_left <= 0.0 }
 pub fn Look.push(edit self, distance: F64) {
   claim @animal == old @animal and @carriage.x == old @carriage.x
   claim @leftmost == old @leftmost and @rightmost == old @rightmost
+  claim @carriage.rail == old @carriage.rail and identical(@seconds_left, old @seconds_left)
+  claim @has_started == (old @has_started or distance != 0.0)
 
   if distance == 0.0 { return }
   @has_started = true
@@ -42,6 +45,13 @@ pub fn Look.advance(edit self, seconds: F64) {
   claim @leftmost == min(old @leftmost, @carriage.x)
   claim @rightmost == max(old @rightmost, @carriage.x)
   claim if old @is_over() { @carriage.x == old @carriage.x }
+  claim @carriage.rail == old @carriage.rail and @has_started == old @has_started
+
+  // Nothing happens before the first push. From then on, the clock loses the time that passes.
+  claim if not @has_started { identical(self, old self) }
+  claim if @has_started and old @seconds_left > 0.0 and 0.0 <= seconds <= 1000.0 {
+    @seconds_left == max(old @seconds_left - seconds, 0.0)
+  }
 
   if not @has_started or @is_over() { return }
   @carriage.glide(min(seconds, @seconds_left))

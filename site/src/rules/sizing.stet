@@ -17,7 +17,14 @@ const first_notch = 49.0
 // `place` is between notches while a slow drag is on its way to the next.
 pub type Sizing { pub readonly animal: Animal, pub readonly sway: Sway, place: F64 = first_notch }
 
-pub fn Sizing.new(animal: Animal, sway: Sway) -> Sizing { Sizing { animal, sway } }
+pub fn Sizing.new(animal: Animal, sway: Sway) -> Sizing {
+  claim result.animal == animal and result.sway == sway
+
+  // Where the slider starts is no hint.
+  claim result.guess() == 170
+
+  Sizing { animal, sway }
+}
 
 pub fn Sizing.notch(self) -> Notch { @place.round().to_int_clamped(0, last_notch) }
 
@@ -25,8 +32,14 @@ pub fn Sizing.guess(self) -> Guess {
   Guess.of(sizes[@notch()]) else panic("the slider's sizes are guesses")
 }
 
-pub fn Sizing.set_notch(edit self, notch: Int) { @place = F64(notch.clamp(0, last_notch)) }
+pub fn Sizing.set_notch(edit self, notch: Int) {
+  claim @animal == old @animal and @sway == old @sway
+
+  @place = F64(notch.clamp(0, last_notch))
+}
 
 pub fn Sizing.nudge(edit self, notches: F64) {
+  claim @animal == old @animal and @sway == old @sway
+
   @place = (@place + notches).clamp(0.0, F64(last_notch))
 }
