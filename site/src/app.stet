@@ -1,8 +1,18 @@
+import widgets/dialog
 import ./game
 import ./helm
+import ./rules/dive { Dive }
+import ./scene/scene { Scene }
 import ./views/log { DiveLog }
 import ./views/sighting { Sighting }
 import ./views/title { Title }
+
+// The log is erased only once the player has said yes.
+claim before game.erase_log() { dialog.confirm returned true }
+
+// Only firing the lasers answers a sighting, and only moving on makes a new scene for one.
+claim never uses Dive.answer except [game.fire_lasers]
+claim never uses Scene.around except [game.go_on]
 
 view Page() {
   <main class="dark" on.keydown={helm.press_key(event)} on.keyup={helm.release_key(event)}>

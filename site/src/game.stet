@@ -1,6 +1,7 @@
 // The state of the game, and everything that changes it.
 import json { Json }
 import storage
+import ./rules/animal { Animal }
 import ./rules/call { Call, Sway }
 import ./rules/carriage { Carriage }
 import ./rules/dive { Answer, Dive, sightings_per_dive }
@@ -44,6 +45,19 @@ var is_swaying_itself = true
 
 pub live carriage = if @phase is :looking(look) { look.carriage } else { @free_carriage }
 
+// From the look to the lasers, the dive's animal is the one in the water, and it's in its place.
+// Page tests check this after each event.
+tested claim match @phase {
+  :looking(look) => is_in_water(look.animal) and @dive.next_sighting()?.animal == look.animal
+  :sizing(sizing) => is_in_water(sizing.animal) and @dive.next_sighting()?.animal == sizing.animal
+  :measuring(call, _) => is_in_water(call.animal) and @dive.calls().last() == call
+  :title | :log => true
+}
+
+fn is_in_water(animal: Animal) -> Bool {
+  @scene.residents.map(it => (it.animal, it.position)) == [(animal, animal.position())]
+}
+
 fn new_dive() -> Dive { Dive(Random.below(1 << 48)) }
 
 pub fn start_dive() {
@@ -68,12 +82,22 @@ pub fn show_title() {
 pub fn show_log() { @phase = :log }
 
 pub fn go_on() {
+  // The animal in the water is the one that the next answer will be marked against.
+  claim if @dive.next_sighting() is some(sighting) {
+    @phase is :looking(look)
+      and identical(look, Look(sighting))
+      and @scene.residents.size == 1
+      and @scene.residents[0].animal == sighting.animal
+  }
+
   sighting = @dive.next_sighting() else return show_log()
   @scene = Scene.around(sighting.animal, F64(@dive.answers.size) / F64(sightings_per_dive - 1))
   @phase = :looking(Look(sighting))
 }
 
 pub fn push(distance: F64) {
+  claim identical(@scene, old @scene) and @dive == old @dive
+
   if edit @phase is :looking(look) { return look.push(distance) }
   @is_swaying_itself = false
   @free_carriage.push(distance)

@@ -45,6 +45,72 @@ test "a reload during a look keeps its sway, and gives no second look" {
   expect tab.has_text(css(".sizing"), "You swayed 23 cm.")
 }
 
+fn leave_and_resume(tab: BrowserTab, number: Int) {
+  tab.click("Leave")
+  tab.click("Resume at sighting {number}")
+  wait(200ms)
+}
+
+fn reload_and_resume(tab: BrowserTab, number: Int) {
+  reload(tab)
+  tab.click("Resume at sighting {number}")
+  wait(200ms)
+}
+
+fn answer(tab: BrowserTab, notch: Int) {
+  tab.type("Its size", "{notch}")
+  fire(tab)
+}
+
+test "however a dive is interrupted, the log has each look's own sway and guess" {
+  set_time_limit(3m)
+  tab = resume_after(4)
+
+  // It's left before the look begins, and again in the middle of it.
+  leave_and_resume(tab, 5)
+  slide(tab, -12)
+  leave_and_resume(tab, 5)
+  answer(tab, 45)
+
+  // Swaying after the truth, or on the title screen, is no part of any look.
+  slide(tab, 35)
+  tab.click("Leave")
+  slide(tab, -30)
+  tab.click("Resume at sighting 6")
+  sway(tab, 6)
+  answer(tab, 75)
+  tab.click("Next sighting")
+
+  // It's left and reloaded while the size is being set.
+  sway(tab, 62)
+  leave_and_resume(tab, 7)
+  reload_and_resume(tab, 7)
+  answer(tab, 35)
+
+  // It's reloaded after the truth, and then the camera is pushed past the rail's stops.
+  reload_and_resume(tab, 8)
+  slide(tab, 60)
+  slide(tab, -100)
+  wait(4200ms)
+  answer(tab, 60)
+  tab.click("Next sighting")
+
+  // It's reloaded in the middle of a look that has covered both sides.
+  slide(tab, 9)
+  slide(tab, -31)
+  reload_and_resume(tab, 9)
+  answer(tab, 0)
+  tab.click("Surface")
+
+  expect tab.texts(css("tbody tr"))[4..] == [
+    "5 Middle, 4.5 m 12 cm 1.5 m 1.5 m exactly right",
+    "6 Far, 15 m 6 cm 5 m 4 m 20% too small",
+    "7 Near, 2.4 m 62 cm 80 cm 1 m 25% too big",
+    "8 Middle, 7.5 m 80 cm 2.5 m 2.5 m exactly right",
+    "9 Far, 9 m 31 cm 3 m 30 cm 90% too small",
+  ]
+}
+
 test "starting over forgets the unfinished dive" {
   tab = resume_after(5)
   slide(tab, 5)
