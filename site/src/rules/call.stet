@@ -30,6 +30,7 @@ pub fn Call.is_too_big(self) -> Bool { @guess > @animal.span }
 
 // This goes by the rounded miss, so that it agrees with the figure that the player reads.
 pub fn Call.is_good(self) -> Bool {
+  claim result == (200 * (@guess - @animal.span).abs() < 51 * @animal.span)  // Under 25.5%.
   claim if 4 * (@guess - @animal.span).abs() <= @animal.span { result }
   claim if result { 100 * (@guess - @animal.span).abs() < 26 * @animal.span }
 

@@ -53,7 +53,42 @@ pub fn needed_band(calls: [Call]) -> Band? {
 
 pub type Need = too_few_calls | not_found | found(band: Band, usual_sway: Int)
 
+// This says again what README.md does, apart from the code above, so that a slip there shows.
+spec fn judges_well(calls: [Call], least: Int, most: Int) -> Bool {
+  made = calls.count(call => least <= call.sway <= most)
+  good = calls.count(call => least <= call.sway <= most and call.is_good())
+  made >= 3 and 3 * good >= 2 * made
+}
+
+spec fn suffices(calls: [Call], least: Int, most: Int) -> Bool {
+  judges_well(calls, least, most) and judges_well(calls, least, 80)
+}
+
 pub fn need(calls: [Call]) -> Need {
+  claim if suffices(calls, 0, 10) {
+    result is :found(:narrow, _)
+  } else if suffices(calls, 11, 30) {
+    result is :found(:moderate, _)
+  } else if suffices(calls, 31, 80) {
+    result is :found(:wide, _)
+  } else {
+    result is :not_found | :too_few_calls
+  }
+
+  claim (result is :too_few_calls) == every band: Band {
+    calls.count(call => band.least <= call.sway <= band.most) < 3
+  }
+
+  claim if result is :found(band, sway) {
+    is_median(
+      sway,
+      calls.filter(call => band.least <= call.sway <= band.most).map(call => Int(call.sway)),
+    )
+  }
+
+  // Nobody is told to sway by an amount that's outside the band in which they did well.
+  claim if result is :found(band, sway) { band.least <= sway <= band.most }
+
   if needed_band(calls) is some(band) {
     sways = calls.filter(call => band.holds(call)).map(call => Int(call.sway))
     return :found(band, median(sways) else panic("a band that's enough has calls"))
@@ -64,10 +99,27 @@ pub fn need(calls: [Call]) -> Need {
 }
 
 // This is a median, so that one wild guess doesn't swamp the rest.
-pub fn typical_miss(calls: [Call]) -> Int? { median(calls.map(call => call.miss())) }
+pub fn typical_miss(calls: [Call]) -> Int? {
+  claim if result is some(miss) {
+    is_median(miss, calls.map(call => call.miss()))
+  } else {
+    calls.is_empty()
+  }
+
+  median(calls.map(call => call.miss()))
+}
+
+// At least half of the numbers are no larger than it, and at least half are no smaller.
+spec fn is_median(middle: Int, numbers: [Int]) -> Bool {
+  2 * numbers.count(it => it <= middle) >= numbers.size
+    and 2 * numbers.count(it => it >= middle) >= numbers.size
+}
 
 // Halfway between two numbers, it rounds up.
 fn median(numbers: [Int]) -> Int? {
+  claim (result is none) == numbers.is_empty()
+  claim if result is some(middle) { is_median(middle, numbers) }
+
   if numbers.is_empty() { return none }
   sorted = numbers.sorted()
   (sorted[(sorted.size - 1) / 2] + sorted[sorted.size / 2]).ceil_div(2)

@@ -1,5 +1,6 @@
 // The dives that the player has finished, oldest first.
 import json { Json }
+import ./animal { Range }
 import ./call { Call }
 import ./dive { Dive }
 
@@ -21,5 +22,34 @@ pub fn Logbook.add(edit self, dive: Dive) {
 }
 
 pub fn Logbook.recent_calls(self) -> List<Call> {
+  spec counted = min(@dives.size, 5)
+  claim result == @dives[@dives.size - counted..].flat_map(dive => dive.calls())
+
+  // The findings never lean on one distance more than another.
+  claim every range: Range {
+    result.count(call => call.animal.range() == range) == 3 * counted
+  }
+
+  prove every range: Range {
+    @dives[@dives.size - counted..]
+        .flat_map(dive => dive.calls())
+        .count(call => call.animal.range() == range)
+      == 3 * counted
+  } by {
+    whole_dives_are_balanced(@dives[@dives.size - counted..], range)
+  }
+
   @dives[max(@dives.size - recent_dives, 0)..].flat_map(dive => dive.calls())
+}
+
+proof fn whole_dives_are_balanced(dives: [Dive], range: Range) {
+  require every dive in dives { dive.is_finished() }
+  claim dives.flat_map(dive => dive.calls()).count(call => call.animal.range() == range)
+    == 3 * dives.size
+
+  if dives.size > 0 {
+    whole_dives_are_balanced(dives[..dives.size - 1], range)
+    spec last = dives[dives.size - 1]
+    prove last.calls().count(call => call.animal.range() == range) == 3
+  }
 }
