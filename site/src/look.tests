@@ -1,5 +1,5 @@
 import test_tabs { BrowserTab, css, wait }
-import ./pixels { stage }
+import ./pixels { octopus_along, stage }
 import ./playing { open_dive, open_page, rail_length, resume_after, slide, sway, text_of }
 import ./scene/snow
 
@@ -31,6 +31,16 @@ test "the keys take the camera from stop to stop, and the gauge follows" {
   (camera, stops) = (tab.bounding_box(css(".camera rect")), tab.bounding_box(css(".stops")))
   expect (camera.x + camera.width / 2.0).is_near(stops.x + stops.width, 3.0)
   expect tab.bounding_box(css(".covered")).width.is_near(stops.width, 3.0)
+}
+
+test "each of the four keys slides the camera its own way" {
+  (key, direction) = each(("left", -1.0), ("a", -1.0), ("right", 1.0), ("d", 1.0))
+  tab = resume_after(0)
+  tab.key_down(key)
+  wait(1s)
+
+  // The short rail's stop is 5 cm away, and the animal is 1 m across and 369.5 pixels wide.
+  expect octopus_along(tab, 224.0).middle().is_near(640.0 - direction * 369.5 * 0.05, 1.5)
 }
 
 test "the clock stops while the tab is hidden" {

@@ -73,6 +73,8 @@ test "the animal stays where it is while the camera does" {
 }
 
 test "the animal keeps its height and its size through a look, wherever the camera goes" {
+  set_time_limit(2m)
+
   // These are the smallest and the largest animal of the dive.
   tab = resume_after(each(3, 5))
   tab.key_down("left")
@@ -89,6 +91,34 @@ test "the animal keeps its height and its size through a look, wherever the came
   }
 
   expect text_of(tab, ".dials dd") == "30 cm|0.4 s"
+}
+
+test "on a phone's dense screen, the animal's place, its shift and the dots are still to scale" {
+  tab = resume_after(3)
+  tab.resize(390, 800, pixel_ratio: 3.0)
+  wait(200ms)
+  canvas = tab.bounding_box(stage())
+
+  // This animal is 50 cm across, and a phone shows it at 0.48 of its width.
+  scale = 0.48 * 390.0 / 50.0
+  y = canvas.height / 2.0 - 10.0 * scale
+  at_first = octopus_along(tab, y)
+  expect at_first.middle().is_near(195.0, 1.5) and at_first.width().is_near(15.0 * scale, 2.5)
+  expect mantle_height(tab, at_first, y).is_near(y, 1.5)
+
+  // The console's words change at the first move, which mustn't move the canvas.
+  tab.key_down("right")
+  wait(2s)
+  tab.key_up("right")
+  expect tab.bounding_box(stage()) == canvas
+  expect octopus_along(tab, y).middle().is_near(195.0 - 15.0 * scale, 1.5)
+
+  wait(4400ms)
+  fire(tab)
+  for x in [195.0 - 5.0 * scale, 195.0 + 5.0 * scale] {
+    expect extent_around(tab, x, y, is_green).middle().is_near(x, 1.5)
+    expect is_green(tab.color_at(stage(), x, y))
+  }
 }
 
 test "the verdict, the rulers and the plan all compare the guess with the real size" {

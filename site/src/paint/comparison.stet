@@ -23,6 +23,11 @@ pub fn paint_comparison(
   guess: Int,
   seconds: F64,
 ) {
+  claim before easel.write(_, text, _, _, color, _) {
+    text
+      == if color == colors.guess { wording.length(guess) } else { "Diver, {wording.length(200)}" }
+  }
+
   scale = scale_to_fit(frame, guess)
   width = F64(guess) * scale
   diver_height = 2.0 * diver.half_height * scale

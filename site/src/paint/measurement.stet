@@ -25,6 +25,15 @@ pub fn paint_measurement(
     camera.shows_at(if paint_dot called { beams.1.dot } else { beams.0.dot }, spot.x, spot.y)
   }
 
+  // Green figures are true ones, and the only other is the player's guess.
+  claim before easel.write(_, text, _, _, color, _) {
+    if color == colors.truth {
+      text == "10 cm" or text == wording.length(call.animal.span)
+    } else {
+      text == "You said {wording.length(call.guess)}"
+    }
+  }
+
   (left, right) = lasers.beams_at(call.animal)
   for beam in [left, right] { paint_beam(pen, camera, beam, timeline.beam_progress()) }
   if not timeline.has_landed() { return }

@@ -15,3 +15,13 @@ test "a speck keeps its distance, and wanders less than a centimeter sideways" (
     expect position.y.abs() <= position.z * spread_down + 1e-9
   }
 }
+
+test "every speck sinks, from half a centimeter to 1.6 a second" (seconds: u16) {
+  for speck in scatter(1)[..200] {
+    (before, after) = (speck.position(F64(seconds)), speck.position(F64(seconds) + 1.0))
+
+    // One that has just come back in at the top has jumped by the snow's whole height.
+    sunk = (after.y - before.y).floor_mod(2.0 * speck.start.z * spread_down)
+    expect 0.5 <= sunk <= 1.6
+  }
+}
