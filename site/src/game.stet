@@ -88,6 +88,7 @@ pub fn go_on() {
       and identical(look, Look(sighting))
       and @scene.residents.size == 1
       and @scene.residents[0].animal == sighting.animal
+      and @scene.residents[0].position == sighting.animal.position()
   }
 
   sighting = @dive.next_sighting() else return show_log()

@@ -24,6 +24,21 @@ test "the last call is logged once, with its sway and guess, even after a reload
   expect text_of(tab, "h1") == "Sighting 1 of 9"
 }
 
+test "beginning a dive, and starting it over, keep the dives that are in the log" {
+  tab = resume_after(8)
+  sway(tab, 10)
+  fire(tab)
+  tab.click("Surface")
+  logged = tab.texts(css("tbody tr"))
+  tab.click("Dive again")
+  slide(tab, 4)
+  tab.click("Leave")
+  tab.click("Start over")
+  reload(tab)
+  tab.click("Dive log")
+  expect logged.size == 9 and tab.texts(css("tbody tr")) == logged
+}
+
 test "a dive that's left can be resumed at its next animal, and isn't logged meanwhile" {
   tab = resume_after(3)
   sway(tab, 10)

@@ -51,7 +51,10 @@ fn paint(pen: CanvasRenderingContext2D, frame: Frame) {
   }
 
   // The dots and the ruler wait for the answer, and there's no diver to judge a look by.
-  claim before measurement.paint_measurement { phase is :measuring(_, _) }
+  claim before measurement.paint_measurement(_, _, _, call, _) {
+    phase is :measuring(answered, _) and call == answered
+  }
+
   claim before diver.paint_diver { phase is :sizing(_) | :measuring(_, _) }
 
   // While a size is being set, the picture has only the guess to go by.
