@@ -2,7 +2,6 @@
 import test_tabs { BrowserTab, TestColor, wait }
 import ./pixels { is_octopus, stage }
 import ./playing { resume, saved_dive, slide }
-import ./scene/snow { Speck }
 
 with test_tabs
 
@@ -39,24 +38,11 @@ fn shown_with(span: Int, other_span: Int) -> Shown {
   Shown { waiting, looking, sizing }
 }
 
-// A speck between the twins' distances is in front of one and behind the other. That's the one hint
-// that README.md owns up to, so this gives the places that differ for any other reason.
-fn unexplained(near: Snapshot, far: Snapshot, seconds: F64) -> List<(F64, F64)> {
-  between = snow.scatter(4).filter(speck => 150.0 < speck.start.z <= 1800.0)
-  var found = List<(F64, F64)>()
-  for i, (x, y) in places {
-    if near.colors[i] == far.colors[i] { continue }
-    if not between.any(speck => covers(speck, seconds, x, y)) { found.push((x, y)) }
-  }
-
-  found
-}
-
-// This allows for its halo, its soft edge, and a frame's worth of sinking.
-fn covers(speck: Speck, seconds: F64, x: F64, y: F64) -> Bool {
-  (at, scale) = (speck.position(seconds), 3.0 * 0.62 * 596.0 / speck.start.z)
-  reach = (1.9 * speck.radius + 0.2 * speck.sinking_speed) * scale + 2.0
-  (640.0 + at.x * scale - x).hypot(298.0 + at.y * scale - y) <= reach
+fn differences(one: Snapshot, other: Snapshot) -> List<(F64, F64)> {
+  List
+    .filled_by(places.size, i => i)
+    .filter(i => one.colors[i] != other.colors[i])
+    .map(i => places[i])
 }
 
 test "the smallest and the largest animal look just the same, unless the camera shifts them" {
@@ -65,11 +51,11 @@ test "the smallest and the largest animal look just the same, unless the camera 
 
   expect small.waiting.words.contains("The clock starts when you do.")
   expect small.waiting.words == large.waiting.words
-  expect unexplained(small.waiting, large.waiting, 1.0) == []
+  expect differences(small.waiting, large.waiting) == []
 
   expect small.looking.words.contains("The more it shifts")
   expect small.looking.words == large.looking.words
-  expect unexplained(small.looking, large.looking, 5.0) == []
+  expect differences(small.looking, large.looking) == []
 
   expect small.sizing.words.contains("How big was it?")
   expect small.sizing == large.sizing
