@@ -1,4 +1,5 @@
 import ../rules/animal { Range }
+import ../rules/camera { Camera }
 import ../rules/dive { Dive }
 
 fn scenes_of(dive: Dive) -> List<Scene> { dive.sightings.map(it => Scene.around(it.animal, 0.0)) }
@@ -30,4 +31,23 @@ test "an animal can have more specks in front of it than one of twice its size" 
   most = List.filled_by(30, looks => specks_in_front(100, u32(looks))).max() else 0
   fewest = List.filled_by(30, looks => specks_in_front(200, u32(looks))).min() else most
   expect most > fewest
+}
+
+// The specks that touch the animal's width before any sway, halo and all, and that it doesn't hide.
+fn specks_over(animal: Animal, seconds: F64) -> List<Speck> {
+  camera = Camera { focal_length: 1000.0 }
+  Scene.around(animal, 0.0).specks.filter(speck => {
+    spot = camera.project(speck.position(seconds))
+    speck.start.z <= animal.position().z
+      and spot.x.abs() - 1.9 * speck.radius * spot.scale <= animal.width_seen_by(camera) / 2.0
+  })
+}
+
+test "however long one waits, the same specks pass over every size" (animal: Animal, seconds: u16) {
+  over = specks_over(animal, F64(seconds))
+  expect not over.is_empty()
+  for span in [50, 600] {
+    is_same = over == specks_over(Animal { ..animal, span }, F64(seconds))
+    expect is_same
+  }
 }

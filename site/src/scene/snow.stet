@@ -1,6 +1,7 @@
 // Marine snow: specks that sink slowly at every distance. Lengths are in centimeters.
 import math { tau }
 import random { Rng }
+import ../rules/animal { Animal }
 import ../rules/camera { Point }
 
 // The snow begins well in front of the nearest animal, and ends well behind the farthest.
@@ -14,7 +15,19 @@ pub const spread_down = 0.55
 // This keeps the edge of the snow out of sight when the camera is at a stop.
 const margin = 45.0
 
-pub data Speck { start: Point, radius: F64, brightness: F64, sinking_speed: F64, phase: F64 }
+pub type Speck {
+  pub readonly start: Point,
+  pub readonly radius: F64,
+  pub readonly brightness: F64,
+  sinking_speed: F64,
+  phase: F64,
+}
+  // An animal hides the specks behind it, so counting the others mustn't tell its distance. A speck
+  // is in front of every animal, or behind them all, or starts off to the side of them.
+  claim every one: Animal, other: Animal {
+    (@start.z > one.position().z) == (@start.z > other.position().z)
+      or @start.x.abs() >= 0.18 * @start.z
+  }
 
 // Returns the specks from the farthest to the nearest. Some waters are thicker than others, so
 // that the number of specks in front of an animal is a poor guide to its distance.
