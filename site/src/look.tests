@@ -114,20 +114,19 @@ test "a drag that's cut off by the start of a dive doesn't go on steering" {
   expect text_of(tab, ".dials dd") == "0 cm|6.0 s"
 }
 
-// With reduced motion the specks don't drift. The snow is that of seed 1, and the animal is 3 m
-// away.
-fn open_still_water() -> BrowserTab {
-  tab = resume_after(0)
+// With reduced motion the specks don't drift. A sighting's number is the seed of its snow.
+fn open_still_water(number: Int) -> BrowserTab {
+  tab = resume_after(number - 1)
   tab.set_reduced_motion(true)
   tab.reload()
   tab.set_frame_rate(5)
-  tab.click("Resume at sighting 1")
+  tab.click("Resume at sighting {number}")
   wait(200ms)
   tab
 }
 
 test "the specks shift by the same camera as the animal, each by its own distance" {
-  tab = open_still_water()
+  tab = open_still_water(1)
   slide(tab, 50)
 
   var checked = List<F64>()
@@ -146,7 +145,7 @@ test "the specks shift by the same camera as the animal, each by its own distanc
 }
 
 test "the animal hides the specks behind it, and not those in front" {
-  tab = open_still_water()
+  tab = open_still_water(1)
   var shown = List<F64>(), hidden = List<F64>()
   for speck in snow.scatter(1) {
     (at, scale) = (speck.position(0.0), 3.0 * 0.62 * 596.0 / speck.start.z)
@@ -160,6 +159,26 @@ test "the animal hides the specks behind it, and not those in front" {
 
   expect not shown.is_empty() and shown.all(z => z < 300.0)
   expect not hidden.is_empty() and hidden.all(z => z > 300.0)
+}
+
+test "a slide brings specks in front of a far animal that would be behind a near one" {
+  tab = open_still_water(9)
+  slide(tab, -50)
+
+  // The camera is at the long rail's stop, and the animal is 9 m away.
+  focal_length = 3.0 * 0.62 * 596.0
+  mantle_x = 640.0 + 40.0 * focal_length / 900.0
+  var shown = List<F64>()
+  for speck in snow.scatter(9).filter(speck => speck.start.z < 900.0) {
+    (at, scale) = (speck.position(0.0), focal_length / speck.start.z)
+    (x, y) = (640.0 + (at.x + 40.0) * scale, 298.0 + at.y * scale)
+    if (x - mantle_x).hypot(y - 230.0) > 48.0 or speck.radius * scale < 1.0 { continue }
+    color = tab.color_at(stage(), x, y)
+    expect color.r - color.g < 50
+    shown.push(at.z)
+  }
+
+  expect shown.any(z => z > 150.0)
 }
 
 test "a key that's let go in another tab doesn't stay held" {

@@ -56,10 +56,10 @@ test "through a whole dive, what the eye sees agrees with what the lasers say" {
   measure_each_sighting(open_dive())
 }
 
-// At this dive's second sighting, a pale speck is just inside the mantle's right edge.
+// At this dive's first sighting, a pale speck is just inside the mantle's left edge.
 test "the eye and the lasers still agree when a speck is in front of the mantle" {
   set_time_limit(3m)
-  measure_each_sighting(open_dive_of(0))
+  measure_each_sighting(open_dive_of(574))
 }
 
 test "the animal stays where it is while the camera does" {

@@ -15,6 +15,12 @@ pub const spread_down = 0.55
 // This keeps the edge of the snow out of sight when the camera is at a stop.
 const margin = 45.0
 
+// An animal hangs somewhere along a lane, which has no specks in it. The lane's spread is the
+// animal's half width, a sixth of its distance, with room for a speck's halo and its wandering.
+const lane_start = 150.0
+const lane_end = 1800.0
+const lane_spread = 0.18
+
 pub type Speck {
   pub readonly start: Point,
   pub readonly radius: F64,
@@ -29,8 +35,7 @@ pub type Speck {
       or @start.x.abs() >= 0.18 * @start.z
   }
 
-// Returns the specks from the farthest to the nearest. Some waters are thicker than others, so
-// that the number of specks in front of an animal is a poor guide to its distance.
+// Returns the specks from the farthest to the nearest. Some waters are thicker than others.
 pub fn scatter(seed: Int) -> List<Speck> {
   var rng = random.new(seed)
   count = rng.between(2200, 4000)
@@ -39,19 +44,30 @@ pub fn scatter(seed: Int) -> List<Speck> {
 
 fn random_speck(edit rng: Rng) -> Speck {
   remoteness = rng.float().pow(0.8)
-  z = nearest * (farthest / nearest).pow(remoteness)
+  distance = nearest * (farthest / nearest).pow(remoteness)
+  start = out_of_lane(Point {
+    x: (2.0 * rng.float() - 1.0) * (distance * spread_across + margin),
+    y: (2.0 * rng.float() - 1.0) * distance * spread_down,
+    z: distance,
+  })
+
+  // In the distance, only the larger flakes catch enough light to show.
+  radius = (distance / nearest).pow(0.62) * (0.09 + 0.17 * rng.float().powi(2))
   Speck {
-    start: Point {
-      x: (2.0 * rng.float() - 1.0) * (z * spread_across + margin),
-      y: (2.0 * rng.float() - 1.0) * z * spread_down,
-      z,
-    },
-    // In the distance, only the larger flakes catch enough light to show.
-    radius: (z / nearest).pow(0.62) * (0.09 + 0.17 * rng.float().powi(2)),
+    start,
+    radius: radius * start.z / distance,  // One that was moved back looks no smaller for it.
     brightness: (0.35 + 0.65 * rng.float()) * (1.0 - 0.5 * remoteness),
     sinking_speed: 0.5 + 1.1 * rng.float(),
     phase: tau * rng.float(),
   }
+}
+
+// Moves a point that's in the lane back along the line of sight, so that no gap shows in the snow.
+fn out_of_lane(point: Point) -> Point {
+  is_in_lane = lane_start < point.z <= lane_end and not (point.x.abs() >= lane_spread * point.z)
+  if not is_in_lane { return point }
+  z = point.z + lane_end
+  Point { x: point.x * z / point.z, y: point.y * z / point.z, z }
 }
 
 // A speck that sinks out of sight comes back in at the top.
