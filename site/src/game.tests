@@ -1,6 +1,6 @@
 import test_tabs { BrowserTab, css, open_tab, wait }
 import ./playing {
-  fire, open_dive, real_span, resume_after, saved_dive, slide, spans, sway, text_of,
+  fire, open_dive, real_span, resume, resume_after, saved_dive, slide, spans, sway, text_of,
 }
 
 with test_tabs
@@ -157,13 +157,28 @@ test "each dive has new animals, so their sizes can't be learned by heart" {
 
 test "two tabs that finish dives together both get into the log" {
   set_time_limit(2m)
-  tabs = [resume_after(8), resume_after(8)]
+  other_dive = saved_dive(spans[..8], List.filled(8, 10), sizes: spans.reversed())
+  tabs = [resume_after(8), resume(other_dive, 9)]
   for tab in tabs { sway(tab, 10) }
   for tab in tabs { tab.click("Fire the lasers") }
   wait(1s)
   for tab in tabs {
     tab.click("Surface")
     expect tab.count(css(".record > header option")) == 2
+  }
+}
+
+// A browser's "Duplicate tab" copies the unfinished dive, with its answers so far.
+test "a dive that's finished in a tab and in its duplicate is logged once, as it first ended" {
+  set_time_limit(2m)
+  for notch in [35, 65] {
+    tab = resume_after(8)
+    sway(tab, 10)
+    answer(tab, notch)
+    tab.click("Surface")
+    expect tab.texts(css(".record > header option")) == ["Dive 1: 8 of 9 good"]
+    expect tab.texts(css("tbody tr"))[8] == "9 Far, 9 m 10 cm 3 m 1 m 67% too small"
+    tab.close()
   }
 }
 
