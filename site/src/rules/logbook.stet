@@ -16,7 +16,13 @@ pub Logbook is Json
 pub fn Logbook.new() -> Logbook { Logbook {} }
 
 pub fn Logbook.add(edit self, dive: Dive) {
-  claim @dives == if dive.is_finished() { old @dives + [dive] } else { old @dives }
+  spec is_new = every logged in old @dives { logged.sightings != dive.sightings }
+  claim @dives == if dive.is_finished() and is_new { old @dives + [dive] } else { old @dives }
+
+  // No dive's calls come to count twice. This isn't the type's claim, since a log that was saved
+  // with a repeat in it still has to be read.
+  claim @dives.count(it => it.sightings == dive.sightings)
+    <= max(old @dives.count(it => it.sightings == dive.sightings), 1)
 
   if dive.is_finished() { @dives.push(dive) }
 }
