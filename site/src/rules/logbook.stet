@@ -15,6 +15,7 @@ pub Logbook is Json
 
 pub fn Logbook.new() -> Logbook { Logbook {} }
 
+// A duplicated tab can finish a dive that's already here, with the answers known. The first stands.
 pub fn Logbook.add(edit self, dive: Dive) {
   spec is_new = every logged in old @dives { logged.sightings != dive.sightings }
   claim @dives == if dive.is_finished() and is_new { old @dives + [dive] } else { old @dives }
@@ -24,7 +25,8 @@ pub fn Logbook.add(edit self, dive: Dive) {
   claim @dives.count(it => it.sightings == dive.sightings)
     <= max(old @dives.count(it => it.sightings == dive.sightings), 1)
 
-  if dive.is_finished() { @dives.push(dive) }
+  is_logged = @dives.any(it => it.sightings == dive.sightings)
+  if dive.is_finished() and not is_logged { @dives.push(dive) }
 }
 
 pub fn Logbook.recent_calls(self) -> List<Call> {
