@@ -1,7 +1,7 @@
 // A sighting has to fit its window, since nobody can scroll while they sway.
-import test_tabs { wait }
+import test_tabs { BoundingBox, BrowserTab, css, wait }
 import ./pixels { stage }
-import ./playing { resume_after }
+import ./playing { fire, resume_after }
 
 with test_tabs
 
@@ -13,4 +13,48 @@ test "on a small phone on its side, a look opens with the animal in view" {
   wait(200ms)
   canvas = tab.bounding_box(stage())
   expect canvas.y >= 0.0 and canvas.y + canvas.height <= 320.0
+}
+
+// These are the smallest that are catered for, and both sides of each change of layout.
+const widths = [320, 360, 575, 576, 831, 832, 1280]
+const heights = [256, 320, 400, 511, 512, 800]
+
+fn is_inside(part: BoundingBox, whole: BoundingBox) -> Bool {
+  whole.x - 1.0 <= part.x
+    and part.x + part.width <= whole.x + whole.width + 1.0
+    and whole.y - 1.0 <= part.y
+    and part.y + part.height <= whole.y + whole.height + 1.0
+}
+
+// The windows that can't show the water and the whole console together, or that crowd the console.
+fn misfits(tab: BrowserTab) -> List<(Int, Int)> {
+  var found = List<(Int, Int)>()
+  for width in widths {
+    for height in heights {
+      tab.resize(width, height)
+      (canvas, console) = (tab.bounding_box(stage()), tab.bounding_box(css(".console")))
+      parts = tab.bounding_boxes(css(".console > :not(.fuse)"))
+      fits = canvas.height >= 128.0
+        and canvas.height + console.height <= F64(height)
+        and parts.all(
+          part => is_inside(part, console) and parts.count(it => it.overlaps(part)) == 1
+        )
+        and not tab.overflows_horizontally(css("html"))
+      if not fits { found.push((width, height)) }
+    }
+  }
+
+  found
+}
+
+test "at each step of a sighting, every window shows the water and the console together" {
+  set_time_limit(3m)
+  tab = resume_after(5)
+  expect misfits(tab) == []
+  tab.key_down("left")
+  wait(6400ms)
+  tab.key_up("left")
+  expect misfits(tab) == []
+  fire(tab)
+  expect misfits(tab) == []
 }
