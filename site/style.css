@@ -218,9 +218,15 @@ h1, h2, h3, p { margin: 0 }
   .band svg { max-height: 16rem }
 }
 
+@media (width < 22.5rem) {
+  .bar { gap: 0.5rem; padding-inline: 0.75rem 0.25rem }
+  .pips li { width: 0.55rem; height: 0.55rem }
+}
+
 /* Short windows, such as a phone on its side */
 
-@media (height < 32rem) and (width >= 36rem) {
+@media (height < 32rem) {
+  .cockpit:not(.opening) { grid-template-rows: auto minmax(8rem, 1fr) auto }
   .cockpit > .bar { height: 2.5rem }
   .console { grid-template-columns: minmax(0, 1.3fr) minmax(0, 1fr) auto; height: 6rem; min-height: 0; padding-block: 0.25rem }
   .console > * { grid-column: auto }
@@ -234,4 +240,16 @@ h1, h2, h3, p { margin: 0 }
   .steps { flex-direction: column; gap: 0.1rem; font-size: 0.85rem }
   .steps li { max-width: none }
   .steps b { display: inline; margin-right: 0.5em; font-size: 1em }
+}
+
+/* With no room either way, the console has two rows, and leaves out its drawings. */
+
+@media (height < 32rem) and (width < 36rem) {
+  .console { grid-template-columns: minmax(0, 1fr) auto; height: 8rem; row-gap: 0 }
+  .prompt, .dials, .onward { grid-column: 1 / -1 }
+  .prompt p { margin-top: 0; line-height: 1.3 }
+  .rail, .from-above { display: none }
+  .dials dd, .guess strong { font-size: 1.3rem }
+  .console .primary { min-width: 0; min-height: 2.75rem }
+  .opening .console { grid-template-columns: minmax(0, 1fr) }
 }
