@@ -1,7 +1,7 @@
 // A sighting has to fit its window, since nobody can scroll while they sway.
 import test_tabs { BoundingBox, BrowserTab, css, wait }
-import ./pixels { stage }
-import ./playing { fire, resume_after }
+import ./pixels { is_green, is_octopus, stage }
+import ./playing { fire, resume_after, sway }
 
 with test_tabs
 
@@ -57,4 +57,23 @@ test "at each step of a sighting, every window shows the water and the console t
   expect misfits(tab) == []
   fire(tab)
   expect misfits(tab) == []
+}
+
+// The animal is 1 m across, and the rulers have unrolled.
+fn open_truth() -> BrowserTab {
+  tab = resume_after(0)
+  sway(tab, 10)
+  fire(tab)
+  wait(1s)
+  tab
+}
+
+test "on a wide phone on its side, the two dots show, with skin between them" {
+  tab = open_truth()
+  tab.resize(960, 312)
+  wait(200ms)
+
+  // The canvas is 176 pixels high, and a centimeter of the animal covers two.
+  for x in [470.0, 490.0] { expect is_green(tab.color_at(stage(), x, 48.0)) }
+  expect is_octopus(tab.color_at(stage(), 480.0, 48.0))
 }
