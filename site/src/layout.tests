@@ -1,7 +1,9 @@
 // A sighting has to fit its window, since nobody can scroll while they sway.
 import test_tabs { BoundingBox, BrowserTab, css, wait }
-import ./pixels { is_green, is_octopus, stage }
+import ./pixels { is_amber, is_green, is_octopus, stage }
 import ./playing { fire, resume_after, sway }
+import ./rules/animal { Animal }
+import ./scene/frame { Frame }
 
 with test_tabs
 
@@ -76,4 +78,39 @@ test "on a wide phone on its side, the two dots show, with skin between them" {
   // The canvas is 176 pixels high, and a centimeter of the animal covers two.
   for x in [470.0, 490.0] { expect is_green(tab.color_at(stage(), x, 48.0)) }
   expect is_octopus(tab.color_at(stage(), 480.0, 48.0))
+}
+
+fn shows_dots_and_rulers_apart(tab: BrowserTab) -> Bool {
+  canvas = tab.bounding_box(stage())
+  camera = Frame { width: canvas.width, height: canvas.height }.camera_at(0.0)
+  width = Animal { span: 100 }.width_seen_by(camera)
+  (x, y) = (canvas.width / 2.0, canvas.height / 2.0 - 0.2 * width)
+
+  // This column is left of the mantle, and crosses the ruler and the guess's bar.
+  column = List.filled_by(
+    (canvas.height / 2.0).to_int_clamped(0, 400),
+    i => (2.0 * F64(i), tab.color_at(stage(), x - 0.45 * width, 2.0 * F64(i))),
+  )
+  bars = column.filter(((_, color)) => is_green(color) or is_amber(color))
+
+  // The dots' label reaches 26 pixels above them.
+  [-0.05, 0.05].all(side => is_green(tab.color_at(stage(), x + side * width, y)))
+    and bars.any(((_, color)) => is_green(color))
+    and bars.any(((_, color)) => is_amber(color))
+    and bars.all(((row, _)) => row < y - 26.0 or row > y + 8.0)
+}
+
+test "every window shows both dots and both rulers, with neither ruler on the dots or their label" {
+  set_time_limit(3m)
+  tab = open_truth()
+  var crowded = List<(Int, Int)>()
+  for width in widths {
+    for height in heights {
+      tab.resize(width, height)
+      wait(200ms)
+      if not shows_dots_and_rulers_apart(tab) { crowded.push((width, height)) }
+    }
+  }
+
+  expect crowded == []
 }
