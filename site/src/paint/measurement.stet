@@ -84,8 +84,12 @@ fn paint_rulers(
 ) {
   spot = camera.project(call.animal.position())
   width = call.animal.width_seen_by(camera)
-  y = max(spot.y - 0.41 * width - 10.0, 46.0 - frame.height / 2.0)
   left = spot.x - width / 2.0
+
+  // They go above the animal, unless a short canvas would press them down onto the dots' label.
+  above = max(spot.y - 0.41 * width - 10.0, 46.0 - frame.height / 2.0)
+  has_room = above <= spot.y + lasers.mantle_y * width - 33.0
+  y = if has_room { above } else { frame.height / 2.0 - 14.0 }
 
   bars.paint_ruler(pen, left, y, width * progress, F64(dot_gap) * spot.scale, colors.truth)
   pen.global_alpha = progress
