@@ -1,7 +1,7 @@
 // A drag has to end even when the canvas never hears the button come up.
-import test_tabs { BrowserTab, wait }
+import test_tabs { BrowserTab, TestColor, css, open_blank_tab, wait }
 import ./pixels { stage }
-import ./playing { resume_after, text_of }
+import ./playing { fire, resume_after, saved_dive, spans, sway, text_of }
 
 with test_tabs
 
@@ -23,4 +23,51 @@ test "after a right click, moving the mouse doesn't use up the look" {
   open_menu(tab)
   pass_over_the_water(tab)
   expect text_of(tab, ".dials dd") == "0 cm|6.0 s"
+}
+
+type Screen = opening | look | guess | truth
+
+// With reduced motion, nothing on the canvas changes unless the player changes it.
+fn open_still(screen: Screen) -> BrowserTab {
+  tab = open_blank_tab()
+  tab.set_reduced_motion(true)
+  tab.store(:local, "logbook", "\{\"dives\":[{saved_dive(spans, List.filled(9, 10))}]}")
+  tab.visit("/")
+  tab.set_frame_rate(5)
+  if screen != :opening { tab.click("Dive again") }
+  if screen is :guess | :truth { sway(tab, 10) }
+  if screen == :truth { fire(tab) }
+  wait(2s)
+  tab
+}
+
+fn shown(tab: BrowserTab) -> (Text, List<TestColor>) {
+  (tab.screen(), List.filled_by(64, i => tab.color_at(stage(), F64(20 * i), 200.0)))
+}
+
+// The keyboard takes the canvas away while the button is down, and then one comes back.
+fn leave_while_pressing(tab: BrowserTab, screen: Screen) {
+  tab.point_at(stage(), 600.0, 100.0)
+  tab.pointer_down()
+  tab.press_in(if screen == :opening { "Dive log" } else { "Leave" }, "enter")
+  tab.point_at(css("main"), 600.0, 10.0)
+  tab.pointer_up()
+  if screen == :opening { tab.click(css(".brand")) }
+  wait(2s)
+}
+
+test "on every screen, a mouse moves things only while it's pressed, however a press is cut off" {
+  set_time_limit(2m)
+  (screen, is_by_menu) = (each(Screen.opening, :look, :guess, :truth), each(false, true))
+  tab = open_still(screen)
+  if is_by_menu { open_menu(tab) } else { leave_while_pressing(tab, screen) }
+  before = shown(tab)
+  pass_over_the_water(tab)
+  is_unchanged = shown(tab) == before
+  expect is_unchanged
+
+  tab.point_at(stage(), 400.0, 100.0)
+  tab.pointer_down()
+  pass_over_the_water(tab)
+  expect shown(tab) != before
 }
