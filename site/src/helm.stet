@@ -11,7 +11,6 @@ const longest_frame_ms = 250.0
 var pointers = gestures.Pointers.new()
 var held_keys = Set<Text>()
 
-live is_diving = game.phase is not :title | :log
 live is_sizing = game.phase is :sizing(_)
 
 table direction_of(code: Str) -> Int {
@@ -35,11 +34,10 @@ task keep_time {
 }
 
 // The look often ends in the middle of a drag, which mustn't go on to change the guess.
-// A drag also ends when its screen does, since a canvas that's gone never reports the release.
-task drop_drag {
-  restart on @is_sizing, @is_diving
+task end_drag_with_look {
+  restart on @is_sizing
 
-  @pointers = gestures.Pointers.new()
+  drop_drag()
 }
 
 // A key that's let go in another window is never reported.
@@ -65,6 +63,12 @@ pub fn release_key(event: KeyEvent) { @held_keys.swap_remove(event.code) }
 pub fn press(event: PointerEvent) { @pointers.press(event) }
 pub fn lift(event: PointerEvent) { @pointers.lift(event) }
 pub fn cancel(event: PointerEvent) { @pointers.cancel(event) }
+pub fn drop_drag() { @pointers = gestures.Pointers.new() }
+
+// A mouse's release goes to the menu. A long touch opens none over a canvas, so its drag goes on.
+pub fn yield_to_menu(event: PointerEvent) {
+  if not event.touch and not event.pen { drop_drag() }
+}
 
 // A drag moves the camera just as far on every rail, so that the hand can learn the scale.
 pub fn drag(event: PointerEvent) {

@@ -23,7 +23,11 @@ pub view Stage(label: Str) {
     on.pointermove={helm.drag(event)}
     on.pointerup={helm.lift(event)}
     on.pointercancel={helm.cancel(event)}
-    on.mount={await keep_painting(element)}
+    on.contextmenu={helm.yield_to_menu(event)}
+    on.mount={
+      helm.drop_drag()  // A canvas that went away during a drag never reported the release.
+      await keep_painting(element)
+    }
   ></canvas>
 }
 
