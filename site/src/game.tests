@@ -72,6 +72,14 @@ fn reload_and_resume(tab: BrowserTab, number: Int) {
   wait(200ms)
 }
 
+test "a size that's been set is still there after a reload" {
+  tab = resume_after(6)
+  sway(tab, 20)
+  tab.type("Its size", "70")
+  reload_and_resume(tab, 7)
+  expect text_of(tab, ".guess p") == "3.5 m across"
+}
+
 fn answer(tab: BrowserTab, notch: Int) {
   tab.type("Its size", "{notch}")
   fire(tab)
