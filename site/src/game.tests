@@ -85,6 +85,34 @@ fn answer(tab: BrowserTab, notch: Int) {
   fire(tab)
 }
 
+test "however a size is set and then interrupted, it's kept for that sighting and no other" {
+  set_time_limit(2m)
+  tab = resume_after(6)
+  sway(tab, 20)
+  for way in ["slider", "key", "drag"] {
+    for is_reloaded in [false, true] {
+      earlier = text_of(tab, ".guess p")
+      match way {
+        "slider" => tab.type("Its size", if is_reloaded { "0" } else { "100" })
+        "key" => tab.press_in("Its size", "right")
+        else => slide(tab, 10)
+      }
+
+      shown = text_of(tab, ".sizing")
+      expect text_of(tab, ".guess p") != earlier
+      if is_reloaded { reload_and_resume(tab, 7) } else { leave_and_resume(tab, 7) }
+      expect text_of(tab, ".sizing") == shown
+    }
+  }
+
+  fire(tab)
+  expect text_of(tab, "b.guessed") == "74 cm"
+  tab.click("Next sighting")
+  slide(tab, 5)
+  reload_and_resume(tab, 8)
+  expect text_of(tab, ".guess p") == "1.7 m across"
+}
+
 test "however a dive is interrupted, the log has each look's own sway and guess" {
   set_time_limit(3m)
   tab = resume_after(4)
