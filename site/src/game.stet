@@ -7,15 +7,16 @@ import ./rules/carriage { Carriage }
 import ./rules/dive { Answer, Dive, sightings_per_dive }
 import ./rules/logbook { Logbook }
 import ./rules/look { Look }
-import ./rules/sizing { Sizing }
+import ./rules/sizing { Notch, Sizing }
 import ./scene/timeline { Timeline }
 import ./scene/scene { Scene }
 
 pub type Phase = title | looking(Look) | sizing(Sizing) | measuring(Call, Timeline) | log
 
 // `sway` is there once the next sighting's look has begun. Resuming then goes straight to the
-// guess, since a second look would be movement that the log never heard of.
-data Bookmark is Json { dive: Dive? = none, sway: Sway? = none }
+// guess, since a second look would be movement that the log never heard of. `notch` is that guess,
+// once it's been changed.
+data Bookmark is Json { dive: Dive? = none, sway: Sway? = none, notch: Notch? = none }
 
 pub live logbook = storage.slot("logbook", Logbook())
 live bookmark = storage.slot("bookmark", Bookmark {}, area: :session)
@@ -71,6 +72,7 @@ pub fn resume_dive() {
   go_on()
   if @phase is :looking(look) and @bookmark.value.sway is some(sway) {
     @phase = :sizing(Sizing(look.animal, sway))
+    if @bookmark.value.notch is some(notch) { set_guess(notch) }
   }
 }
 
@@ -106,10 +108,18 @@ pub fn push(distance: F64) {
 
 pub fn set_guess(notch: Int) {
   if edit @phase is :sizing(sizing) { sizing.set_notch(notch) }
+  save_guess()
 }
 
 pub fn nudge_guess(notches: F64) {
   if edit @phase is :sizing(sizing) { sizing.nudge(notches) }
+  save_guess()
+}
+
+fn save_guess() {
+  if @phase is :sizing(sizing) and @bookmark.value.notch != sizing.notch() {
+    @bookmark.set(Bookmark { dive: @dive, sway: sizing.sway, notch: sizing.notch() })
+  }
 }
 
 pub fn fire_lasers() {
