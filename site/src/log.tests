@@ -137,3 +137,13 @@ test "the chosen dive's portrait begins with its two largest animals, at one sca
     expect F64(across).is_near(0.3 * 0.39 * span, 3.0)
   }
 }
+
+// A frozen tab misses some of another's saves, and then catches up all at once.
+test "the portrait follows a log that's been erased and refilled in another tab" {
+  tab = open_log([poor_dive().replace("500", "270").replace("400", "280")])
+  tab.store(:local, "logbook", "\{\"dives\":[]}", is_heard: false)
+  tab.store(:local, "logbook", "\{\"dives\":[{mixed_dive()}]}")
+  wait(200ms)
+  expect tab.texts(css("tbody tr"))[5] == "6 Far, 15 m 26 cm 5 m 3 m 40% too small"
+  expect is_octopus(tab.color_at(css(".portrait canvas"), 207.0, 50.0))
+}
