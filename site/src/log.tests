@@ -1,4 +1,4 @@
-import test_tabs { BrowserTab, css, open_blank_tab, wait }
+import test_tabs { BrowserTab, TestColor, css, open_blank_tab, wait }
 import ./pixels { is_octopus }
 import ./playing { saved_dive, spans, text_of }
 
@@ -146,4 +146,32 @@ test "the portrait follows a log that's been erased and refilled in another tab"
   wait(200ms)
   expect tab.texts(css("tbody tr"))[5] == "6 Far, 15 m 26 cm 5 m 3 m 40% too small"
   expect is_octopus(tab.color_at(css(".portrait canvas"), 207.0, 50.0))
+}
+
+fn shown(tab: BrowserTab) -> (Text, List<TestColor>) {
+  wait(200ms)
+  row = List.filled_by(100, i => tab.color_at(css(".portrait canvas"), F64(11 * i), 160.0))
+  (tab.screen(), row)
+}
+
+fn reopen_log(tab: BrowserTab) {
+  tab.reload()
+  tab.set_frame_rate(5)
+  tab.click("Dive log")
+}
+
+test "whatever another tab saves, the log shows just what it would if it were opened afresh" {
+  set_time_limit(2m)
+  (large, small) = (mixed_dive(), poor_dive().replace("500", "270").replace("400", "280"))
+  tab = open_log([large])
+  tab.set_reduced_motion(true)
+  reopen_log(tab)
+  for dives in [small, "{small},{large}", "{large},{small}", large] {
+    earlier = shown(tab)
+    tab.store(:local, "logbook", "\{\"dives\":[{dives}]}")
+    updated = shown(tab)
+    reopen_log(tab)
+    is_as_fresh = updated == shown(tab)
+    expect is_as_fresh and updated.1 != earlier.1
+  }
 }
