@@ -24,29 +24,29 @@ pub view DiveRecord(dives: [Dive]) {
         }
       </select>
     </header>
-    <Portrait calls={@calls} key={@chosen}/>
+    <Portrait calls={@calls}/>
     <CallTable calls={@calls}/>
   </section>
 }
 
 view Portrait(calls: [Call]) {
+  fn paint(canvas: HTMLCanvasElement) {
+    (pen, frame) = easel.prepare(canvas) else return
+    portrait.paint_portrait(pen, frame, calls, game.seconds)
+  }
+
   <div class="portrait" tabindex="0" role="group" aria-label="Group portrait">
     <canvas
       role="img"
       aria-label="This dive's animals beside a diver, all to one scale"
-      on.mount={await keep_painting(element, calls)}
+      on.mount={
+        loop {
+          paint(element)
+          _ = await Window.next_frame()
+        }
+      }
     ></canvas>
   </div>
-}
-
-fn keep_painting(canvas: HTMLCanvasElement, calls: List<Call>) {
-  loop {
-    if easel.prepare(canvas) is some((pen, frame)) {
-      portrait.paint_portrait(pen, frame, calls, game.seconds)
-    }
-
-    _ = await Window.next_frame()
-  }
 }
 
 // The table sorts by these numbers, and its cells put them into words.
