@@ -1,5 +1,5 @@
 // Plays one sighting twice, changing nothing but the animal's size, and compares what's shown.
-import test_tabs { BrowserTab, TestColor, wait }
+import test_tabs { BrowserTab, TestColor, css, wait }
 import ./pixels { is_octopus, stage }
 import ./playing { resume, saved_dive, slide }
 
@@ -9,12 +9,31 @@ with test_tabs
 const places = List.filled_by(32 * 15, i => (F64(20 + 40 * (i % 32)), F64(18 + 40 * (i / 32))))
   + List.filled_by(38 * 32, i => (F64(455 + 10 * (i % 38)), F64(155 + 10 * (i / 38))))
 
-data Snapshot { words: Text, colors: List<TestColor> }
+data Snapshot { words: Text, markup: List<Text>, colors: List<TestColor> }
 data Shown { waiting: Snapshot, looking: Snapshot, sizing: Snapshot }
+
+const attributes: List<Text> = [
+  "class", "style", "title", "hidden", "aria-label", "aria-description", "aria-valuetext", "value",
+  "d", "transform", "fill", "stroke", "opacity",
+]
+
+// Those attributes of an element and of all that's inside it, whether or not they show.
+fn markup_of(tab: BrowserTab, selector: Str) -> List<Text> {
+  var found = attributes.filter_map(name => {
+    tab.attribute(css(selector), name).map(value => "{selector}: {name}={value}")
+  })
+
+  for i in 1..=tab.count(css("{selector} > *")) {
+    found += markup_of(tab, "{selector} > :nth-child({i})")
+  }
+
+  found
+}
 
 fn snapshot(tab: BrowserTab) -> Snapshot {
   Snapshot {
     words: "{tab.title()} | {tab.name_of(stage())} | {tab.screen()}",
+    markup: markup_of(tab, "main"),
     colors: places.map(((x, y)) => tab.color_at(stage(), x, y)),
   }
 }
@@ -51,10 +70,13 @@ test "the smallest and the largest animal look just the same, unless the camera 
 
   expect small.waiting.words.contains("The clock starts when you do.")
   expect small.waiting.words == large.waiting.words
+  expect small.waiting.markup == large.waiting.markup
   expect differences(small.waiting, large.waiting) == []
 
   expect small.looking.words.contains("The more it shifts")
+  expect small.looking.markup.any(it => it.contains("style=width"))
   expect small.looking.words == large.looking.words
+  expect small.looking.markup == large.looking.markup
   expect differences(small.looking, large.looking) == []
 
   expect small.sizing.words.contains("How big was it?")
