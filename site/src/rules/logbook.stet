@@ -33,7 +33,7 @@ pub fn Logbook.recent_calls(self) -> List<Call> {
   spec counted = min(@dives.size, 5)
   claim result == @dives[@dives.size - counted..].flat_map(dive => dive.calls())
 
-  // The findings never lean on one distance more than another.
+  // These are equally many at each distance, though the ones in a single band needn't be.
   claim every range: Range {
     result.count(call => call.animal.range() == range) == 3 * counted
   }
