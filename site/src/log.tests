@@ -77,6 +77,63 @@ test "old dives drop out of the findings" {
   expect tab.texts(css(".ranges dd"))[1..] == List.filled(2, "Nothing is enough yet")
 }
 
+// A dive of a 1 m, a 2 m and a 4 m animal on each rail. Each has a mark, which is "+" for a call of
+// its real size and "-" for one of 30 cm.
+fn marked(marks: Str, sways: [Int] = [10, 10, 10, 30, 30, 30, 80, 80, 80]) -> Text {
+  sizes = [100, 200, 400, 100, 200, 400, 100, 200, 400]
+  signs = marks.replace(" ", "")
+  saved_dive(
+    List.filled_by(9, i => if signs[i] == '+' { sizes[i] } else { 30 }),
+    sways,
+    sizes: sizes,
+  )
+}
+
+// The headline, and the card that has the badge.
+fn verdict(dives: [Text]) -> (Text, Text) {
+  tab = open_log(dives)
+  found = (text_of(tab, "h1"), text_of(tab, ".band:has(.badge) h2"))
+  tab.close()
+  found
+}
+
+test "a player who misses every far animal is praised only for the near and middle ones" {
+  tab = open_log(List.filled(5, marked("++- ++- ++-")))
+  expect text_of(tab, "h1") == "You judge near and middle animals well with about 10 cm of sway"
+  expect tab.count(css(".badge, .needed")) == 0
+  expect tab.texts(css(".band b")) == List.filled(3, "10 of 15 good")
+  expect tab.texts(css(".ranges dd"))
+    == ["About 10 cm is enough", "About 10 cm is enough", "Nothing is enough yet"]
+}
+
+test "the headline takes the narrowest sway that holds at every distance" {
+  (far_right, far_wrong) = (marked("++- +++ +++"), marked("++- ++- +++"))
+  expect verdict(List.filled(3, far_right) + List.filled(2, far_wrong))
+    == ("You judge well with about 80 cm of sway", "31 to 80 cm of sway")
+  for right in [4, 2] {
+    expect verdict(List.filled(right, far_right) + [far_wrong])
+      == ("You judge well with about 30 cm of sway", "11 to 30 cm of sway")
+  }
+}
+
+test "one dive is enough for a headline" {
+  expect verdict([marked("+++ +++ +++")])
+    == ("You judge well with about 10 cm of sway", "Up to 10 cm of sway")
+  expect verdict([marked("++- +++ +++")])
+    == ("You judge well with about 30 cm of sway", "11 to 30 cm of sway")
+  expect verdict([marked("--- --- ---")]) == ("No sway has been enough yet", "")
+}
+
+test "the headline names just the distances at which its sway holds, nearest first" {
+  only_near = marked("--- +-- +--", sways: [5, 5, 5, 20, 5, 5, 20, 5, 5])
+  expect verdict([only_near, only_near])
+    == ("You judge near animals well with about 20 cm of sway", "")
+  expect verdict(List.filled(3, marked("+++ +++ +++")) + List.filled(2, marked("+-- ++- ++-")))
+    == ("You judge near and middle animals well with about 30 cm of sway", "")
+  expect verdict([marked("+-+ -++ ++-")])
+    == ("You judge near and far animals well with about 10 cm of sway", "")
+}
+
 test "a damaged log doesn't stop the game" {
   tab = open_blank_tab()
   tab.store(:local, "logbook", "\{\"dives\":[{mixed_dive().replace("400", "40")}]}")
