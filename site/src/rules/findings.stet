@@ -1,4 +1,5 @@
 // What a set of calls says about how much sway the player needs.
+import ./animal { Range }
 import ./call { Call, Sway }
 
 // Calls are grouped by the sway that was really used, which may be less than the rail allowed.
@@ -96,6 +97,27 @@ pub fn need(calls: [Call]) -> Need {
 
   has_evidence = Band.all.any(band => calls.count(call => band.holds(call)) >= fewest_calls)
   if has_evidence { :not_found } else { :too_few_calls }
+}
+
+// The player is told that they judge well at these distances, which are listed nearest first.
+pub data Headline { band: Band, usual_sway: Int, ranges: List<Range> }
+
+pub fn headline(calls: [Call]) -> Headline? {
+  // Nobody is praised at a distance where that sway has no calls, or fewer than two in three good.
+  claim if result is some(told) {
+    every range in told.ranges { does_well_at(range, told.band, calls) }
+  }
+
+  :found(band, usual_sway) = need(calls) else return none
+  Headline { band, usual_sway, ranges: [:near, :middle, :far] }
+}
+
+spec fn does_well_at(range: Range, band: Band, calls: [Call]) -> Bool {
+  there = calls.filter(call => {
+    band.least <= call.sway <= band.most and range.least_span <= call.animal.span <= range.most_span
+  })
+
+  there.size >= 1 and 3 * there.count(call => call.is_good()) >= 2 * there.size
 }
 
 // This is a median, so that one wild guess doesn't swamp the rest.

@@ -47,15 +47,15 @@ fn offer_to_erase() {
 }
 
 view Findings(calls: [Call], dives: Int) {
-  live need = findings.need(calls)
+  live headline = findings.headline(calls)
 
   <hgroup>
     <p class="eyebrow">
       if dives == 1 { "A first estimate, from one dive" } else { "From your last {dives} dives" }
     </p>
     <h1 tabindex="-1" autofocus>
-      if @need is :found(_, sway) {
-        "You judge well with about " <em>"{sway} cm"</em> " of sway"
+      if @headline is some(headline) {
+        "You judge well with about " <em>"{headline.usual_sway} cm"</em> " of sway"
       } else {
         "No sway has been enough yet"
       }
@@ -70,7 +70,7 @@ view Findings(calls: [Call], dives: Int) {
       <BandCard
         band={band}
         calls={calls.filter(call => band.holds(call))}
-        is_needed={@need is :found(needed, _) and needed == band}
+        is_needed={@headline?.band == band}
       />
     }
   </div>
