@@ -27,8 +27,8 @@ fn open_log(dives: [Text]) -> BrowserTab {
 test "the log names the sway that was enough, and tallies each band" {
   tab = open_log([mixed_dive()])
   expect text_of(tab, ".eyebrow").lower_ascii() == "a first estimate, from one dive"
-  expect text_of(tab, "h1") == "You judge well with about 26 cm of sway"
-  expect text_of(tab, ".needed h2") == "11 to 30 cm of sway"
+  expect text_of(tab, "h1") == "You judge well with about 75 cm of sway"
+  expect text_of(tab, ".needed h2") == "31 to 80 cm of sway"
   expect tab.texts(css(".band p")) == [
     "1 of 3 good, typically 50% off",
     "2 of 3 good, typically 20% off",

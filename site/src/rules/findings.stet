@@ -26,7 +26,8 @@ pub fn tally(calls: [Call], least: Sway = 0, most: Sway = 80) -> Tally {
 }
 
 // To judge well is to get two calls in three good.
-fn Tally.is_reliable(self) -> Bool { @total >= fewest_calls and 3 * @good >= 2 * @total }
+fn Tally.is_mostly_good(self) -> Bool { 3 * @good >= 2 * @total }
+fn Tally.is_reliable(self) -> Bool { @total >= fewest_calls and @is_mostly_good() }
 
 // More sway can only show more. So if wider sways drag the record down, a band's success was luck.
 fn is_enough(band: Band, calls: [Call]) -> Bool {
@@ -90,34 +91,102 @@ pub fn need(calls: [Call]) -> Need {
   // Nobody is told to sway by an amount that's outside the band in which they did well.
   claim if result is :found(band, sway) { band.least <= sway <= band.most }
 
-  if needed_band(calls) is some(band) {
-    sways = calls.filter(call => band.holds(call)).map(call => Int(call.sway))
-    return :found(band, median(sways) else panic("a band that's enough has calls"))
-  }
-
+  if needed_band(calls) is some(band) { return :found(band, usual_sway(band, calls)) }
   has_evidence = Band.all.any(band => calls.count(call => band.holds(call)) >= fewest_calls)
   if has_evidence { :not_found } else { :too_few_calls }
+}
+
+fn usual_sway(band: Band, calls: [Call]) -> Int {
+  sways = calls.filter(call => band.holds(call)).map(call => Int(call.sway))
+  median(sways) else panic("a band that's enough has calls")
 }
 
 // The player is told that they judge well at these distances, which are listed nearest first.
 pub data Headline { band: Band, usual_sway: Int, ranges: List<Range> }
 
+pub fn Headline.holds_everywhere(self) -> Bool {
+  claim result == every range: Range { @ranges.has(range) }
+
+  Range.all.all(range => @ranges.has(range))
+}
+
+// Of the bands that are enough, this takes the one that holds at the most distances.
 pub fn headline(calls: [Call]) -> Headline? {
   // Nobody is praised at a distance where that sway has no calls, or fewer than two in three good.
   claim if result is some(told) {
     every range in told.ranges { does_well_at(range, told.band, calls) }
   }
 
-  :found(band, usual_sway) = need(calls) else return none
-  Headline { band, usual_sway, ranges: [:near, :middle, :far] }
+  // No distance that's earned is left out, and there's always one to name.
+  claim if result is some(told) {
+    told.ranges
+        == [Range.near, :middle, :far].filter(range => does_well_at(range, told.band, calls))
+      and not told.ranges.is_empty()
+  }
+
+  claim (result is none) == every band: Band { not suffices(calls, band.least, band.most) }
+  claim if result is some(told) {
+    suffices(calls, told.band.least, told.band.most) and every other: Band {
+      spec held = Range.all.count(range => does_well_at(range, other, calls))
+      if suffices(calls, other.least, other.most) {
+        held < told.ranges.size or (held == told.ranges.size and told.band.most <= other.most)
+      }
+    }
+  }
+
+  claim if result is some(Headline { band, usual_sway: sway, .. }) {
+    band.least <= sway <= band.most
+      and is_median(
+        sway,
+        calls.filter(call => band.least <= call.sway <= band.most).map(call => Int(call.sway)),
+      )
+  }
+
+  // On a tie the first wins, which is the narrowest.
+  enough = Band.all.filter(band => is_enough(band, calls))
+  band = try enough.max_by(it => ranges_held(it, calls).size)
+  proof enough_holds_somewhere(band, calls)
+  Headline { band, usual_sway: usual_sway(band, calls), ranges: ranges_held(band, calls) }
+}
+
+fn ranges_held(band: Band, calls: [Call]) -> List<Range> {
+  claim result.size == Range.all.count(range => does_well_at(range, band, calls))
+
+  Range.all.filter(range => holds_at(range, band, calls))
+}
+
+fn holds_at(range: Range, band: Band, calls: [Call]) -> Bool {
+  claim result == does_well_at(range, band, calls)
+
+  there = tally(calls.filter(it => it.animal.range() == range), least: band.least, most: band.most)
+  there.total > 0 and there.is_mostly_good()
 }
 
 spec fn does_well_at(range: Range, band: Band, calls: [Call]) -> Bool {
-  there = calls.filter(call => {
-    band.least <= call.sway <= band.most and range.least_span <= call.animal.span <= range.most_span
-  })
+  made = calls.count(call => is_made_at(range, band, call))
+  good = calls.count(call => is_made_at(range, band, call) and call.is_good())
+  made >= 1 and 3 * good >= 2 * made
+}
 
-  there.size >= 1 and 3 * there.count(call => call.is_good()) >= 2 * there.size
+spec fn is_made_at(range: Range, band: Band, call: Call) -> Bool {
+  band.least <= call.sway <= band.most and range.least_span <= call.animal.span <= range.most_span
+}
+
+// A band's calls are shared out among the distances, so they can't be mostly bad at every one.
+proof fn enough_holds_somewhere(band: Band, calls: [Call]) {
+  require judges_well(calls, band.least, band.most)
+  claim does_well_at(:near, band, calls)
+    or does_well_at(:middle, band, calls)
+    or does_well_at(:far, band, calls)
+
+  prove calls.count(call => band.least <= call.sway <= band.most)
+    == calls.count(call => is_made_at(:near, band, call))
+      + calls.count(call => is_made_at(:middle, band, call))
+      + calls.count(call => is_made_at(:far, band, call))
+  prove calls.count(call => band.least <= call.sway <= band.most and call.is_good())
+    == calls.count(call => is_made_at(:near, band, call) and call.is_good())
+      + calls.count(call => is_made_at(:middle, band, call) and call.is_good())
+      + calls.count(call => is_made_at(:far, band, call) and call.is_good())
 }
 
 // This is a median, so that one wild guess doesn't swamp the rest.

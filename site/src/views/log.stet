@@ -5,6 +5,7 @@ import ../rules/animal { Range }
 import ../rules/call { Call, good_percent }
 import ../rules/findings { Band, Need }
 import ../rules/logbook { recent_dives }
+import ../wording
 import ./band_card { BandCard }
 import ./dive_button { DiveButton }
 import ./dive_record { DiveRecord }
@@ -55,14 +56,22 @@ view Findings(calls: [Call], dives: Int) {
     </p>
     <h1 tabindex="-1" autofocus>
       if @headline is some(headline) {
-        "You judge well with about " <em>"{headline.usual_sway} cm"</em> " of sway"
+        if headline.holds_everywhere() {
+          "You judge well with about "
+        } else {
+          "You judge {wording.animals_at(headline.ranges)} well with about "
+        }
+        <em>"{headline.usual_sway} cm"</em> " of sway"
       } else {
         "No sway has been enough yet"
       }
     </h1>
     <p>
       "A good call is within {good_percent}% of the real size. A sway is enough when two calls in "
-      "three are good, both at that sway and with your wider ones counted in."
+      "three are good, both at that sway and with your wider ones counted in. It holds at a "
+      "distance when you've made calls there, and two in three are good. Of the sways that are "
+      "enough, the headline takes the one that holds at the most distances, and the narrowest on a "
+      "tie."
     </p>
   </hgroup>
   <div class="bands">
@@ -70,7 +79,9 @@ view Findings(calls: [Call], dives: Int) {
       <BandCard
         band={band}
         calls={calls.filter(call => band.holds(call))}
-        is_needed={@headline?.band == band}
+        is_needed={
+          @headline is some(headline) and headline.holds_everywhere() and headline.band == band
+        }
       />
     }
   </div>
