@@ -1,6 +1,6 @@
 import test_tabs { BrowserTab, TestColor, css, open_blank_tab, wait }
 import ./pixels { is_octopus }
-import ./playing { saved_dive, spans, text_of }
+import ./playing { fire, saved_dive, spans, sway, text_of }
 
 with test_tabs
 
@@ -14,11 +14,19 @@ fn poor_dive() -> Text {
   saved_dive([100, 30, 30, 50, 30, 30, 80, 30, 30], [8, 8, 8, 30, 30, 30, 80, 80, 80])
 }
 
-fn open_log(dives: [Text]) -> BrowserTab {
+fn log_of(dives: [Text]) -> Text { "\{\"dives\":[{dives.join(",")}]}" }
+
+// The opening screen, with this text as the saved log.
+fn open_with(saved: Str) -> BrowserTab {
   tab = open_blank_tab()
-  tab.store(:local, "logbook", "\{\"dives\":[{dives.join(",")}]}")
+  tab.store(:local, "logbook", saved)
   tab.visit("/")
   tab.set_frame_rate(5)
+  tab
+}
+
+fn open_log(dives: [Text]) -> BrowserTab {
+  tab = open_with(log_of(dives))
   tab.click("Dive log")
   wait(200ms)
   tab
@@ -141,6 +149,68 @@ test "a damaged log doesn't stop the game" {
   expect not tab.is_visible("Dive log")
   tab.click("Dive")
   expect text_of(tab, "h1") == "Sighting 1 of 9"
+}
+
+// Its last sighting is missing.
+fn damaged_dive() -> Text {
+  mixed_dive().replace(`,{"animal":{"span":300,"looks":8},"rail":"long"}`, "")
+}
+
+// Plays the last sighting of a dive that isn't in any of these logs, and surfaces.
+fn finish_a_dive(tab: BrowserTab) {
+  sizes = spans.reversed()
+  tab.store(
+    :session,
+    "bookmark",
+    "\{\"dive\":{saved_dive(sizes[..8], List.filled(8, 10), sizes: sizes)}}",
+  )
+  tab.click("Resume at sighting 9")
+  wait(200ms)
+  sway(tab, 10)
+  fire(tab)
+  tab.click("Surface")
+}
+
+fn listed(tab: BrowserTab) -> List<Text> { tab.texts(css(".record > header option")).reversed() }
+
+test "a damaged dive hides no others, and stays stored and reported until the log is erased" {
+  notice = "1 saved dive couldn't be read"
+  tab = open_log([mixed_dive(), damaged_dive(), poor_dive()])
+  expect listed(tab) == ["Dive 1: 6 of 9 good", "Dive 2: 3 of 9 good"]
+  expect text_of(tab, ".eyebrow").lower_ascii() == "from your last 2 dives"
+  expect tab.is_visible(notice)
+
+  finish_a_dive(tab)
+  reopen_log(tab)
+  expect listed(tab) == ["Dive 1: 6 of 9 good", "Dive 2: 3 of 9 good", "Dive 3: 8 of 9 good"]
+  expect tab.is_visible(notice)
+  expect (tab.stored(:local, "logbook") else "").contains(damaged_dive())
+
+  tab.click("Erase the log")
+  tab.click("Erase")
+  expect text_of(tab, "h1") == "The log is empty" and not tab.has_text(css("main"), "couldn't")
+  expect tab.stored_keys(:local) == ["logbook"] and tab.stored(:local, "logbook") == log_of([])
+}
+
+test "a log with no readable dive can still be opened and erased" {
+  tab = open_log([damaged_dive(), "null"])
+  expect tab.is_visible("2 saved dives couldn't be read") and listed(tab) == []
+  expect text_of(tab, "h1") == "No dives to show"
+  tab.click("Erase the log")
+  tab.click("Erase")
+  expect text_of(tab, "h1") == "The log is empty" and not tab.has_text(css("main"), "couldn't")
+}
+
+test "a saved log that isn't a list of dives is reported, and set aside by the next dive" {
+  (saved, message) =
+    (each("oops", `{"dives":7}`, `{"dive5":[]}`), "Your saved log couldn't be read")
+  tab = open_with(saved)
+  expect tab.is_visible(message) and not tab.is_visible("Dive log")
+  finish_a_dive(tab)
+  expect listed(tab) == ["Dive 1: 8 of 9 good"] and not tab.has_text(css("main"), "couldn't")
+  expect tab.stored(:local, "logbook.unread") == saved
+  tab.click(css(".brand"))
+  expect tab.is_visible("Dive log") and not tab.is_visible(message)
 }
 
 test "the table lists the latest dive, sorts by size, and can show an earlier dive" {
