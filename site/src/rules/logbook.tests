@@ -1,3 +1,4 @@
+import json { Sample }
 import ./call { Guess }
 import ./dive { Answer }
 
@@ -26,4 +27,43 @@ test "a log reads back as it was saved, unless one of its dives has been unbalan
   saved = json.encode(logbook)
   expect json.try_decode<Logbook>(saved) == logbook
   expect json.try_decode<Logbook>(saved.replace("short", "long")) is none
+}
+
+// What might be found in a saved log's list.
+type Saved =
+  | whole(Guess)
+  | unfinished(answers: u8)
+  | unbalanced
+  | out_of_range
+  | with_a_repeated_name
+  | nested_deep
+  | anything(Sample)
+
+fn text_of(saved: Saved) -> Text {
+  sound = json.encode(dive_of(9, 100))
+  match saved {
+    :whole(guess) => json.encode(dive_of(9, guess))
+    :unfinished(answers) => json.encode(dive_of(answers % 9, 100))
+    :unbalanced => sound.replace("short", "long")
+    :out_of_range => sound.replace(`"sway":10`, `"sway":1e999`)
+    :with_a_repeated_name => sound.replace(`"sway":10`, `"sway":10,"sway":10`)
+    :nested_deep => "[".repeat(500) + "]".repeat(500)
+    :anything(sample) => sample.tree().json()
+  }
+}
+
+test "whatever else is in a log, its whole dives are read, and a save loses nothing" (
+  list: List<Saved>,
+) {
+  texts = list.map(text_of).join(",")
+  whole = list.filter_map(it => if it is :whole(guess) { some(dive_of(9, guess)) } else { none })
+  found = json.try_decode<Logbook>("\{\"dives\":[{texts}]}")
+  expect found?.dives == whole
+
+  // No guess is this seed, so the dive is a new one.
+  var logbook = found else return, latest = Dive(0)
+  for _ in 0..9 { latest.answer(Answer { guess: 100, sway: 10 }) }
+  logbook.add(latest)
+  saved = json.encode(logbook)
+  expect saved.contains(texts) and json.try_decode<Logbook>(saved)?.dives == whole + [latest]
 }
