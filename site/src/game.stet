@@ -5,7 +5,7 @@ import ./rules/animal { Animal }
 import ./rules/call { Call, Sway }
 import ./rules/carriage { Carriage }
 import ./rules/dive { Answer, Dive, sightings_per_dive }
-import ./rules/logbook { Logbook }
+import ./rules/logbook { Logbook, from_text, to_text }
 import ./rules/look { Look }
 import ./rules/sizing { Notch, Sizing }
 import ./scene/timeline { Timeline }
@@ -18,7 +18,7 @@ pub type Phase = title | looking(Look) | sizing(Sizing) | measuring(Call, Timeli
 // once it's been changed.
 data Bookmark is Json { dive: Dive? = none, sway: Sway? = none, notch: Notch? = none }
 
-pub live logbook = storage.slot("logbook", Logbook())
+pub live logbook = storage.slot("logbook", Logbook(), from_text: from_text, to_text: to_text)
 live bookmark = storage.slot("bookmark", Bookmark {}, area: :session)
 
 // The number of the sighting at which an unfinished dive can be resumed.

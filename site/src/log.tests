@@ -146,7 +146,7 @@ test "a damaged log doesn't stop the game" {
   tab = open_blank_tab()
   tab.store(:local, "logbook", "\{\"dives\":[{mixed_dive().replace("400", "40")}]}")
   tab.visit("/")
-  expect not tab.is_visible("Dive log")
+  expect tab.is_visible("Dive log")
   tab.click("Dive")
   expect text_of(tab, "h1") == "Sighting 1 of 9"
 }
@@ -164,6 +164,8 @@ fn finish_a_dive(tab: BrowserTab) {
     "bookmark",
     "\{\"dive\":{saved_dive(sizes[..8], List.filled(8, 10), sizes: sizes)}}",
   )
+  tab.reload()
+  tab.set_frame_rate(5)
   tab.click("Resume at sighting 9")
   wait(200ms)
   sway(tab, 10)
@@ -192,6 +194,13 @@ test "a damaged dive hides no others, and stays stored and reported until the lo
   expect tab.stored_keys(:local) == ["logbook"] and tab.stored(:local, "logbook") == log_of([])
 }
 
+test "the findings come from the last five dives that can be read" {
+  dives = [mixed_dive()] + List.filled(4, poor_dive()) + [damaged_dive(), poor_dive(), "7"]
+  tab = open_log(dives)
+  expect text_of(tab, ".eyebrow").lower_ascii() == "from your last 5 dives"
+  expect tab.texts(css(".band b")) == List.filled(3, "5 of 15 good") and listed(tab).size == 6
+}
+
 test "a log with no readable dive can still be opened and erased" {
   tab = open_log([damaged_dive(), "null"])
   expect tab.is_visible("2 saved dives couldn't be read") and listed(tab) == []
@@ -202,8 +211,10 @@ test "a log with no readable dive can still be opened and erased" {
 }
 
 test "a saved log that isn't a list of dives is reported, and set aside by the next dive" {
-  (saved, message) =
-    (each("oops", `{"dives":7}`, `{"dive5":[]}`), "Your saved log couldn't be read")
+  (saved, message) = (
+    each("oops", `{"dives":7}`, `{"dives":null}`, `{"dive5":[]}`),
+    "Your saved log couldn't be read",
+  )
   tab = open_with(saved)
   expect tab.is_visible(message) and not tab.is_visible("Dive log")
   finish_a_dive(tab)

@@ -1,5 +1,5 @@
 // The dives that the player has finished, oldest first.
-import json { Json }
+import json { Json, RawJson }
 import ./animal { Range }
 import ./call { Call }
 import ./dive { Dive }
@@ -7,18 +7,74 @@ import ./dive { Dive }
 // Findings come from this many of the latest dives, so that they follow a player who improves.
 pub const recent_dives = 5
 
+// Something in the saved list that isn't a whole dive, and its place in that list.
+pub data Unreadable { place: Size, entry: RawJson }
+
 // Part of a dive could be mostly near animals or mostly far ones, so only whole dives are logged.
-pub type Logbook { pub readonly dives: List<Dive> = [] }
+pub type Logbook {
+  pub readonly dives: List<Dive> = [],
+  pub readonly unreadable: List<Unreadable> = [],
+}
   claim every dive in @dives { dive.is_finished() }
 
-pub Logbook is Json
+// This is the layout that's saved, but only `from_text` and `to_text` cope with a damaged dive.
+pub Logbook is Json {
+  is_saved = true
+  skip unreadable
+}
+
+// The same layout, with its dives not yet read.
+data Entries is Json { dives: List<RawJson> }
 
 pub fn Logbook.new() -> Logbook { Logbook {} }
+
+pub fn Logbook.is_empty(self) -> Bool { @dives.is_empty() and @unreadable.is_empty() }
+
+// Returns none if the text isn't a list of dives at all.
+pub fn from_text(text: Str) -> Logbook? {
+  // A sound log is read in one go. Any object at all would pass for an empty one.
+  if json.try_decode<Logbook>(text) is some(sound) and not sound.is_empty() { return sound }
+  saved = try json.try_decode<Entries>(text)
+  from_entries(saved.dives)
+}
+
+pub fn to_text(logbook: Logbook) -> Text { json.encode(Entries { dives: logbook.entries() }) }
+
+fn from_entries(entries: [RawJson]) -> Logbook {
+  // Whole dives are read in order, whatever is beside them, and every other entry is counted.
+  claim result.dives == entries.filter_map(whole_dive_in)
+  claim result.dives.size + result.unreadable.size == entries.size
+
+  var logbook = Logbook()
+  for place, entry in entries {
+    if whole_dive_in(entry) is some(dive) {
+      logbook.dives.push(dive)
+    } else {
+      logbook.unreadable.push(Unreadable { place, entry })
+    }
+  }
+
+  logbook
+}
+
+fn whole_dive_in(entry: RawJson) -> Dive? {
+  dive = try json.try_decode<Dive>(entry.text())
+  if dive.is_finished() { dive } else { none }
+}
+
+fn Logbook.entries(self) -> List<RawJson> {
+  claim result.size == @dives.size + @unreadable.size
+
+  var entries = @dives.map(dive => json.encode_raw(dive))
+  for it in @unreadable { entries.insert(it.place, it.entry) }
+  entries
+}
 
 // A duplicated tab can finish a dive that's already here, with the answers known. The first stands.
 pub fn Logbook.add(edit self, dive: Dive) {
   spec is_new = every logged in old @dives { logged.sightings != dive.sightings }
   claim @dives == if dive.is_finished() and is_new { old @dives + [dive] } else { old @dives }
+  claim identical(@unreadable, old @unreadable)
 
   // No dive's calls come to count twice. This isn't the type's claim, since a log that was saved
   // with a repeat in it still has to be read.

@@ -24,9 +24,12 @@ test "the recent calls are those of the last five dives" {
 test "a log reads back as it was saved, unless one of its dives has been unbalanced" {
   var logbook = Logbook()
   logbook.add(dive_of(9, 100))
-  saved = json.encode(logbook)
-  expect json.try_decode<Logbook>(saved) == logbook
-  expect json.try_decode<Logbook>(saved.replace("short", "long")) is none
+  saved = to_text(logbook)
+  expect from_text(saved) == logbook
+  expect from_text(saved.replace("short", "long"))?.dives == []
+
+  // `stet check` watches over Logbook's own layout, so that has to be the one that's written.
+  expect saved == json.encode(logbook)
 }
 
 // What might be found in a saved log's list.
@@ -57,13 +60,13 @@ test "whatever else is in a log, its whole dives are read, and a save loses noth
 ) {
   texts = list.map(text_of).join(",")
   whole = list.filter_map(it => if it is :whole(guess) { some(dive_of(9, guess)) } else { none })
-  found = json.try_decode<Logbook>("\{\"dives\":[{texts}]}")
-  expect found?.dives == whole
+  found = from_text("\{\"dives\":[{texts}]}")
+  expect found?.dives == whole and found?.unreadable.size == list.size - whole.size
 
   // No guess is this seed, so the dive is a new one.
   var logbook = found else return, latest = Dive(0)
   for _ in 0..9 { latest.answer(Answer { guess: 100, sway: 10 }) }
   logbook.add(latest)
-  saved = json.encode(logbook)
-  expect saved.contains(texts) and json.try_decode<Logbook>(saved)?.dives == whole + [latest]
+  saved = to_text(logbook)
+  expect saved.contains(texts) and from_text(saved)?.dives == whole + [latest]
 }

@@ -12,6 +12,7 @@ import ./dive_record { DiveRecord }
 
 pub view DiveLog() {
   live dives = game.logbook.value.dives
+  live unreadable = game.logbook.value.unreadable.size
 
   <header class="bar">
     <button class="plain brand" on.click={game.show_title()}>
@@ -20,14 +21,23 @@ pub view DiveLog() {
     <DiveButton/>
   </header>
   <div class="log">
+    if @unreadable > 0 {
+      <p class="alert warning" role="status">
+        "{@unreadable.with_noun("saved dive", "saved dives")} couldn't be read"
+      </p>
+    }
     if @dives.is_empty() {
       <hgroup>
-        <h1>"The log is empty"</h1>
+        <h1 tabindex="-1" autofocus>
+          if @unreadable > 0 { "No dives to show" } else { "The log is empty" }
+        </h1>
         <p>"Finish a dive, and it will show how much sway you need."</p>
       </hgroup>
     } else {
       <Findings calls={game.logbook.value.recent_calls()} dives={min(@dives.size, recent_dives)}/>
       <DiveRecord dives={@dives} key={@dives.size}/>
+    }
+    if not game.logbook.value.is_empty() {
       <footer>
         <p>"The log is kept in this browser only."</p>
         <button class="ghost" on.click={await offer_to_erase()}>"Erase the log"</button>

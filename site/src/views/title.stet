@@ -21,12 +21,15 @@ pub view Title() {
         </li>
       </ol>
       <div class="choices">
+        if game.logbook.is_unreadable {
+          <p class="alert warning" role="status">"Your saved log couldn't be read"</p>
+        }
         <DiveButton autofocus/>
         <div class="row">
           if game.resumable_at is not none {
             <button on.click={game.start_dive()}>"Start over"</button>
           }
-          if not game.logbook.value.dives.is_empty() {
+          if not game.logbook.value.is_empty() {
             <button on.click={game.show_log()}>"Dive log"</button>
           }
         </div>
