@@ -162,6 +162,33 @@ test "however a dive is interrupted, the log has each look's own sway and guess"
   ]
 }
 
+test "starting over asks first, and declining leaves the dive as it was" {
+  set_time_limit(2m)
+  tab = resume_after(6)
+  sway(tab, 20)
+  tab.type("Its size", "25")
+  tab.click("Leave")
+  for is_by_key in [false, true] {
+    tab.click("Start over")
+    expect tab.is_visible("Discard this dive?")
+    if is_by_key { tab.press("escape") } else { tab.click("Cancel") }
+    expect tab.is_visible("Resume at sighting 7")
+  }
+
+  reload_and_resume(tab, 7)
+  fire(tab)
+  for _ in 0..2 {
+    tab.click("Next sighting")
+    sway(tab, 10)
+    fire(tab)
+  }
+
+  tab.click("Surface")
+  rows = tab.texts(css("tbody tr"))
+  expect rows[..7].all(row => row.ends_with("exactly right"))
+  expect rows[6] == "7 Near, 2.4 m 20 cm 80 cm 80 cm exactly right"
+}
+
 test "starting over forgets the unfinished dive" {
   tab = resume_after(5)
   slide(tab, 5)
