@@ -10,6 +10,9 @@ import ./views/title { Title }
 // The log is erased only once the player has said yes.
 claim before game.erase_log() { dialog.confirm returned true }
 
+// A new dive takes the place of an unfinished one only once the player has said yes.
+claim before game.start_dive() { game.resumable_at is none or dialog.confirm returned true }
+
 // Only firing the lasers answers a sighting, and only moving on makes a new scene for one.
 claim never uses Dive.answer except [game.fire_lasers]
 claim never uses Scene.around except [game.go_on]
