@@ -24,5 +24,6 @@ view Page() {
       :log => <DiveLog/>
       else => <Sighting/>
     }
+    <dialog.ConfirmDialog/>
   </main>
 }

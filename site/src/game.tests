@@ -10,6 +10,11 @@ fn reload(tab: BrowserTab) {
   tab.set_frame_rate(5)
 }
 
+fn start_over(tab: BrowserTab) {
+  tab.click("Start over")
+  tab.click("Discard")
+}
+
 test "the last call is logged once, with its sway and guess, even after a reload" {
   tab = resume_after(8)
   sway(tab, 44)
@@ -33,7 +38,7 @@ test "beginning a dive, and starting it over, keep the dives that are in the log
   tab.click("Dive again")
   slide(tab, 4)
   tab.click("Leave")
-  tab.click("Start over")
+  start_over(tab)
   reload(tab)
   tab.click("Dive log")
   expect logged.size == 9 and tab.texts(css("tbody tr")) == logged
@@ -193,8 +198,11 @@ test "starting over forgets the unfinished dive" {
   tab = resume_after(5)
   slide(tab, 5)
   tab.click("Leave")
-  tab.click("Start over")
+  start_over(tab)
   expect text_of(tab, "h1") == "Sighting 1 of 9" and text_of(tab, ".sway") == "0 cm"
+
+  // The keys steer at once, though the question had the focus.
+  expect tab.is_focused(css(".look"))
   tab.click("Leave")
   expect tab.is_visible("Dive") and not tab.is_visible("Start over")
 }
@@ -210,10 +218,10 @@ fn begin_and_leave(tab: BrowserTab) -> Dive {
 test "each dive has new animals, so their sizes can't be learned by heart" {
   tab = open_dive()
   first = begin_and_leave(tab)
-  tab.click("Start over")
+  start_over(tab)
   second = begin_and_leave(tab)
   reload(tab)
-  tab.click("Start over")
+  start_over(tab)
   third = begin_and_leave(tab)
   expect Set.of([first, second, third].flat_map(it => it.sightings).map(it => it.animal)).size == 27
 }

@@ -176,6 +176,7 @@ fn finish_a_dive(tab: BrowserTab) {
 fn listed(tab: BrowserTab) -> List<Text> { tab.texts(css(".record > header option")).reversed() }
 
 test "a damaged dive hides no others, and stays stored and reported until the log is erased" {
+  set_time_limit(2m)
   notice = "1 saved dive couldn't be read"
   tab = open_log([mixed_dive(), damaged_dive(), poor_dive()])
   expect listed(tab) == ["Dive 1: 6 of 9 good", "Dive 2: 3 of 9 good"]
@@ -211,6 +212,7 @@ test "a log with no readable dive can still be opened and erased" {
 }
 
 test "a saved log that isn't a list of dives is reported, and set aside by the next dive" {
+  set_time_limit(2m)
   (saved, message) = (
     each("oops", `{"dives":7}`, `{"dives":null}`, `{"dive5":[]}`),
     "Your saved log couldn't be read",

@@ -44,7 +44,6 @@ pub view DiveLog() {
       </footer>
     }
   </div>
-  <dialog.ConfirmDialog/>
 }
 
 fn offer_to_erase() {

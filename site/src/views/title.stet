@@ -1,3 +1,4 @@
+import widgets/dialog
 import ../game
 import ./dive_button { DiveButton }
 import ./stage { Stage }
@@ -27,7 +28,7 @@ pub view Title() {
         <DiveButton autofocus/>
         <div class="row">
           if game.resumable_at is not none {
-            <button on.click={game.start_dive()}>"Start over"</button>
+            <button on.click={await offer_to_start_over()}>"Start over"</button>
           }
           if not game.logbook.value.is_empty() {
             <button on.click={game.show_log()}>"Dive log"</button>
@@ -36,4 +37,14 @@ pub view Title() {
       </div>
     </section>
   </div>
+}
+
+fn offer_to_start_over() {
+  is_sure = await dialog.confirm(
+    "Discard this dive?",
+    detail: "Its answers so far will be gone for good, and a new dive will begin.",
+    accept: "Discard",
+    is_destructive: true,
+  )
+  if is_sure { game.start_dive() }
 }
