@@ -1,5 +1,5 @@
 // A sighting has to fit its window, since nobody can scroll while they sway.
-import test_tabs { BoundingBox, BrowserTab, css, wait }
+import test_tabs { BoundingBox, BrowserTab, css, role, wait }
 import ./pixels { is_amber, is_green, is_octopus, stage }
 import ./playing { fire, resume_after, sway }
 import ./rules/animal { Animal }
@@ -59,6 +59,28 @@ test "at each step of a sighting, every window shows the water and the console t
   expect misfits(tab) == []
   fire(tab)
   expect misfits(tab) == []
+}
+
+// Uses up a look, whose first move is also the first save.
+fn look_left(tab: BrowserTab) {
+  tab.key_down("left")
+  wait(6400ms)
+  tab.key_up("left")
+}
+
+test "on a phone with its storage full, a sighting can be played without dismissing the notice" {
+  tab = resume_after(5)
+  tab.resize(390, 800)
+  tab.set_storage_full(true)
+  look_left(tab)
+  for button in ["Fire the lasers", "Next sighting"] {
+    expect tab.has_text(role(:alert), "Your changes couldn't be saved")
+    expect not tab.bounding_box(role(:alert)).overlaps(tab.bounding_box(button))
+    tab.click(button)
+    wait(800ms)
+  }
+
+  expect tab.is_visible("Sighting 7 of 9")
 }
 
 // The animal is 1 m across, and the rulers have unrolled.
