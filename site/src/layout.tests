@@ -83,6 +83,46 @@ test "on a phone with its storage full, a sighting can be played without dismiss
   expect tab.is_visible("Sighting 7 of 9")
 }
 
+// The windows in which the notice is cut off, or lies on a console or on any control but its own.
+fn obstructed(tab: BrowserTab) -> List<(Int, Int)> {
+  var found = List<(Int, Int)>()
+  for width in widths {
+    for height in heights {
+      tab.resize(width, height)
+      notice = tab.bounding_box(role(:alert))
+      controls = tab.bounding_boxes(css(".console, :is(button, select):not([role=alert] *)"))
+      window = BoundingBox { x: 0.0, y: 0.0, width: F64(width), height: F64(height) }
+      if not is_inside(notice, window) or controls.any(it => it.overlaps(notice)) {
+        found.push((width, height))
+      }
+    }
+  }
+
+  found
+}
+
+test "on every screen and in every window, a notice shows clear of the controls" {
+  set_time_limit(3m)
+  tab = resume_after(8)
+  canvas = tab.bounding_box(stage())
+  tab.set_storage_full(true)
+  tab.key_down("left")
+  wait(400ms)
+  tab.key_up("left")
+
+  // It comes in the middle of a look, so it mustn't move the water.
+  expect tab.is_visible(role(:alert)) and tab.bounding_box(stage()) == canvas
+  expect obstructed(tab) == []
+  wait(6s)
+  expect obstructed(tab) == []
+  fire(tab)
+  expect obstructed(tab) == []
+  tab.click("Surface")
+  expect obstructed(tab) == []
+  tab.click(css(".brand"))
+  expect obstructed(tab) == []
+}
+
 // The animal is 1 m across, and the rulers have unrolled.
 fn open_truth() -> BrowserTab {
   tab = resume_after(0)
