@@ -63,8 +63,29 @@ h1, h2, h3, p { margin: 0 }
   background: linear-gradient(var(--hull), var(--abyss));
 }
 
+/* A notice heads the page. During a dive it floats instead, so that the water doesn't move. */
+
+.notices { display: grid; gap: 0.25rem; width: 100%; max-width: 30rem; margin: 0.5rem auto; padding-inline: 0.5rem }
+.notices:has(+ .cockpit > .bar) { position: fixed; inset: 3.25rem 0 auto; z-index: 1; pointer-events: none }
+.notices button { flex: none; pointer-events: auto }
+
+.notices > * {
+  display: flex;
+  align-items: center;
+  justify-content: space-between;
+  gap: 0.5rem;
+  padding: 0.25rem 0.25rem 0.25rem 0.75rem;
+  border: 1px solid var(--coral);
+  border-radius: var(--radius);
+  background: var(--hull);
+  font-size: 0.85rem;
+  line-height: 1.2;
+}
+
 /* The opening screen */
 
+main:has(> .opening) { display: flex; flex-direction: column; height: 100dvh }
+.opening { min-height: 0 }
 .opening hgroup { padding: clamp(1rem, 4vh, 2.5rem) 1rem clamp(0.75rem, 3vh, 1.5rem); text-align: center }
 .opening h1 { font-size: clamp(1.7rem, min(6vw, 8vh), 3.6rem); line-height: 1.1 }
 .opening h1 em { color: var(--coral) }
@@ -228,6 +249,11 @@ h1, h2, h3, p { margin: 0 }
 @media (height < 32rem) {
   .cockpit:not(.opening) { grid-template-rows: auto minmax(8rem, 1fr) auto }
   .cockpit > .bar { height: 2.5rem }
+
+  /* There's no water to spare, so a notice lies on the bar, and stops short of "Leave". */
+  .notices:has(+ .cockpit > .bar) { inset: 0 4.5rem auto 0; width: auto; margin-block: 0.125rem; padding-inline: 0.25rem }
+  .notices > * { gap: 0.25rem; padding: 0 0 0 0.5rem; font-size: 0.75rem }
+
   .console { grid-template-columns: minmax(0, 1.3fr) minmax(0, 1fr) auto; height: 6rem; min-height: 0; padding-block: 0.25rem }
   .console > * { grid-column: auto }
   .prompt h2 { font-size: 1.15rem }

@@ -1,3 +1,4 @@
+import notices { Notices }
 import widgets/dialog
 import ./game
 import ./helm
@@ -19,6 +20,7 @@ claim never uses Scene.around except [game.go_on]
 
 view Page() {
   <main class="dark" on.keydown={helm.press_key(event)} on.keyup={helm.release_key(event)}>
+    <Notices status class="notices"/>
     match game.phase {
       :title => <Title/>
       :log => <DiveLog/>

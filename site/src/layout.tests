@@ -1,7 +1,7 @@
 // A sighting has to fit its window, since nobody can scroll while they sway.
 import test_tabs { BoundingBox, BrowserTab, css, role, wait }
 import ./pixels { is_amber, is_green, is_octopus, stage }
-import ./playing { fire, resume_after, sway }
+import ./playing { fire, look_left, resume_after, sway }
 import ./rules/animal { Animal }
 import ./scene/frame { Frame }
 
@@ -53,19 +53,10 @@ test "at each step of a sighting, every window shows the water and the console t
   set_time_limit(3m)
   tab = resume_after(5)
   expect misfits(tab) == []
-  tab.key_down("left")
-  wait(6400ms)
-  tab.key_up("left")
+  look_left(tab)
   expect misfits(tab) == []
   fire(tab)
   expect misfits(tab) == []
-}
-
-// Uses up a look, whose first move is also the first save.
-fn look_left(tab: BrowserTab) {
-  tab.key_down("left")
-  wait(6400ms)
-  tab.key_up("left")
 }
 
 test "on a phone with its storage full, a sighting can be played without dismissing the notice" {

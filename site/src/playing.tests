@@ -44,6 +44,13 @@ pub fn sway(tab: BrowserTab, centimeters: Int) {
   wait(4200ms)
 }
 
+// Uses up a look by the keyboard, which works in a window of any size.
+pub fn look_left(tab: BrowserTab) {
+  tab.key_down("left")
+  wait(6400ms)
+  tab.key_up("left")
+}
+
 pub fn fire(tab: BrowserTab) {
   tab.click("Fire the lasers")
   wait(800ms)
