@@ -1,12 +1,32 @@
 import browser
+import ../scene/frame { Frame }
 
-// A dimension line, with a mark at each end. `x` is its middle.
-pub fn paint_bar(pen: CanvasRenderingContext2D, x: F64, y: F64, width: F64, color: Str) {
-  (left, right) = (x - width / 2.0, x + width / 2.0)
+const arrowhead_length = 14.0
+
+// A dimension line, with a mark at each end, or an arrowhead where the frame cuts it off. `x` is its
+// middle.
+pub fn paint_bar(pen: CanvasRenderingContext2D, frame: Frame, x: F64, y: F64, width: F64, color: Str) {
   pen.fill_style = color
-  pen.fill_rect(left, y - 1.5, width, 3)
-  pen.fill_rect(left, y - 7.0, 2, 14)
-  pen.fill_rect(right - 2.0, y - 7.0, 2, 14)
+  left = paint_end(pen, frame, x - width / 2.0, y, -1.0)
+  right = paint_end(pen, frame, x + width / 2.0, y, 1.0)
+  pen.fill_rect(left, y - 1.5, right - left, 3)
+}
+
+// `side` is -1 for the left end and 1 for the right. Returns where the line meets this end.
+fn paint_end(pen: CanvasRenderingContext2D, frame: Frame, x: F64, y: F64, side: F64) -> F64 {
+  if side * x <= frame.width / 2.0 {
+    pen.fill_rect(x, y - 7.0, -2.0 * side, 14)
+    return x
+  }
+
+  tip = side * frame.width / 2.0
+  base = tip - side * arrowhead_length
+  pen.begin_path()
+  pen.move_to(tip, y)
+  pen.line_to(base, y - 8.0)
+  pen.line_to(base, y + 8.0)
+  pen.fill()
+  base + side
 }
 
 // A surveyor's rod, with stripes that are `stripe` pixels long.

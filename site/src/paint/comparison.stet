@@ -35,9 +35,9 @@ pub fn paint_comparison(
 
   paint_grid(pen, frame, 50.0 * scale, bars_y)
   octopus.paint_octopus(pen, looks, 0.0, bars_y - gap / 2.0 - below * width, width, seconds)
-  bars.paint_bar(pen, 0.0, bars_y - 9.0, width, colors.guess)
+  bars.paint_bar(pen, frame, 0.0, bars_y - 9.0, width, colors.guess)
   easel.write(pen, wording.length(guess), 0.0, bars_y - 25.0, colors.guess, size: 16)
-  bars.paint_bar(pen, 0.0, bars_y + 9.0, F64(diver.length) * scale, colors.text)
+  bars.paint_bar(pen, frame, 0.0, bars_y + 9.0, F64(diver.length) * scale, colors.text)
   easel.write(pen, "Diver, {wording.length(diver.length)}", 0.0, bars_y + 25.0, colors.text)
   diver.paint_diver(pen, 0.0, bars_y + gap / 2.0 + 4.0 + diver_height / 2.0, scale)
 }

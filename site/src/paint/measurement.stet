@@ -94,7 +94,7 @@ fn paint_rulers(
   bars.paint_ruler(pen, left, y, width * progress, F64(dot_gap) * spot.scale, colors.truth)
   pen.global_alpha = progress
   easel.write(pen, wording.length(call.animal.span), left + width + 38.0, y, colors.truth, size: 18)
-  bars.paint_bar(pen, spot.x, y - 20.0, F64(call.guess) * spot.scale, colors.guess)
+  bars.paint_bar(pen, frame, spot.x, y - 20.0, F64(call.guess) * spot.scale, colors.guess)
   easel.write(pen, "You said {wording.length(call.guess)}", spot.x, y - 36.0, colors.guess)
   pen.global_alpha = 1
 }

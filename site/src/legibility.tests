@@ -1,0 +1,58 @@
+// What a phone makes hard to read on the canvas.
+import test_tabs { BrowserTab, wait }
+import ./pixels { is_amber, stage }
+import ./playing { fire, look_left, resume, saved_dive }
+
+with test_tabs
+
+// At 390 by 800, the canvas is 500 pixels high, and every animal is 187 wide.
+const guess_bar_y = 143.0
+
+// Opens a dive of these sizes on a phone, at the sighting with this number, and sets a guess.
+fn size_on_a_phone(number: Int, notch: Int) -> BrowserTab {
+  sizes = [50, 200, 600, 100, 150, 500, 80, 250, 300]
+  tab = resume(saved_dive(sizes[..number - 1], [10, 10], sizes: sizes), number)
+  tab.resize(390, 800)
+  look_left(tab)
+  tab.type("Its size", "{notch}")
+  tab
+}
+
+fn measure(tab: BrowserTab) {
+  fire(tab)
+  wait(2s)
+}
+
+// An arrowhead widens from its tip at the canvas's edge, and then gives way to the thin bar.
+fn arrowheads(tab: BrowserTab) -> List<Bool> {
+  [(0.0, 1.0), (389.0, -1.0)].map(((edge, inward)) => {
+    heights = [3.0, 8.0, 13.0, 20.0].map(step => {
+      List
+        .filled_by(20, i => tab.color_at(stage(), edge + inward * step, guess_bar_y + F64(i - 10)))
+        .count(is_amber)
+    })
+
+    0 < heights[0] < heights[1] < heights[2] and 0 < heights[3] <= 3
+  })
+}
+
+test "a guess of 9 m for a 50 cm animal has an arrowhead at both sides" {
+  tab = size_on_a_phone(1, 100)
+  measure(tab)
+  expect arrowheads(tab) == [true, true]
+}
+
+test "a guess's bar has an arrowhead only at a side where it's cut" {
+  // A guess of 80 cm is 300 pixels long, and fits until the camera slides.
+  tab = size_on_a_phone(1, 25)
+  measure(tab)
+  expect arrowheads(tab) == [false, false]
+  for x in [46.0, 343.0] { expect is_amber(tab.color_at(stage(), x, guess_bar_y - 5.0)) }
+
+  for (key, cut) in [("left", [false, true]), ("right", [true, false])] {
+    tab.key_down(key)
+    wait(2s)
+    tab.key_up(key)
+    expect arrowheads(tab) == cut
+  }
+}
