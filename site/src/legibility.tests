@@ -1,6 +1,6 @@
 // What a phone makes hard to read on the canvas.
 import test_tabs { BrowserTab, wait }
-import ./pixels { is_amber, stage }
+import ./pixels { is_amber, is_green, is_octopus, stage }
 import ./playing { fire, look_left, resume, saved_dive }
 
 with test_tabs
@@ -55,4 +55,34 @@ test "a guess's bar has an arrowhead only at a side where it's cut" {
     tab.key_up(key)
     expect arrowheads(tab) == cut
   }
+}
+
+// The inset's dots are here, to the right of the animal, with their label above them.
+const inset_x = 329.0
+const inset_y = 220.0
+
+fn has_inset(tab: BrowserTab) -> Bool {
+  [-14.0, 14.0].all(side => is_green(tab.color_at(stage(), inset_x + side, inset_y)))
+    and [-28.0, 0.0, 28.0].all(side => is_octopus(tab.color_at(stage(), inset_x + side, inset_y)))
+}
+
+test "a 6 m animal has an inset once the dots have landed, and they're still on its body" {
+  tab = size_on_a_phone(3, 49)
+  tab.click("Fire the lasers")
+  wait(400ms)
+  expect tab.is_visible("Measuring…") and not is_octopus(tab.color_at(stage(), inset_x, inset_y))
+  wait(2s)
+  expect has_inset(tab)
+  label = List.filled_by(40, i => tab.color_at(stage(), inset_x + F64(i - 20), inset_y - 19.0))
+  expect label.count(is_green) >= 5
+
+  for x in [193.0, 196.0] { expect is_green(tab.color_at(stage(), x, 212.0)) }
+  for x in [185.0, 205.0] { expect is_octopus(tab.color_at(stage(), x, 212.0)) }
+}
+
+test "dots that are well apart have no inset" {
+  // On the 2 m animal, they're 9 pixels apart.
+  tab = size_on_a_phone(each(1, 2), 49)
+  measure(tab)
+  expect not has_inset(tab)
 }

@@ -3,9 +3,16 @@ import ../scene/frame { Frame }
 
 const arrowhead_length = 14.0
 
-// A dimension line, with a mark at each end, or an arrowhead where the frame cuts it off. `x` is its
-// middle.
-pub fn paint_bar(pen: CanvasRenderingContext2D, frame: Frame, x: F64, y: F64, width: F64, color: Str) {
+// A dimension line, with a mark at each end, or an arrowhead where the frame cuts it off. `x` is
+// its middle.
+pub fn paint_bar(
+  pen: CanvasRenderingContext2D,
+  frame: Frame,
+  x: F64,
+  y: F64,
+  width: F64,
+  color: Str,
+) {
   pen.fill_style = color
   left = paint_end(pen, frame, x - width / 2.0, y, -1.0)
   right = paint_end(pen, frame, x + width / 2.0, y, 1.0)

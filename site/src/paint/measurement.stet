@@ -5,6 +5,7 @@ import ../rules/call { Call }
 import ../rules/camera { Camera, Spot }
 import ../rules/lasers { Beam, dot_gap }
 import ../scene/frame { Frame }
+import ../scene/markings
 import ../scene/timeline { Timeline }
 import ../wording
 import ./bars
@@ -66,7 +67,7 @@ fn paint_beam(pen: CanvasRenderingContext2D, camera: Camera, beam: Beam, progres
 }
 
 // The dark rim keeps two dots apart when they're only a few pixels from each other.
-fn paint_dot(pen: CanvasRenderingContext2D, dot: Spot, radius: F64) {
+pub fn paint_dot(pen: CanvasRenderingContext2D, dot: Spot, radius: F64) {
   for (size, color) in [(1.6, "rgb(0 50 25 / 0.7)"), (1.0, colors.truth)] {
     pen.begin_path()
     pen.arc(dot.x, dot.y, size * radius, 0, tau)
@@ -85,11 +86,7 @@ fn paint_rulers(
   spot = camera.project(call.animal.position())
   width = call.animal.width_seen_by(camera)
   left = spot.x - width / 2.0
-
-  // They go above the animal, unless a short canvas would press them down onto the dots' label.
-  above = max(spot.y - 0.41 * width - 10.0, 46.0 - frame.height / 2.0)
-  has_room = above <= spot.y + lasers.mantle_y * width - 33.0
-  y = if has_room { above } else { frame.height / 2.0 - 14.0 }
+  y = markings.ruler_y(frame, camera, call.animal)
 
   bars.paint_ruler(pen, left, y, width * progress, F64(dot_gap) * spot.scale, colors.truth)
   pen.global_alpha = progress

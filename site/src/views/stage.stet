@@ -5,10 +5,12 @@ import ../helm
 import ../paint/comparison
 import ../paint/diver
 import ../paint/easel
+import ../paint/inset
 import ../paint/measurement
 import ../paint/porthole
 import ../scene/anatomy { Looks }
 import ../scene/frame { Frame }
+import ../scene/markings
 import ../scene/showcase
 
 var row_of_three = showcase.in_a_row()
@@ -59,6 +61,14 @@ fn paint(pen: CanvasRenderingContext2D, frame: Frame) {
     phase is :measuring(answered, _) and call == answered
   }
 
+  // An inset would give a far animal away, so it waits for the dots.
+  claim before inset.paint_inset(_, area, animal) {
+    phase is :measuring(answered, timeline)
+      and timeline.has_landed()
+      and animal == answered.animal
+      and identical(some(area), markings.inset_area(frame, from_carriage, animal))
+  }
+
   claim before diver.paint_diver { phase is :sizing(_) | :measuring(_, _) }
 
   // While a size is being set, the picture has only the guess to go by.
@@ -81,6 +91,9 @@ fn paint(pen: CanvasRenderingContext2D, frame: Frame) {
       diver_mask = timeline.diver_mask(call.animal)
       porthole.paint_scene(pen, frame, camera, game.scene, game.seconds, diver_mask: diver_mask)
       measurement.paint_measurement(pen, frame, camera, call, timeline)
+      if timeline.has_landed() and markings.inset_area(frame, camera, call.animal) is some(area) {
+        inset.paint_inset(pen, area, call.animal)
+      }
     }
   }
 }
