@@ -1,7 +1,7 @@
-// What a phone makes hard to read on the canvas.
-import test_tabs { BrowserTab, wait }
+// The small things on the canvas, which have to stay readable.
+import test_tabs { BrowserTab, TestColor, wait }
 import ./pixels { is_amber, is_green, is_octopus, stage }
-import ./playing { fire, look_left, resume, saved_dive }
+import ./playing { fire, look_left, resume, resume_after, saved_dive }
 
 with test_tabs
 
@@ -85,4 +85,29 @@ test "dots that are well apart have no inset" {
   tab = size_on_a_phone(each(1, 2), 49)
   measure(tab)
   expect not has_inset(tab)
+}
+
+fn is_dark(color: TestColor) -> Bool { color.r < 70 and color.g < 50 }
+fn is_eye_white(color: TestColor) -> Bool { color == TestColor { r: 255, g: 230, b: 163, a: 255 } }
+
+test "a blink closes the eye with a lid of skin, and leaves a dark line where the lids meet" {
+  set_time_limit(2m)
+  tab = resume_after(3)
+  wait(4600ms)
+  tab.set_frame_rate(50)
+
+  // In the tests' window, this column goes down through the middle of the right eye.
+  var has_opened = false, has_shut = false
+  for _ in 0..25 {
+    wait(20ms)
+    column = List.filled_by(20, i => tab.color_at(stage(), 671.0, 272.0 + F64(i)))
+    expect column.any(is_dark)
+    if column.any(is_eye_white) {
+      has_opened = true
+    } else if column[..10].all(is_octopus) and column.count(is_dark) <= 4 {
+      has_shut = true
+    }
+  }
+
+  expect has_opened and has_shut
 }

@@ -4,6 +4,9 @@ import math { tau }
 import ../rules/lasers { mantle_half_height, mantle_half_width, mantle_y }
 import ../scene/anatomy { Joint, Looks }
 
+const eye_radius = 0.029
+const eye_dark = "#1d0b16"
+
 pub fn paint_octopus(
   pen: CanvasRenderingContext2D,
   looks: Looks,
@@ -140,9 +143,31 @@ fn paint_eye(pen: CanvasRenderingContext2D, hue: F64, side: F64, seconds: F64) {
   (x, y) = (side * 0.083, -0.045)
   openness = min((seconds.floor_mod(5.3) - 5.1).abs() / 0.12, 1.0)
   fill_oval(pen, x, y, 0.039, 0.039, "hsl({hue - 4.0} 64% 45%)")
-  fill_oval(pen, x, y, 0.029, 0.029 * openness, "#ffe6a3")
-  fill_oval(pen, x - side * 0.002, y, 0.021, 0.012 * openness, "#1d0b16")
-  fill_oval(pen, x - 0.009, y - 0.008 * openness, 0.005, 0.005 * openness, "#fff")
+  fill_oval(pen, x, y, eye_radius, eye_radius, "#ffe6a3")
+  fill_oval(pen, x - side * 0.002, y, 0.021, 0.012, eye_dark)
+  fill_oval(pen, x - 0.009, y - 0.008, 0.005, 0.005, "#fff")
+  if openness < 1.0 { paint_lids(pen, hue, x, y, openness) }
+}
+
+// The lids close from above and below, and meet in a dark line that curves downward.
+fn paint_lids(pen: CanvasRenderingContext2D, hue: F64, x: F64, y: F64, openness: F64) {
+  radius = eye_radius + 0.002
+  (shut, parting) = (y + 0.8 * radius * (1.0 - openness), 2.0 * radius * openness)
+  for (is_upper, bend, lightness) in [(false, shut + parting, 54), (true, shut - parting, 68)] {
+    pen.begin_path()
+    pen.arc(x, y, radius, 0, tau / 2.0, is_upper)
+    pen.quadratic_curve_to(x, bend, x + radius, y)
+    pen.fill_style = "hsl({hue + 4.0} 78% {lightness}%)"
+    pen.fill()
+  }
+
+  pen.begin_path()
+  pen.move_to(x - radius, y)
+  pen.quadratic_curve_to(x, shut - parting, x + radius, y)
+  pen.line_cap = :round
+  pen.line_width = 0.008
+  pen.stroke_style = eye_dark
+  pen.stroke()
 }
 
 fn fill_oval(
