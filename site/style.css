@@ -203,7 +203,7 @@ main:has(> .opening) { display: flex; flex-direction: column; height: 100dvh }
 .ranges dt { color: var(--dim) }
 .ranges dd { margin: 0; font-size: 1.15rem; font-weight: 600 }
 
-.record { display: grid; grid-template-columns: minmax(0, 1fr); gap: 0.75rem; margin-top: 1rem }
+.record { container-type: inline-size; display: grid; grid-template-columns: minmax(0, 1fr); gap: 0.75rem; margin-top: 1rem }
 .record > header, .log > footer { display: flex; align-items: center; justify-content: space-between; gap: 1rem }
 .record select { width: auto }
 .portrait { overflow-x: auto; border: 1px solid var(--seam); border-radius: 14px }
@@ -211,6 +211,24 @@ main:has(> .opening) { display: flex; flex-direction: column; height: 100dvh }
 .record tr { --row-background: var(--abyss) }
 .record th { background: var(--abyss) }
 .log > footer { color: var(--dim) }
+
+/* The hint shows just when the portrait is wider than the inside of its frame. */
+.scroll-hint { display: none; align-items: center; justify-content: end; gap: 0.4rem; margin-top: -0.4rem; color: var(--dim); font-size: 0.85rem }
+@container (width < calc(66rem + 2px)) { .scroll-hint { display: flex } }
+
+/* At this width the table's rows become cards. Each has its number, distance and miss on one line,
+   and its three lengths on another. */
+
+@media (width <= 48rem) {
+  .record tbody tr { display: flex; flex-wrap: wrap; gap: 0 0.6rem; padding: 0.4rem 0; font-size: clamp(0.8rem, 3.7vw, var(--font-size)) }
+  .record tbody tr::after { content: ""; order: 1; width: 100% }
+  .record td, .record td::before { all: unset; white-space: nowrap }
+  .record td:first-child { font-weight: 600 }
+  .record td.distance::after { content: " away" }
+  .record td.miss { margin-inline-start: auto }
+  .record td.length { order: 2 }
+  .record td.length::before { content: attr(data-label) " "; color: var(--dim); font-size: 0.9em }
+}
 
 /* Narrow windows */
 

@@ -315,3 +315,33 @@ test "whatever another tab saves, the log shows just what it would if it were op
     expect is_as_fresh and updated.1 != earlier.1
   }
 }
+
+test "on a phone, each sighting has all its facts in two lines" {
+  // These give the longest words, such as "Middle, 7.98 m" with "under 1% too small".
+  sizes = [116, 266, 599, 50, 233, 267, 101, 117, 333]
+  tab = open_log([
+    saved_dive([115, 265, 195, 900, 195, 195, 105, 900, 30], List.filled(9, 80), sizes: sizes),
+  ])
+  facts = tab.texts(css("tbody tr"))
+  for width in [320, 360, 390, 768, 769] {
+    tab.resize(width, 800)
+    expect tab.texts(css("tbody tr")) == facts and not tab.overflows_horizontally(css("html"))
+    for number in 1..=9 {
+      row = tab.bounding_box(css("tbody tr:nth-child({number})"))
+      cells = tab.bounding_boxes(css("tbody tr:nth-child({number}) td"))
+      expect row.height < 64.0 and Set.of(cells.map(it => it.y.round().to_int())).size <= 2
+      expect cells.size == 6 and cells.all(cell => {
+        cell.x + cell.width <= F64(width) and cells.count(it => it.overlaps(cell)) == 1
+      })
+    }
+  }
+}
+
+test "a hint says that the portrait scrolls, just when it does" {
+  tab = open_log([mixed_dive()])
+  for (width, scrolls) in [(390, true), (1097, true), (1098, false), (1280, false)] {
+    tab.resize(width, 800)
+    expect tab.overflows_horizontally(css(".portrait")) == scrolls
+    expect tab.is_visible("Scroll sideways to see all nine") == scrolls
+  }
+}

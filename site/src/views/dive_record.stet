@@ -1,6 +1,7 @@
 // One dive from the log, as a group portrait and a table.
 import browser
 import fields
+import icons { Icon }
 import extra/data_table
 import ../game
 import ../paint/easel
@@ -25,6 +26,7 @@ pub view DiveRecord(dives: [Dive]) {
       </select>
     </header>
     <Portrait calls={@calls}/>
+    <p class="scroll-hint">"Scroll sideways to see all nine" <Icon name={icons.arrow_right}/></p>
     <CallTable calls={@calls}/>
   </section>
 }
@@ -73,11 +75,11 @@ fn row_of(index: Int, call: Call) -> Row {
 view CallTable(calls: [Call]) {
   live columns = [
     data_table.column("number", "Sighting"),
-    data_table.column("distance", "Distance"),
-    data_table.column("sway", "Sway"),
-    data_table.column("span", "Real size"),
-    data_table.column("guess", "You said"),
-    data_table.column("miss", "Miss"),
+    data_table.column("distance", "Distance", cell_class: "distance"),
+    data_table.column("sway", "Sway", cell_class: "length"),
+    data_table.column("span", "Real size", cell_class: "length"),
+    data_table.column("guess", "You said", cell_class: "length"),
+    data_table.column("miss", "Miss", cell_class: "miss"),
   ]
   live rows = List.filled_by(calls.size, i => row_of(i, calls[i]))
   live table = data_table.table(@rows, row => "{row.number}", @columns)
@@ -91,10 +93,7 @@ view CallTable(calls: [Call]) {
         "span" => "{wording.length(row.span)}"
         "guess" => "{wording.length(row.guess)}"
         "miss" => <span class="grade-{call.grade().name}">{wording.miss(call)}</span>
-        else => {
-          <span class="narrow-only">"Sighting "</span>
-          "{row.number}"
-        }
+        else => "{row.number}"
       }
     }
   </data_table.Table>
