@@ -58,6 +58,11 @@ fn from_entries(entries: [RawJson]) -> Logbook {
 }
 
 fn whole_dive_in(entry: RawJson) -> Dive? {
+  // A finished dive that's just as it was written is never taken for a damaged one.
+  claim every written: Dive {
+    if written.is_finished() and entry.text() == json.encode(written) { result == written }
+  }
+
   dive = try json.try_decode<Dive>(entry.text())
   if dive.is_finished() { dive } else { none }
 }
