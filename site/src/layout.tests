@@ -144,7 +144,11 @@ fn shows_dots_and_rulers_apart(tab: BrowserTab) -> Bool {
     (canvas.height / 2.0).to_int_clamped(0, 400),
     i => (2.0 * F64(i), tab.color_at(stage(), x - 0.45 * width, 2.0 * F64(i))),
   )
-  bars = column.filter(((_, color)) => is_green(color) or is_amber(color))
+
+  // The ghost is amber too, but only the bar reaches past the arms.
+  bars = column.filter(((row, color)) => {
+    is_green(color) or (is_amber(color) and is_amber(tab.color_at(stage(), x - 0.6 * width, row)))
+  })
 
   // The dots' label reaches 26 pixels above them.
   [-0.05, 0.05].all(side => is_green(tab.color_at(stage(), x + side * width, y)))

@@ -86,3 +86,35 @@ pub fn row_with(
 pub fn extent_around(tab: BrowserTab, x: F64, y: F64, is_inside: fn(TestColor) -> Bool) -> Extent {
   Extent { left: edge(tab, x, y, -1.0, is_inside), right: edge(tab, x, y, 1.0, is_inside) + 1.0 }
 }
+
+// In the tests' window, every animal is this wide, and this row crosses the middle of its mantle.
+pub const animal_width = 369.5
+pub const mantle_y = 224.0
+
+// Where the ghost's mantle, the animal's and the two dots are, from left to right.
+pub data Crossing { ghost: Extent?, mantle: Extent?, dots: Extent? }
+
+pub fn cross_mantles(tab: BrowserTab) -> Crossing {
+  // This passes under the dots, which would hide the ghost's line.
+  row = row_of(tab, 190, 1090, mantle_y + 9.0)
+
+  // Skin is redder than the ghost, even where its line fades into the water.
+  mantle = extent_in(row, color => is_octopus(color) and 100 * color.g < 74 * color.r)
+  from = (mantle?.left else 0.0).to_int_clamped(0, 1000)
+  dots = extent_in(row_of(tab, from, from + 110, mantle_y), is_green)
+  Crossing { ghost: extent_in(row, is_amber), mantle, dots }
+}
+
+fn row_of(tab: BrowserTab, from: Int, to: Int, y: F64) -> List<(F64, TestColor)> {
+  List.filled_by(to - from, i => (F64(from + i), tab.color_at(stage(), F64(from + i), y)))
+}
+
+fn extent_in(row: [(F64, TestColor)], is_wanted: fn(TestColor) -> Bool) -> Extent? {
+  places = row.filter(((_, color)) => is_wanted(color)).map(it => it.0)
+  Extent { left: try places.first(), right: (try places.last()) + 1.0 }
+}
+
+// Whether it's there, and has moved left by this share of an animal's width.
+pub fn has_shifted(extent: Extent?, share: F64) -> Bool {
+  extent is some(found) and found.middle().is_near(640.0 - share * animal_width, 2.0)
+}

@@ -98,3 +98,11 @@ pub fn resume(dive: Str, number: Int) -> BrowserTab {
   wait(200ms)
   tab
 }
+
+// Opens the look at an animal of this size, which is on the long rail.
+pub fn open_look_at(span: Int) -> BrowserTab {
+  place = if span <= 116 { 6 } else if span <= 266 { 7 } else { 8 }
+  var sizes = List.filled_by(9, i => spans[i])
+  sizes[place] = span
+  resume(saved_dive(sizes[..place], List.filled(8, 10), sizes: sizes), place + 1)
+}

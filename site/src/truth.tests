@@ -1,6 +1,7 @@
 import test_tabs { BrowserTab, TestColor, css, wait }
 import ./pixels {
-  Extent, edge, extent_around, is_amber, is_diver, is_green, mantle_height, octopus_along, stage,
+  Extent, animal_width, edge, extent_around, is_amber, is_diver, is_green, mantle_height, mantle_y,
+  octopus_along, stage,
 }
 import ./playing {
   centimeters, fire, open_dive, open_dive_of, rail_length, real_span, resume_after, slide, sway,
@@ -9,9 +10,7 @@ import ./playing {
 
 with test_tabs
 
-// In the tests' window, the canvas is 1280 by 596, and every animal should be this wide.
-const animal_width = 369.5
-const mantle_y = 224.0
+// In the tests' window, the canvas is 1280 by 596.
 const ruler_y = 133.0
 const guess_bar_y = 116.0
 

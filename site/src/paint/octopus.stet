@@ -4,7 +4,10 @@ import math { tau }
 import ../rules/lasers { mantle_half_height, mantle_half_width, mantle_y }
 import ../scene/anatomy { Joint, Looks }
 
+const eye_x = 0.083
+const eye_y = -0.045
 const eye_radius = 0.029
+const socket_radius = 0.039
 const eye_dark = "#1d0b16"
 
 pub fn paint_octopus(
@@ -35,6 +38,35 @@ pub fn paint_octopus(
   pen.restore()
 }
 
+// Makes each part of its silhouette the pen's path in turn, and then calls `use_path`.
+pub fn trace_parts(
+  pen: CanvasRenderingContext2D,
+  looks: Looks,
+  arms: [List<Joint>],
+  seconds: F64,
+  use_path: fn(),
+) {
+  trace_web(pen, looks, arms)
+  use_path()
+  for joints in arms {
+    trace_arm(pen, joints)
+    use_path()
+  }
+
+  trace_mantle(pen, anatomy.breath(seconds))
+  use_path()
+  trace_head(pen)
+  use_path()
+  for side in [-1.0, 1.0] {
+    trace_oval(pen, side * eye_x, eye_y, socket_radius, socket_radius)
+    use_path()
+    if looks.has_fins {
+      trace_fin(pen, side, seconds)
+      use_path()
+    }
+  }
+}
+
 // The arms and the head share this, so that no seam shows between them.
 fn skin(pen: CanvasRenderingContext2D, hue: F64, shade: F64) -> CanvasGradient {
   gradient = pen.create_radial_gradient(-0.05, -0.27, 0, 0, -0.1, 0.62)
@@ -46,6 +78,12 @@ fn skin(pen: CanvasRenderingContext2D, hue: F64, shade: F64) -> CanvasGradient {
 }
 
 fn paint_web(pen: CanvasRenderingContext2D, looks: Looks, arms: [List<Joint>]) {
+  trace_web(pen, looks, arms)
+  pen.fill_style = "hsl({looks.hue - 10.0} 58% 29%)"
+  pen.fill()
+}
+
+fn trace_web(pen: CanvasRenderingContext2D, looks: Looks, arms: [List<Joint>]) {
   edge = arms.map(joints => joints[(F64(joints.size) * 0.75 * looks.webbing).to_int_clamped(0, 20)])
   pen.begin_path()
   pen.move_to(0, -0.02)
@@ -58,15 +96,10 @@ fn paint_web(pen: CanvasRenderingContext2D, looks: Looks, arms: [List<Joint>]) {
   for joint in reverse arms[7].filter(it => it.radius >= edge[7].radius) {
     pen.line_to(joint.x, joint.y)
   }
-
-  pen.fill_style = "hsl({looks.hue - 10.0} 58% 29%)"
-  pen.fill()
 }
 
 fn paint_arm(pen: CanvasRenderingContext2D, hue: F64, joints: [Joint], side: F64, shade: F64) {
-  pen.begin_path()
-  for i in 0..joints.size { line_to(pen, beside(joints, i, 1.0)) }
-  for i in reverse 0..joints.size { line_to(pen, beside(joints, i, -1.0)) }
+  trace_arm(pen, joints)
   pen.fill_style = skin(pen, hue, shade)
   pen.fill()
 
@@ -78,6 +111,12 @@ fn paint_arm(pen: CanvasRenderingContext2D, hue: F64, joints: [Joint], side: F64
 
   pen.fill_style = "hsl({hue + 22.0} 90% {86.0 - 2.0 * shade}%)"
   pen.fill()
+}
+
+fn trace_arm(pen: CanvasRenderingContext2D, joints: [Joint]) {
+  pen.begin_path()
+  for i in 0..joints.size { line_to(pen, beside(joints, i, 1.0)) }
+  for i in reverse 0..joints.size { line_to(pen, beside(joints, i, -1.0)) }
 }
 
 // A point across the arm from a joint. An offset of 1 or -1 is on the arm's edge.
@@ -96,31 +135,32 @@ fn add_circle(pen: CanvasRenderingContext2D, x: F64, y: F64, radius: F64) {
 }
 
 fn paint_fins(pen: CanvasRenderingContext2D, hue: F64, seconds: F64) {
-  flap = 0.55 + 0.3 * (1.9 * seconds).sin()
   pen.fill_style = skin(pen, hue, 9.0)
   for side in [-1.0, 1.0] {
-    pen.begin_path()
-    pen.ellipse(
-      side * (0.11 + 0.06 * flap.cos()),
-      -0.27 - 0.06 * flap.sin(),
-      0.07,
-      0.038,
-      -side * flap,
-      0,
-      tau,
-    )
+    trace_fin(pen, side, seconds)
     pen.fill()
   }
 }
 
+fn trace_fin(pen: CanvasRenderingContext2D, side: F64, seconds: F64) {
+  flap = 0.55 + 0.3 * (1.9 * seconds).sin()
+  (x, y) = (side * (0.11 + 0.06 * flap.cos()), -0.27 - 0.06 * flap.sin())
+  pen.begin_path()
+  pen.ellipse(x, y, 0.07, 0.038, -side * flap, 0, tau)
+}
+
+fn trace_mantle(pen: CanvasRenderingContext2D, breath: F64) {
+  trace_oval(pen, 0.0, mantle_y, mantle_half_width * breath, mantle_half_height * breath)
+}
+
+fn trace_head(pen: CanvasRenderingContext2D) { trace_oval(pen, 0.0, -0.025, 0.104, 0.09) }
+
 fn paint_body(pen: CanvasRenderingContext2D, looks: Looks, breath: F64) {
   (half_width, half_height) = (mantle_half_width * breath, mantle_half_height * breath)
   pen.fill_style = skin(pen, looks.hue, 0.0)
-  pen.begin_path()
-  pen.ellipse(0, mantle_y, half_width, half_height, 0, 0, tau)
+  trace_mantle(pen, breath)
   pen.fill()
-  pen.begin_path()
-  pen.ellipse(0, -0.025, 0.104, 0.09, 0, 0, tau)
+  trace_head(pen)
   pen.fill()
 
   pen.begin_path()
@@ -140,9 +180,9 @@ fn paint_body(pen: CanvasRenderingContext2D, looks: Looks, breath: F64) {
 }
 
 fn paint_eye(pen: CanvasRenderingContext2D, hue: F64, side: F64, seconds: F64) {
-  (x, y) = (side * 0.083, -0.045)
+  (x, y) = (side * eye_x, eye_y)
   openness = min((seconds.floor_mod(5.3) - 5.1).abs() / 0.12, 1.0)
-  fill_oval(pen, x, y, 0.039, 0.039, "hsl({hue - 4.0} 64% 45%)")
+  fill_oval(pen, x, y, socket_radius, socket_radius, "hsl({hue - 4.0} 64% 45%)")
   fill_oval(pen, x, y, eye_radius, eye_radius, "#ffe6a3")
   fill_oval(pen, x - side * 0.002, y, 0.021, 0.012, eye_dark)
   fill_oval(pen, x - 0.009, y - 0.008, 0.005, 0.005, "#fff")
@@ -178,8 +218,12 @@ fn fill_oval(
   half_height: F64,
   color: Str,
 ) {
-  pen.begin_path()
-  pen.ellipse(x, y, half_width, half_height, 0, 0, tau)
+  trace_oval(pen, x, y, half_width, half_height)
   pen.fill_style = color
   pen.fill()
+}
+
+fn trace_oval(pen: CanvasRenderingContext2D, x: F64, y: F64, half_width: F64, half_height: F64) {
+  pen.begin_path()
+  pen.ellipse(x, y, half_width, half_height, 0, 0, tau)
 }

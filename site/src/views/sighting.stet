@@ -11,7 +11,7 @@ pub view Sighting() {
   live is_graded = game.phase is :measuring(_, timeline) and timeline.has_landed()
   live picture = match game.phase {
     :sizing(_) => "The octopus at the size that you've set, above a diver who is 2 m long"
-    :measuring(_, _) => "The octopus with two laser dots on its body, and a diver beside it"
+    :measuring(_, _) => "The octopus with two laser dots on its body, your ghost, and a diver"
     else => "An octopus among drifting specks"
   }
 

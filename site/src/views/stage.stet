@@ -7,7 +7,9 @@ import ../paint/diver
 import ../paint/easel
 import ../paint/inset
 import ../paint/measurement
+import ../paint/outline
 import ../paint/porthole
+import ../rules/ghost { Ghost }
 import ../scene/anatomy { Looks }
 import ../scene/frame { Frame }
 import ../scene/markings
@@ -69,6 +71,20 @@ fn paint(pen: CanvasRenderingContext2D, frame: Frame) {
       and identical(some(area), markings.inset_area(frame, from_carriage, animal))
   }
 
+  // The ghost is the player's guess, seen by the same camera. It shows just when the lasers have
+  // landed, over the animal and under the dots.
+  claim outline.paint_ghost.calls.size
+    == if phase is :measuring(_, timeline) and timeline.has_landed() { 1 } else { 0 }
+  claim before outline.paint_ghost(_, seen_by, ghost, seconds) {
+    phase is :measuring(answered, _)
+      and ghost == Ghost { span: answered.guess, looks: answered.animal.looks }
+      and identical(seen_by, from_carriage)
+      and identical(seconds, old game.seconds)
+  }
+
+  claim before porthole.paint_scene { outline.paint_ghost never called }
+  claim before outline.paint_ghost { measurement.paint_dot never called }
+
   claim before diver.paint_diver { phase is :sizing(_) | :measuring(_, _) }
 
   // While a size is being set, the picture has only the guess to go by.
@@ -90,6 +106,11 @@ fn paint(pen: CanvasRenderingContext2D, frame: Frame) {
     :measuring(call, timeline) => {
       diver_mask = timeline.diver_mask(call.animal)
       porthole.paint_scene(pen, frame, camera, game.scene, game.seconds, diver_mask: diver_mask)
+      if timeline.has_landed() {
+        ghost = Ghost { span: call.guess, looks: call.animal.looks }
+        outline.paint_ghost(pen, camera, ghost, game.seconds)
+      }
+
       measurement.paint_measurement(pen, frame, camera, call, timeline)
       if timeline.has_landed() and markings.inset_area(frame, camera, call.animal) is some(area) {
         inset.paint_inset(pen, area, call.animal)
