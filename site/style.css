@@ -145,6 +145,9 @@ main:has(> .opening) { display: flex; flex-direction: column; height: 100dvh }
 
 /* The truth */
 
+.truth { grid-template-columns: minmax(19rem, 6fr) minmax(0, 6fr) minmax(12.5rem, 4fr); padding-block: 0.375rem }
+.truth .prompt p { min-height: 0; line-height: 1.3 }
+.truth .lesson { color: var(--text); font-size: 0.85rem }
 .prompt b { white-space: nowrap }
 .real { color: var(--truth) }
 .guessed { color: var(--guess) }
@@ -232,6 +235,8 @@ main:has(> .opening) { display: flex; flex-direction: column; height: 100dvh }
 
 /* Narrow windows */
 
+@media (width < 70rem) { .from-above, .from-above > text { font-size: 17px } }
+
 @media (width < 52rem) {
   .console { grid-template-columns: minmax(0, 1fr) auto; align-content: space-between; height: 15.5rem; gap: 0.25rem 1rem }
   .console > * { grid-column: 1 / -1 }
@@ -240,7 +245,9 @@ main:has(> .opening) { display: flex; flex-direction: column; height: 100dvh }
   .rail { max-height: 5rem }
   .dials { justify-content: center; text-align: center }
   .guess strong { font-size: 1.6rem; line-height: 1.2 }
-  .from-above { max-height: 5.5rem; font-size: 17px }
+  .truth { grid-template-rows: auto minmax(0, 1fr) auto }
+  .truth .prompt p { margin-top: 0.125rem; font-size: 0.85rem }
+  .from-above { height: 100% }
   .from-above > text, .onward small { display: none }
 
   .opening .console { grid-template-columns: minmax(0, 1fr); height: auto; gap: 0.75rem }
@@ -277,8 +284,9 @@ main:has(> .opening) { display: flex; flex-direction: column; height: 100dvh }
   .prompt h2 { font-size: 1.15rem }
   .prompt p { font-size: 0.85rem }
   .dials { gap: 0.5rem }
-  .from-above { max-height: 5.25rem; font-size: 17px }
-  .from-above > text, .onward small, .opening hgroup p { display: none }
+  .truth { grid-template-rows: none }
+  .from-above { height: auto; max-height: 5.25rem; font-size: 17px }
+  .from-above > text, .onward small, .lesson, .opening hgroup p { display: none }
   .opening hgroup { padding-block: 0.5rem }
   .opening .console { grid-template-columns: minmax(0, 1fr) auto; height: auto; padding-block: 0.5rem }
   .steps { flex-direction: column; gap: 0.1rem; font-size: 0.85rem }

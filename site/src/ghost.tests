@@ -1,6 +1,6 @@
-import test_tabs { BrowserTab, wait }
+import test_tabs { BrowserTab, css, wait }
 import ./pixels { animal_width, cross_mantles, has_shifted, is_amber, is_green, mantle_y, stage }
-import ./playing { fire, open_look_at, slide, sway }
+import ./playing { fire, open_look_at, slide, sway, text_of }
 
 with test_tabs
 
@@ -56,4 +56,16 @@ test "the ghost's outline passes under a dot" {
   })
 
   expect List.filled_by(7, i => tab.color_at(stage(), dot_x + F64(i - 3), mantle_y)).all(is_green)
+}
+
+test "once the lasers land, the console says how far the sway shifted each of them" {
+  tab = open_look_at(100)
+  sway(tab, 80)
+  tab.type("Its size", "55")
+  tab.click("Fire the lasers")
+  wait(400ms)
+  expect not tab.has_text(css(".truth"), "shifted")
+  wait(400ms)
+  expect text_of(tab, ".lesson")
+    == "Your 80 cm of sway shifted it 80% of its width. At 2 m, it would have shifted 40%."
 }

@@ -1,7 +1,7 @@
 // A sighting has to fit its window, since nobody can scroll while they sway.
 import test_tabs { BoundingBox, BrowserTab, css, role, wait }
 import ./pixels { is_amber, is_green, is_octopus, stage }
-import ./playing { fire, look_left, resume_after, sway }
+import ./playing { fire, look_left, open_look_at, resume_after, slide, sway }
 import ./rules/animal { Animal }
 import ./scene/frame { Frame }
 
@@ -57,6 +57,27 @@ test "at each step of a sighting, every window shows the water and the console t
   expect misfits(tab) == []
   fire(tab)
   expect misfits(tab) == []
+}
+
+test "the longest lesson shows in every window from 512 pixels tall, and takes no water away" {
+  set_time_limit(3m)
+  tab = open_look_at(599)
+  sway(tab, 2)
+  tab.type("Its size", "54")
+  water = water_heights(tab)
+  fire(tab)
+  expect misfits(tab) == [] and water_heights(tab) == water
+  for width in widths {
+    tab.resize(width, 512)
+    expect tab.has_text(css(".lesson"), "under 1% of its width. At 1.95 m")
+  }
+}
+
+fn water_heights(tab: BrowserTab) -> List<F64> {
+  widths.map(width => {
+    tab.resize(width, 512)
+    tab.bounding_box(stage()).height
+  })
 }
 
 test "on a phone with its storage full, a sighting can be played without dismissing the notice" {

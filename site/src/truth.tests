@@ -127,7 +127,10 @@ test "the verdict, the rulers and the plan all compare the guess with the real s
   fire(tab)
   wait(2s)
   expect text_of(tab, ".truth h2") == "Good call"
-  expect text_of(tab, ".truth p") == "It's 1 m across. You said 80 cm, which is 20% too small."
+  expect tab.texts(css(".truth p")) == [
+    "It's 1 m across. You said 80 cm, which is 20% too small.",
+    "Your 10 cm of sway shifted it 10% of its width. At 80 cm, it would have shifted 13%.",
+  ]
   expect tab.name_of(css(".pips li:first-child")) == "Good call"
 
   expect extent_around(tab, 640.0, ruler_y - 1.0, is_green).width().is_near(animal_width, 2.0)

@@ -1,6 +1,6 @@
 // How figures are put into words.
 import ./rules/animal { Range }
-import ./rules/call { Call }
+import ./rules/call { Call, shift_percent }
 
 pub fn length(centimeters: Int) -> Text {
   (meters, rest) = (centimeters / 100, centimeters % 100)
@@ -11,8 +11,21 @@ pub fn length(centimeters: Int) -> Text {
 
 pub fn miss(call: Call) -> Text {
   if call.guess == call.animal.span { return "exactly right" }
-  amount = if call.miss() == 0 { "under 1%" } else { "{call.miss().with_commas()}%" }
-  "{amount} too {if call.is_too_big() { "big" } else { "small" }}"
+  "{percent(call.miss())} too {if call.is_too_big() { "big" } else { "small" }}"
+}
+
+fn percent(rounded: Int) -> Text {
+  if rounded == 0 { "under 1%" } else { "{rounded.with_commas()}%" }
+}
+
+// What the sway showed, and what it would have shown if the guess were right.
+pub fn lesson(call: Call) -> Text {
+  if call.sway == 0 { return "You didn't sway, so nothing showed its size." }
+  real = percent(shift_percent(call.sway, call.animal.span))
+  shown = "Your {call.sway} cm of sway shifted it {real} of its width."
+  if call.guess == call.animal.span { return shown }
+  guessed = percent(shift_percent(call.sway, call.guess))
+  "{shown} At {length(call.guess)}, it would have shifted {guessed}."
 }
 
 pub fn animals_at(ranges: [Range]) -> Text {

@@ -50,3 +50,10 @@ pub fn Call.grade(self) -> Grade {
     :fooled
   }
 }
+
+// How far a sway shifts an animal of this size, to the nearest percent of its own width, halves up.
+pub fn shift_percent(sway: Sway, size: Guess) -> Int {
+  claim (2 * result - 1) * size <= 200 * sway < (2 * result + 1) * size
+
+  (200 * sway + size) / (2 * size)
+}

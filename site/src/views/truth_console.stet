@@ -14,6 +14,7 @@ pub view TruthConsole(call: Call, has_landed: Bool) {
           "It's " <b class="real">"{wording.length(call.animal.span)}"</b> " across. You said "
           <b class="guessed">{wording.length(call.guess)}</b> ", which is {wording.miss(call)}."
         </p>
+        <p class="lesson">{wording.lesson(call)}</p>
       } else {
         <h2>"Measuring…"</h2>
         <p>"The two lasers are parallel, so their dots land 10 cm apart at any distance."</p>
