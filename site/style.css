@@ -154,7 +154,7 @@ main:has(> .opening) { display: flex; flex-direction: column; height: 100dvh }
 .grade-spot_on, .grade-good { color: var(--truth) }
 .grade-off, .grade-fooled { color: var(--coral) }
 
-.from-above { width: 100%; max-height: 7.75rem; font-size: 13px }
+.from-above { width: 100%; max-height: 7.75rem; overflow: visible; font-size: 13px }
 .from-above text { fill: currentColor; text-anchor: middle }
 .from-above > text { fill: var(--dim); font-size: 11px }
 .from-above .wedge { fill: rgb(120 190 235 / 0.1) }
@@ -162,7 +162,8 @@ main:has(> .opening) { display: flex; flex-direction: column; height: 100dvh }
 .from-above .hatch { fill: var(--seam) }
 .from-above :is(.real, .guessed) path { stroke: currentColor; stroke-width: 4; stroke-linecap: round }
 
-.onward { display: grid; justify-items: end; gap: 0.4rem; color: var(--dim); text-align: end }
+.onward { display: grid; justify-items: end; gap: 0.4rem; color: var(--dim); line-height: 1.3; text-align: end }
+.onward button { min-width: 11rem }
 
 .pips { display: flex; gap: 0.4rem; margin: 0; padding: 0; list-style: none }
 .pips li { width: 0.7rem; height: 0.7rem; margin: 0; border: 2px solid #3a607d; border-radius: 50% }
@@ -241,7 +242,10 @@ main:has(> .opening) { display: flex; flex-direction: column; height: 100dvh }
   .console { grid-template-columns: minmax(0, 1fr) auto; align-content: space-between; height: 15.5rem; gap: 0.25rem 1rem }
   .console > * { grid-column: 1 / -1 }
   .prompt h2 { font-size: 1.35rem }
-  .console > button, .onward .primary { width: 100% }
+  .console > button { width: 100% }
+  .onward { display: flex }
+  .onward .primary { flex: 1 }
+  .onward button:not(.primary) { min-width: 0; height: auto }
   .rail { max-height: 5rem }
   .dials { justify-content: center; text-align: center }
   .guess strong { font-size: 1.6rem; line-height: 1.2 }
@@ -284,7 +288,9 @@ main:has(> .opening) { display: flex; flex-direction: column; height: 100dvh }
   .prompt h2 { font-size: 1.15rem }
   .prompt p { font-size: 0.85rem }
   .dials { gap: 0.5rem }
-  .truth { grid-template-rows: none }
+  .truth { grid-template-rows: none; align-content: center }
+  .onward { flex-direction: column; gap: 0.2rem }
+  .onward .primary { min-height: 2.75rem }
   .from-above { height: auto; max-height: 5.25rem; font-size: 17px }
   .from-above > text, .onward small, .lesson, .opening hgroup p { display: none }
   .opening hgroup { padding-block: 0.5rem }
@@ -300,6 +306,8 @@ main:has(> .opening) { display: flex; flex-direction: column; height: 100dvh }
   .console { grid-template-columns: minmax(0, 1fr) auto; height: 8rem; row-gap: 0 }
   .prompt, .dials, .onward { grid-column: 1 / -1 }
   .prompt p { margin-top: 0; line-height: 1.3 }
+  .truth { align-content: space-between }
+  .onward { flex-direction: row; gap: 0.4rem }
   .rail, .from-above { display: none }
   .dials dd, .guess strong { font-size: 1.3rem }
   .console .primary { min-width: 0; min-height: 2.75rem }

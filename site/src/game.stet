@@ -133,6 +133,13 @@ pub fn fire_lasers() {
   @phase = :measuring(call, Timeline {})
 }
 
+pub fn show_sway() {
+  // It's no part of the look, so the sway that was recorded stands.
+  claim @dive == old @dive
+
+  if @phase is :measuring(call, _) { @free_carriage.begin_sweep(call.sway) }
+}
+
 fn log_dive(finished: Dive) { @logbook.change(it => it.add(finished)) }
 
 pub fn erase_log() { @logbook.set(Logbook()) }

@@ -1,6 +1,6 @@
 import test_tabs { BrowserTab, css, wait }
 import ./pixels { animal_width, cross_mantles, has_shifted, is_amber, is_green, mantle_y, stage }
-import ./playing { fire, open_look_at, slide, sway, text_of }
+import ./playing { calm, fire, look_left, open_look_at, slide, sway, text_of }
 
 with test_tabs
 
@@ -68,4 +68,68 @@ test "once the lasers land, the console says how far the sway shifted each of th
   wait(400ms)
   expect text_of(tab, ".lesson")
     == "Your 80 cm of sway shifted it 80% of its width. At 2 m, it would have shifted 40%."
+}
+
+fn open_after_30_cm(is_calm: Bool = false) -> BrowserTab {
+  tab = open_look_at(100)
+  if is_calm {
+    calm(tab)
+    tab.click("Resume at sighting 7")
+    wait(200ms)
+  }
+
+  sway(tab, 30)
+  fire(tab)
+  tab
+}
+
+// The animal is 1 m across, so its shift as a percentage is the camera's place in centimeters.
+fn is_camera_at(tab: BrowserTab, centimeters: F64) -> Bool {
+  has_shifted(cross_mantles(tab).dots, centimeters / 100.0)
+}
+
+test "\"Show me\" takes the camera half the sway to each side, and ends in the middle" {
+  set_time_limit(2m)
+  tab = open_after_30_cm(is_calm: each(false, true))
+  tab.click("Show me")
+  for (time, place) in [(1200ms, 15.0), (2200ms, -15.0), (1400ms, 0.0), (2s, 0.0)] {
+    wait(time)
+    expect is_camera_at(tab, place)
+  }
+}
+
+test "a drag or a key takes over from the sweep" {
+  set_time_limit(2m)
+  (tab, is_by_key) = (open_after_30_cm(), each(false, true))
+  tab.click("Show me")
+  wait(1200ms)
+  if is_by_key {
+    tab.key_down("right")
+    wait(200ms)
+    tab.key_up("right")
+  } else {
+    slide(tab, 12)
+  }
+
+  wait(4s)
+  expect is_camera_at(tab, 27.0)
+}
+
+test "moving on during the sweep begins a look at rest, and the log has the look's own sway" {
+  set_time_limit(2m)
+  tab = open_after_30_cm()
+  slide(tab, 35)
+  tab.click("Show me")
+  wait(1200ms)
+  tab.click("Next sighting")
+  wait(2s)
+  expect text_of(tab, ".dials dd") == "0 cm|6.0 s" and has_shifted(cross_mantles(tab).mantle, 0.0)
+  for onward in ["Next sighting", "Surface"] {
+    look_left(tab)
+    fire(tab)
+    expect has_shifted(cross_mantles(tab).ghost, 0.0)
+    tab.click(onward)
+  }
+
+  expect tab.texts(css("tbody tr"))[6] == "7 Near, 3 m 30 cm 1 m 1.7 m 70% too big"
 }

@@ -1,6 +1,6 @@
 import test_tabs { BrowserTab, css, wait }
 import ./pixels { octopus_along, stage }
-import ./playing { open_dive, open_page, rail_length, resume_after, slide, sway, text_of }
+import ./playing { calm, open_dive, open_page, rail_length, resume_after, slide, sway, text_of }
 import ./scene/snow
 
 with test_tabs
@@ -117,9 +117,7 @@ test "a drag that's cut off by the start of a dive doesn't go on steering" {
 // With reduced motion the specks don't drift. A sighting's number is the seed of its snow.
 fn open_still_water(number: Int) -> BrowserTab {
   tab = resume_after(number - 1)
-  tab.set_reduced_motion(true)
-  tab.reload()
-  tab.set_frame_rate(5)
+  calm(tab)
   tab.click("Resume at sighting {number}")
   wait(200ms)
   tab

@@ -85,6 +85,13 @@ pub fn resume_after(answers: Int) -> BrowserTab {
   resume(saved_dive(spans[..answers], [10, 10, 10, 30, 30, 30, 80, 80]), answers + 1)
 }
 
+// With reduced motion, nothing on the canvas changes unless the player changes it.
+pub fn calm(tab: BrowserTab) {
+  tab.set_reduced_motion(true)
+  tab.reload()
+  tab.set_frame_rate(5)
+}
+
 // Opens the dive that the page would play if it drew this seed.
 pub fn open_dive_of(seed: Int) -> BrowserTab { resume(json.encode(Dive(seed)), 1) }
 

@@ -27,6 +27,7 @@ pub view TruthConsole(call: Call, has_landed: Bool) {
           if game.dive.is_finished() { "Surface" } else { "Next sighting" }
           <Icon name={icons.arrow_right}/>
         </button>
+        if call.sway > 0 { <button on.click={game.show_sway()}>"Show me"</button> }
         <small>"Sway again to learn how this size shifts."</small>
       </div>
     }
