@@ -184,6 +184,26 @@ main:has(> .opening) { display: flex; flex-direction: column; height: 100dvh }
 .log h1 em { color: var(--truth); font-style: normal; white-space: nowrap }
 .log .eyebrow { font-size: 0.8rem; letter-spacing: 0.12em; text-transform: uppercase }
 
+.leans, .workings { width: 100%; max-width: 42rem; margin: 0 auto }
+.leans { display: grid; gap: 0.5rem; margin-top: -0.5rem; font-size: 1.1rem }
+.leans > p { color: var(--dim); text-align: center }
+
+.lean {
+  display: flex;
+  flex-wrap: wrap;
+  align-items: center;
+  justify-content: space-between;
+  gap: 0.5rem 1rem;
+  padding: 0.6rem 1rem;
+  border: 1px solid var(--seam);
+  border-radius: 14px;
+  background: var(--hull);
+}
+
+.workings { border: 0; color: var(--dim) }
+.workings summary { width: fit-content; margin-inline: auto; padding-block: 0.25rem }
+.workings p { margin-top: 0.5rem }
+
 .bands, .ranges { display: grid; grid-template-columns: repeat(3, minmax(0, 1fr)); gap: 1rem; margin: 0 }
 
 .band { padding: 1rem; border: 1px solid var(--seam); border-radius: 14px; background: var(--hull) }

@@ -1,6 +1,6 @@
 import test_tabs { BrowserTab, TestColor, css, open_blank_tab, wait }
 import ./pixels { is_octopus }
-import ./playing { fire, saved_dive, spans, sway, text_of }
+import ./playing { fire, log_of, open_log, open_with, saved_dive, spans, sway, text_of }
 
 with test_tabs
 
@@ -12,24 +12,6 @@ fn mixed_dive() -> Text {
 // Only the near animal is right on each rail.
 fn poor_dive() -> Text {
   saved_dive([100, 30, 30, 50, 30, 30, 80, 30, 30], [8, 8, 8, 30, 30, 30, 80, 80, 80])
-}
-
-fn log_of(dives: [Text]) -> Text { "\{\"dives\":[{dives.join(",")}]}" }
-
-// The opening screen, with this text as the saved log.
-fn open_with(saved: Str) -> BrowserTab {
-  tab = open_blank_tab()
-  tab.store(:local, "logbook", saved)
-  tab.visit("/")
-  tab.set_frame_rate(5)
-  tab
-}
-
-fn open_log(dives: [Text]) -> BrowserTab {
-  tab = open_with(log_of(dives))
-  tab.click("Dive log")
-  wait(200ms)
-  tab
 }
 
 test "the log names the sway that was enough, and tallies each band" {

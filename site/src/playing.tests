@@ -113,3 +113,36 @@ pub fn open_look_at(span: Int) -> BrowserTab {
   sizes[place] = span
   resume(saved_dive(sizes[..place], List.filled(8, 10), sizes: sizes), place + 1)
 }
+
+pub fn log_of(dives: [Text]) -> Text { "\{\"dives\":[{dives.join(",")}]}" }
+
+// The opening screen, with this text as the saved log.
+pub fn open_with(saved: Str) -> BrowserTab {
+  tab = open_blank_tab()
+  tab.store(:local, "logbook", saved)
+  tab.visit("/")
+  tab.set_frame_rate(5)
+  tab
+}
+
+pub fn open_log(dives: [Text]) -> BrowserTab {
+  tab = open_with(log_of(dives))
+  tab.click("Dive log")
+  wait(200ms)
+  tab
+}
+
+// Dives of a 1 m, a 2 m and a 4 m animal on each rail, with three guesses at each distance in each.
+pub fn dives_guessing(near: [Int], middle: [Int], far: [Int]) -> List<Text> {
+  sizes = [100, 200, 400, 100, 200, 400, 100, 200, 400]
+  List.filled_by(near.size / 3, dive => {
+    guesses = [0, 1, 2].map(rail => 3 * dive + rail).flat_map(i => [near[i], middle[i], far[i]])
+    saved_dive(guesses, [10, 10, 10, 30, 30, 30, 80, 80, 80], sizes: sizes)
+  })
+}
+
+// Three dives, in which near animals are mostly called too big, and far ones too small.
+pub fn leaning_dives(first_guess: Int = 120) -> List<Text> {
+  near = [first_guess, 120, 130, 140, 150, 160, 200, 100, 80]
+  dives_guessing(near, List.filled(9, 200), List.filled(9, 300))
+}

@@ -1,6 +1,7 @@
 // How figures are put into words.
 import ./rules/animal { Range }
 import ./rules/call { Call, shift_percent }
+import ./rules/leans { Lean }
 
 pub fn length(centimeters: Int) -> Text {
   (meters, rest) = (centimeters / 100, centimeters % 100)
@@ -11,7 +12,15 @@ pub fn length(centimeters: Int) -> Text {
 
 pub fn miss(call: Call) -> Text {
   if call.guess == call.animal.span { return "exactly right" }
-  "{percent(call.miss())} too {if call.is_too_big() { "big" } else { "small" }}"
+  off_by(call.miss(), call.is_too_big())
+}
+
+pub fn lean(found: Lean) -> Text {
+  "You tend to call {animals_at([found.range])} {off_by(found.usual_miss, found.is_too_big)}"
+}
+
+fn off_by(amount: Int, is_too_big: Bool) -> Text {
+  "{percent(amount)} too {if is_too_big { "big" } else { "small" }}"
 }
 
 fn percent(rounded: Int) -> Text {

@@ -201,13 +201,13 @@ pub fn typical_miss(calls: [Call]) -> Int? {
 }
 
 // At least half of the numbers are no larger than it, and at least half are no smaller.
-spec fn is_median(middle: Int, numbers: [Int]) -> Bool {
+pub spec fn is_median(middle: Int, numbers: [Int]) -> Bool {
   2 * numbers.count(it => it <= middle) >= numbers.size
     and 2 * numbers.count(it => it >= middle) >= numbers.size
 }
 
 // Halfway between two numbers, it rounds up.
-fn median(numbers: [Int]) -> Int? {
+pub fn median(numbers: [Int]) -> Int? {
   claim (result is none) == numbers.is_empty()
   claim if result is some(middle) { is_median(middle, numbers) }
 

@@ -4,11 +4,13 @@ import ../game
 import ../rules/animal { Range }
 import ../rules/call { Call, good_percent }
 import ../rules/findings { Band, Need }
+import ../rules/leans { slight_percent }
 import ../rules/logbook { recent_dives }
 import ../wording
 import ./band_card { BandCard }
 import ./dive_button { DiveButton }
 import ./dive_record { DiveRecord }
+import ./lean_list { LeanList }
 
 pub view DiveLog() {
   live dives = game.logbook.value.dives
@@ -75,6 +77,10 @@ view Findings(calls: [Call], dives: Int) {
         "No sway has been enough yet"
       }
     </h1>
+  </hgroup>
+  <LeanList calls={calls} dives={dives}/>
+  <details class="workings">
+    <summary>"How this is worked out"</summary>
     <p>
       "A good call is within {good_percent}% of the real size. A sway is enough when two calls in "
       "three are good, both at that sway and with your wider ones counted in. It holds at a "
@@ -82,7 +88,11 @@ view Findings(calls: [Call], dives: Int) {
       "enough, the headline takes the one that holds at the most distances, and the narrowest on a "
       "tie."
     </p>
-  </hgroup>
+    <p>
+      "You lean at a distance when at least three in four of your calls there are over "
+      "{slight_percent}% off in the same direction. The figure is the median of those misses."
+    </p>
+  </details>
   <div class="bands">
     for band in Band.all {
       <BandCard
