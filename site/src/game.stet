@@ -8,7 +8,7 @@ import ./rules/dive { Answer, Dive, sightings_per_dive }
 import ./rules/logbook { Logbook, from_text, to_text }
 import ./rules/look { Look }
 import ./rules/sizing { Notch, Sizing }
-import ./scene/timeline { Timeline }
+import ./rules/timeline { Timeline }
 import ./scene/scene { Scene }
 
 pub type Phase = title | looking(Look) | sizing(Sizing) | measuring(Call, Timeline) | log

@@ -4,9 +4,9 @@ import math { tau }
 import ../rules/call { Call }
 import ../rules/camera { Camera, Spot }
 import ../rules/lasers { Beam, dot_gap }
+import ../rules/timeline { Timeline }
 import ../scene/frame { Frame }
 import ../scene/markings
-import ../scene/timeline { Timeline }
 import ../wording
 import ./bars
 import ./colors

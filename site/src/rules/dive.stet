@@ -64,7 +64,7 @@ fn on_each_rail(range: Range, edit rng: Rng) -> List<Sighting> {
 
 // Sizes are spread evenly by ratio, since that's how they're judged. The looks are a draw of their
 // own, so they say nothing about the size.
-fn random_animal(range: Range, edit rng: Rng) -> Animal {
+pub fn random_animal(range: Range, edit rng: Rng) -> Animal {
   claim result.range() == range
 
   ratio = F64(range.most_span) / F64(range.least_span)

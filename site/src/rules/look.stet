@@ -54,10 +54,18 @@ pub fn Look.advance(edit self, seconds: F64) {
   }
 
   if not @has_started or @is_over() { return }
-  @carriage.glide(min(seconds, @seconds_left))
+  @follow(min(seconds, @seconds_left))
+  @seconds_left = max(@seconds_left - seconds, 0.0)
+}
+
+// Lets the camera follow the pushes, without running the clock.
+pub fn Look.follow(edit self, seconds: F64) {
+  claim @leftmost == min(old @leftmost, @carriage.x)
+  claim @rightmost == max(old @rightmost, @carriage.x)
+
+  @carriage.glide(seconds)
   @leftmost = min(@leftmost, @carriage.x)
   @rightmost = max(@rightmost, @carriage.x)
-  @seconds_left = max(@seconds_left - seconds, 0.0)
 }
 
 // Going over the same stretch again shows nothing new, so it adds nothing.

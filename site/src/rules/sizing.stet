@@ -12,10 +12,18 @@ pub const last_notch = 100
 pub type Notch = Int where 0 <= it <= last_notch
 
 // This is 1.7 m, whatever the animal.
-const first_notch = 49.0
+pub const first_notch = 49
+
+pub fn size_at(notch: Notch) -> Guess {
+  Guess.of(sizes[notch]) else panic("the slider's sizes are guesses")
+}
 
 // `place` is between notches while a slow drag is on its way to the next.
-pub type Sizing { pub readonly animal: Animal, pub readonly sway: Sway, place: F64 = first_notch }
+pub type Sizing {
+  pub readonly animal: Animal,
+  pub readonly sway: Sway,
+  place: F64 = F64(first_notch),
+}
 
 pub fn Sizing.new(animal: Animal, sway: Sway) -> Sizing {
   claim result.animal == animal and result.sway == sway
@@ -28,9 +36,7 @@ pub fn Sizing.new(animal: Animal, sway: Sway) -> Sizing {
 
 pub fn Sizing.notch(self) -> Notch { @place.round().to_int_clamped(0, last_notch) }
 
-pub fn Sizing.guess(self) -> Guess {
-  Guess.of(sizes[@notch()]) else panic("the slider's sizes are guesses")
-}
+pub fn Sizing.guess(self) -> Guess { size_at(@notch()) }
 
 pub fn Sizing.set_notch(edit self, notch: Int) {
   claim @animal == old @animal and @sway == old @sway

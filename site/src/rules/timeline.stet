@@ -1,6 +1,6 @@
 // What follows a guess: the lasers land, a ruler unrolls, and a diver swims up to the animal.
-import ../rules/animal { Animal }
-import ../rules/camera { Point }
+import ./animal { Animal }
+import ./camera { Point }
 
 pub data Timeline { seconds: F64 = 0.0 }
 

@@ -1,0 +1,150 @@
+// Practice: one animal after another, swayed and sized together, with no clock and no end. It's
+// told nothing of the log or of any dive.
+import ./animal { Animal, Range }
+import ./call { Call }
+import ./carriage { Carriage }
+import ./deck { Deck }
+import ./dive { Rail, Sighting }
+import ./findings { Tally }
+import ./ghost { Ghost }
+import ./look { Look }
+import ./sizing { Notch, first_notch, size_at }
+import ./timeline { Timeline }
+
+// The look's clock never runs. Once the lasers are fired, moves are no longer part of the sway.
+pub type Round = sizing(Look, Notch) | measuring(Call, Timeline, Carriage)
+
+pub fn Round.animal(self) -> Animal {
+  match self {
+    :sizing(look, _) => look.animal
+    :measuring(call, _, _) => call.animal
+  }
+}
+
+pub fn Round.carriage(self) -> Carriage {
+  match self {
+    :sizing(look, _) => look.carriage
+    :measuring(_, _, carriage) => carriage
+  }
+}
+
+fn fresh_round(animal: Animal, rail: Rail) -> Round {
+  :sizing(Look(Sighting { animal, rail }), first_notch)
+}
+
+// Neither the camera nor the slider starts from anything that the animal's size could set.
+spec fn Round.is_fresh(self) -> Bool {
+  self is :sizing(look, notch)
+    and look.carriage.x == 0.0
+    and look.leftmost == 0.0
+    and look.rightmost == 0.0
+    and size_at(notch) == 170
+}
+
+// `earlier` is the tally of the rounds before this one.
+pub type Practice {
+  pub readonly deck: Deck,
+  pub readonly round: Round,
+  pub is_ghost_on: Bool = true,
+  earlier: Tally = Tally { good: 0, total: 0 },
+}
+  claim if @deck.range is some(chosen) { @round.animal().range() == chosen }
+
+pub fn Practice.new(range: Range?, seed: Int) -> Practice {
+  claim result.deck.range == range and result.rail().length == 80 and result.is_ghost_on
+  claim result.round.is_fresh() and result.tally() == Tally { good: 0, total: 0 }
+
+  var deck = Deck(range, seed)
+  round = fresh_round(deck.deal(), :long)
+  Practice { deck, round }
+}
+
+pub fn Practice.rail(self) -> Rail { @round.carriage().rail }
+
+// The call, once the lasers have landed.
+pub fn Practice.measured(self) -> Call? {
+  if @round is :measuring(call, timeline, _) and timeline.has_landed() { call } else { none }
+}
+
+pub fn Practice.tally(self) -> Tally {
+  call = @measured() else return @earlier
+  Tally { good: @earlier.good + if call.is_good() { 1 } else { 0 }, total: @earlier.total + 1 }
+}
+
+pub fn Practice.ghost(self) -> Ghost? {
+  claim (result is not none) == (@is_ghost_on or @measured() is not none)
+
+  if not @is_ghost_on and @measured() is none { return none }
+  span = match @round {
+    :sizing(_, notch) => size_at(notch)
+    :measuring(call, _, _) => call.guess
+  }
+
+  Ghost { span, looks: @round.animal().looks }
+}
+
+// Brings the next animal, on this rail and at this distance.
+pub fn Practice.deal(edit self, rail: Rail, range: Range?) {
+  claim @round.is_fresh() and @rail() == rail and @deck.range == range
+  claim @tally() == old @tally() and @is_ghost_on == old @is_ghost_on
+
+  @earlier = @tally()
+  if range != @deck.range { @deck.choose(range) }
+  @round = fresh_round(@deck.deal(), rail)
+}
+
+pub fn Practice.set_notch(edit self, notch: Notch) {
+  claim @is_same_round(old self) and @tally() == old @tally()
+
+  if edit @round is :sizing(_, set) { set = notch }
+}
+
+pub fn Practice.push(edit self, distance: F64) {
+  claim @is_same_round(old self) and @tally() == old @tally()
+
+  match edit @round {
+    :sizing(look, _) => look.push(distance)
+    :measuring(_, _, carriage) => carriage.push(distance)
+  }
+}
+
+pub fn Practice.fire(edit self) {
+  claim @is_same_round(old self) and @tally() == old @tally()
+  claim if old @round is :sizing(look, notch) {
+    @round is :measuring(call, _, _) and call.guess == size_at(notch) and call.sway == look.sway()
+  }
+
+  :sizing(look, notch) = @round else return
+  call = Call { animal: look.animal, guess: size_at(notch), sway: look.sway() }
+  @round = :measuring(call, Timeline {}, Carriage(@rail()))
+}
+
+pub fn Practice.show_sway(edit self) {
+  claim @is_same_round(old self) and @tally() == old @tally()
+
+  if edit @round is :measuring(call, _, carriage) { carriage.begin_sweep(call.sway) }
+}
+
+pub fn Practice.advance(edit self, seconds: F64) {
+  // No amount of time ends a round.
+  claim @is_same_round(old self) and (@round is :sizing(_, _)) == (old @round is :sizing(_, _))
+
+  match edit @round {
+    :sizing(look, _) => look.follow(seconds)
+    :measuring(_, timeline, carriage) => {
+      timeline.seconds += seconds
+      carriage.glide(seconds)
+    }
+  }
+}
+
+// The animal, the choices and the earlier rounds are as they were, and so is a call that was made.
+spec fn Practice.is_same_round(self, before: Practice) -> Bool {
+  @round.animal() == before.round.animal()
+    and @rail() == before.rail()
+    and identical(@deck, before.deck)
+    and @earlier == before.earlier
+    and if before.round is :measuring(made, _, _) {
+      @round is :measuring(call, _, _) and call == made
+    }
+}
