@@ -101,7 +101,6 @@ main:has(> .opening) { display: flex; flex-direction: column; height: 100dvh }
 
 .choices { display: flex; flex-direction: column; gap: 0.5rem }
 .choices .row { flex-wrap: nowrap }
-.choices .row:empty { display: none }
 .choices .row button { flex: 1 }
 
 /* A sighting */
@@ -145,7 +144,7 @@ main:has(> .opening) { display: flex; flex-direction: column; height: 100dvh }
 
 /* The truth */
 
-.truth { grid-template-columns: minmax(19rem, 6fr) minmax(0, 6fr) minmax(12.5rem, 4fr); padding-block: 0.375rem }
+.truth, .trying { grid-template-columns: minmax(19rem, 6fr) minmax(0, 6fr) minmax(12.5rem, 4fr); padding-block: 0.375rem }
 .truth .prompt p { min-height: 0; line-height: 1.3 }
 .truth .lesson { color: var(--text); font-size: 0.85rem }
 .prompt b { white-space: nowrap }
@@ -170,6 +169,15 @@ main:has(> .opening) { display: flex; flex-direction: column; height: 100dvh }
 .pips [aria-current] { border-color: var(--text) }
 .pips :is(.grade-spot_on, .grade-good) { border-color: currentColor; background: currentColor }
 .pips :is(.grade-off, .grade-fooled) { border-color: currentColor; border-radius: 2px }
+
+/* Practice */
+
+.tally { color: var(--dim); white-space: nowrap }
+.consoles { outline: none }
+.trying .prompt p { min-height: 0; line-height: 1.3 }
+.trying .rule { color: var(--text) }
+.trying .how { font-size: 0.85rem }
+.trying .sway { font-variant-numeric: tabular-nums }
 
 /* The log */
 

@@ -2,11 +2,15 @@ import notices { Notices }
 import widgets/dialog
 import ./game
 import ./helm
+import ./luck { Luck, PureChance }
 import ./rules/dive { Dive }
 import ./scene/scene { Scene }
 import ./views/log { DiveLog }
+import ./views/practice_screen { PracticeScreen }
 import ./views/sighting { Sighting }
 import ./views/title { Title }
+
+with Luck = PureChance {}
 
 // The log is erased only once the player has said yes.
 claim before game.erase_log() { dialog.confirm returned true }
@@ -14,9 +18,10 @@ claim before game.erase_log() { dialog.confirm returned true }
 // A new dive takes the place of an unfinished one only once the player has said yes.
 claim before game.start_dive() { game.resumable_at is none or dialog.confirm returned true }
 
-// Only firing the lasers answers a sighting, and only moving on makes a new scene for one.
+// Only firing the lasers answers a sighting, and only moving on makes a new scene for one. Practice
+// makes its own.
 claim never uses Dive.answer except [game.fire_lasers]
-claim never uses Scene.around except [game.go_on]
+claim never uses Scene.around except [game.go_on, game.stock_practice_water]
 
 view Page() {
   <main class="dark" on.keydown={helm.press_key(event)} on.keyup={helm.release_key(event)}>
@@ -24,6 +29,7 @@ view Page() {
     match game.phase {
       :title => <Title/>
       :log => <DiveLog/>
+      :practicing(practice) => <PracticeScreen practice={practice}/>
       else => <Sighting/>
     }
     <dialog.ConfirmDialog/>

@@ -1,17 +1,28 @@
 // The state of the game, and everything that changes it.
 import json { Json }
 import storage
-import ./rules/animal { Animal }
+import ./luck { Luck }
+import ./rules/animal { Animal, Range }
 import ./rules/call { Call, Sway }
 import ./rules/carriage { Carriage }
 import ./rules/dive { Answer, Dive, sightings_per_dive }
 import ./rules/logbook { Logbook, from_text, to_text }
 import ./rules/look { Look }
+import ./rules/practice { Practice }
 import ./rules/sizing { Notch, Sizing }
 import ./rules/timeline { Timeline }
 import ./scene/scene { Scene }
 
-pub type Phase = title | looking(Look) | sizing(Sizing) | measuring(Call, Timeline) | log
+// The water in practice is always as it is at the start of a dive.
+const practice_gloom = 0.0
+
+pub type Phase =
+  | title
+  | looking(Look)
+  | sizing(Sizing)
+  | measuring(Call, Timeline)
+  | log
+  | practicing(Practice)
 
 // `sway` is there once the next sighting's look has begun. Resuming then goes straight to the
 // guess, since a second look would be movement that the log never heard of. `notch` is that guess,
@@ -44,7 +55,14 @@ var free_carriage = Carriage(:long)
 // The opening scene sways by itself until the player takes over.
 var is_swaying_itself = true
 
-pub live carriage = if @phase is :looking(look) { look.carriage } else { @free_carriage }
+// Leaving practice goes back to where it was opened.
+var is_practicing_from_log = false
+
+pub live carriage = match @phase {
+  :looking(look) => look.carriage
+  :practicing(practice) => practice.round.carriage()
+  else => @free_carriage
+}
 
 // From the look to the lasers, the dive's animal is the one in the water, and it's in its place.
 // Page tests check this after each event.
@@ -52,6 +70,7 @@ tested claim match @phase {
   :looking(look) => is_in_water(look.animal) and @dive.next_sighting()?.animal == look.animal
   :sizing(sizing) => is_in_water(sizing.animal) and @dive.next_sighting()?.animal == sizing.animal
   :measuring(call, _) => is_in_water(call.animal) and @dive.calls().last() == call
+  :practicing(practice) => is_in_water(practice.round.animal())
   :title | :log => true
 }
 
@@ -102,6 +121,7 @@ pub fn push(distance: F64) {
   claim identical(@scene, old @scene) and @dive == old @dive
 
   if edit @phase is :looking(look) { return look.push(distance) }
+  if edit @phase is :practicing(practice) { return practice.push(distance) }
   @is_swaying_itself = false
   @free_carriage.push(distance)
 }
@@ -138,11 +158,33 @@ pub fn show_sway() {
   claim @dive == old @dive
 
   if @phase is :measuring(call, _) { @free_carriage.begin_sweep(call.sway) }
+  if edit @phase is :practicing(practice) { practice.show_sway() }
 }
 
 fn log_dive(finished: Dive) { @logbook.change(it => it.add(finished)) }
 
 pub fn erase_log() { @logbook.set(Logbook()) }
+
+pub fn start_practice(range: Range?) {
+  @is_practicing_from_log = @phase is :log
+  @phase = :practicing(Practice(range, Luck.seed()))
+  stock_practice_water()
+}
+
+pub fn change_practice(change: pure fn(edit Practice)) {
+  if edit @phase is :practicing(practice) { change(edit practice) }
+  stock_practice_water()
+}
+
+fn stock_practice_water() {
+  :practicing(practice) = @phase else return
+  animal = practice.round.animal()
+  if not is_in_water(animal) { @scene = Scene.around(animal, practice_gloom) }
+}
+
+pub fn leave_practice() {
+  if @is_practicing_from_log { show_log() } else { show_title() }
+}
 
 pub fn advance(elapsed: F64) {
   if not @is_calm { @seconds += elapsed }
@@ -150,6 +192,7 @@ pub fn advance(elapsed: F64) {
   @free_carriage.glide(elapsed)
 
   if edit @phase is :measuring(_, timeline) { timeline.seconds += elapsed }
+  if edit @phase is :practicing(practice) { practice.advance(elapsed) }
   advance_look(elapsed)
 }
 

@@ -58,6 +58,11 @@ pub fn press_key(event: KeyEvent) {
   @held_keys.add(event.code)
 }
 
+// In practice, a slider that has the focus keeps the arrows, unless they're already steering.
+pub fn keep_arrows(event: KeyEvent) {
+  if event.code.starts_with("Arrow") and not @held_keys.has(event.code) { event.stop_propagation() }
+}
+
 pub fn release_key(event: KeyEvent) { @held_keys.swap_remove(event.code) }
 
 pub fn press(event: PointerEvent) { @pointers.press(event) }

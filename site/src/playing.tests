@@ -1,6 +1,7 @@
 // The steps that page tests share.
 import json
 import test_tabs { BrowserTab, css, open_blank_tab, open_tab, wait }
+import ./luck { Luck }
 import ./pixels { stage }
 import ./rules/dive { Dive }
 
@@ -145,4 +146,21 @@ pub fn dives_guessing(near: [Int], middle: [Int], far: [Int]) -> List<Text> {
 pub fn leaning_dives(first_guess: Int = 120) -> List<Text> {
   near = [first_guess, 120, 130, 140, 150, 160, 200, 100, 80]
   dives_guessing(near, List.filled(9, 200), List.filled(9, 300))
+}
+
+// Each visit to practice has the next of these seeds, and then they start again.
+pub data Loaded { seeds: List<Int>, used: Size = 0 }
+
+pub Loaded is Luck {
+  fn seed(edit self) -> Int {
+    @used += 1
+    @seeds[(@used - 1) % @seeds.size]
+  }
+}
+
+pub fn open_practice() -> BrowserTab {
+  tab = open_page()
+  tab.click("Practice")
+  wait(200ms)
+  tab
 }

@@ -3,7 +3,7 @@ import ../game
 import ../rules/dive { sightings_per_dive }
 import ./look_console { LookConsole }
 import ./sizing_console { SizingConsole }
-import ./stage { Stage }
+import ./stage { Stage, measured_label }
 import ./truth_console { TruthConsole }
 
 pub view Sighting() {
@@ -11,7 +11,7 @@ pub view Sighting() {
   live is_graded = game.phase is :measuring(_, timeline) and timeline.has_landed()
   live picture = match game.phase {
     :sizing(_) => "The octopus at the size that you've set, above a diver who is 2 m long"
-    :measuring(_, _) => "The octopus with two laser dots on its body, your ghost, and a diver"
+    :measuring(_, _) => measured_label
     else => "An octopus among drifting specks"
   }
 
@@ -25,7 +25,14 @@ pub view Sighting() {
     match game.phase {
       :looking(look) => <LookConsole look={look}/>
       :sizing(sizing) => <SizingConsole sizing={sizing}/>
-      :measuring(call, _) => <TruthConsole call={call} has_landed={@is_graded}/>
+      :measuring(call, _) => {
+        <TruthConsole
+          call={call}
+          has_landed={@is_graded}
+          onward={if game.dive.is_finished() { "Surface" } else { "Next sighting" }}
+          on.onward={game.go_on()}
+        />
+      }
       else => {}
     }
   </div>

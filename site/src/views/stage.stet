@@ -1,6 +1,6 @@
 // The big canvas, which is repainted at every frame.
 import browser
-import ../game
+import ../game { Phase }
 import ../helm
 import ../paint/comparison
 import ../paint/diver
@@ -9,11 +9,17 @@ import ../paint/inset
 import ../paint/measurement
 import ../paint/outline
 import ../paint/porthole
+import ../rules/call { Call }
+import ../rules/camera { Camera, Point }
 import ../rules/ghost { Ghost }
+import ../rules/sizing { size_at }
+import ../rules/timeline { Timeline }
 import ../scene/anatomy { Looks }
 import ../scene/frame { Frame }
 import ../scene/markings
 import ../scene/showcase
+
+pub const measured_label = "The octopus with two laser dots on its body, your ghost, and a diver"
 
 var row_of_three = showcase.in_a_row()
 var huddle_of_three = showcase.in_a_huddle()
@@ -42,6 +48,27 @@ fn keep_painting(canvas: HTMLCanvasElement) {
   }
 }
 
+// The call that the lasers have been fired for, in a dive or in practice.
+spec fn fired_in(phase: Phase) -> (Call, Timeline)? {
+  match phase {
+    :measuring(call, timeline) => (call, timeline)
+    :practicing(practice) if practice.round is :measuring(call, timeline, _) => (call, timeline)
+    else => none
+  }
+}
+
+// A ghost waits for the lasers to land, except in practice with its switch on.
+spec fn ghost_in(phase: Phase) -> Ghost? {
+  is_early = phase is :practicing(practice) and practice.is_ghost_on
+  if fired_in(phase) is some((call, timeline)) and (is_early or timeline.has_landed()) {
+    Ghost { span: call.guess, looks: call.animal.looks }
+  } else if is_early and phase is :practicing(trying) and trying.round is :sizing(look, notch) {
+    Ghost { span: size_at(notch), looks: look.animal.looks }
+  } else {
+    none
+  }
+}
+
 fn paint(pen: CanvasRenderingContext2D, frame: Frame) {
   spec phase = old game.phase
   spec from_carriage = frame.camera_at(old game.carriage.x)
@@ -60,24 +87,22 @@ fn paint(pen: CanvasRenderingContext2D, frame: Frame) {
 
   // The dots and the ruler wait for the answer, and there's no diver to judge a look by.
   claim before measurement.paint_measurement(_, _, _, call, _) {
-    phase is :measuring(answered, _) and call == answered
+    fired_in(phase) is some((answered, _)) and call == answered
   }
 
   // An inset would give a far animal away, so it waits for the dots.
   claim before inset.paint_inset(_, area, animal) {
-    phase is :measuring(answered, timeline)
+    fired_in(phase) is some((answered, timeline))
       and timeline.has_landed()
       and animal == answered.animal
       and identical(some(area), markings.inset_area(frame, from_carriage, animal))
   }
 
-  // The ghost is the player's guess, seen by the same camera. It shows just when the lasers have
-  // landed, over the animal and under the dots.
-  claim outline.paint_ghost.calls.size
-    == if phase is :measuring(_, timeline) and timeline.has_landed() { 1 } else { 0 }
-  claim before outline.paint_ghost(_, seen_by, ghost, seconds) {
-    phase is :measuring(answered, _)
-      and ghost == Ghost { span: answered.guess, looks: answered.animal.looks }
+  // The ghost is the player's guess, seen by the same camera. It's over the animal, and under the
+  // dots.
+  claim outline.paint_ghost.calls.size == if ghost_in(phase) is none { 0 } else { 1 }
+  claim before outline.paint_ghost(_, seen_by, shown, seconds) {
+    ghost_in(phase) == shown
       and identical(seen_by, from_carriage)
       and identical(seconds, old game.seconds)
   }
@@ -85,7 +110,7 @@ fn paint(pen: CanvasRenderingContext2D, frame: Frame) {
   claim before porthole.paint_scene { outline.paint_ghost never called }
   claim before outline.paint_ghost { measurement.paint_dot never called }
 
-  claim before diver.paint_diver { phase is :sizing(_) | :measuring(_, _) }
+  claim before diver.paint_diver { phase is :sizing(_) or fired_in(phase) is not none }
 
   // While a size is being set, the picture has only the guess to go by.
   claim before comparison.paint_comparison(_, _, looks, guess, seconds) {
@@ -98,24 +123,53 @@ fn paint(pen: CanvasRenderingContext2D, frame: Frame) {
   camera = frame.camera_at(game.carriage.x)
   match game.phase {
     :title | :log => paint_showcase(pen, frame)
-    :looking(_) => porthole.paint_scene(pen, frame, camera, game.scene, game.seconds)
+    :looking(_) => paint_sighting(pen, frame, camera, none)
     :sizing(sizing) => {
       looks = Looks(sizing.animal.looks)
       comparison.paint_comparison(pen, frame, looks, sizing.guess(), game.seconds)
     }
     :measuring(call, timeline) => {
-      diver_mask = timeline.diver_mask(call.animal)
-      porthole.paint_scene(pen, frame, camera, game.scene, game.seconds, diver_mask: diver_mask)
-      if timeline.has_landed() {
-        ghost = Ghost { span: call.guess, looks: call.animal.looks }
-        outline.paint_ghost(pen, camera, ghost, game.seconds)
-      }
-
-      measurement.paint_measurement(pen, frame, camera, call, timeline)
-      if timeline.has_landed() and markings.inset_area(frame, camera, call.animal) is some(area) {
-        inset.paint_inset(pen, area, call.animal)
-      }
+      guessed = Ghost { span: call.guess, looks: call.animal.looks }
+      paint_truth(
+        pen,
+        frame,
+        camera,
+        call,
+        timeline,
+        if timeline.has_landed() { guessed } else { none },
+      )
     }
+    :practicing(practice) => match practice.round {
+      :sizing(_, _) => paint_sighting(pen, frame, camera, practice.ghost())
+      :measuring(call, timeline, _) =>
+        paint_truth(pen, frame, camera, call, timeline, practice.ghost())
+    }
+  }
+}
+
+fn paint_sighting(
+  pen: CanvasRenderingContext2D,
+  frame: Frame,
+  camera: Camera,
+  guessed: Ghost?,
+  diver_mask: Point? = none,
+) {
+  porthole.paint_scene(pen, frame, camera, game.scene, game.seconds, diver_mask: diver_mask)
+  if guessed is some(shown) { outline.paint_ghost(pen, camera, shown, game.seconds) }
+}
+
+fn paint_truth(
+  pen: CanvasRenderingContext2D,
+  frame: Frame,
+  camera: Camera,
+  call: Call,
+  timeline: Timeline,
+  guessed: Ghost?,
+) {
+  paint_sighting(pen, frame, camera, guessed, diver_mask: timeline.diver_mask(call.animal))
+  measurement.paint_measurement(pen, frame, camera, call, timeline)
+  if timeline.has_landed() and markings.inset_area(frame, camera, call.animal) is some(area) {
+    inset.paint_inset(pen, area, call.animal)
   }
 }
 

@@ -27,6 +27,7 @@ pub view Title() {
         }
         <DiveButton autofocus/>
         <div class="row">
+          <button on.click={game.start_practice(none)}>"Practice"</button>
           if game.resumable_at is not none {
             <button on.click={await offer_to_start_over()}>"Start over"</button>
           }

@@ -5,7 +5,7 @@ import ../rules/call { Call }
 import ../wording
 
 // The button waits for the lasers, so that a double click can't skip the truth.
-pub view TruthConsole(call: Call, has_landed: Bool) {
+pub view TruthConsole(call: Call, has_landed: Bool, onward: Str, on.onward) {
   <section class="console truth" aria-label="The truth">
     <div class="prompt" role="status">
       if has_landed {
@@ -23,8 +23,8 @@ pub view TruthConsole(call: Call, has_landed: Bool) {
     if has_landed {
       <FromAbove real={call.animal.distance()} guessed={call.guess * spans_away}/>
       <div class="onward">
-        <button class="primary" autofocus on.click={game.go_on()}>
-          if game.dive.is_finished() { "Surface" } else { "Next sighting" }
+        <button class="primary" autofocus on.click={on.onward()}>
+          {onward}
           <Icon name={icons.arrow_right}/>
         </button>
         if call.sway > 0 { <button on.click={game.show_sway()}>"Show me"</button> }

@@ -1,0 +1,114 @@
+import test_tabs { BrowserTab, css, wait }
+import ./luck { Luck }
+import ./pixels { cross_mantles, has_shifted }
+import ./playing { Loaded, fire, open_practice, real_span, slide, text_of }
+
+// Under Any, this deals animals of 97 cm, 4.84 m, 1.44 m and 2.37 m.
+with test_tabs, Luck = Loaded { seeds: [10] }
+
+fn another(tab: BrowserTab) {
+  tab.click("Another")
+  wait(200ms)
+}
+
+test "practice states the rule of thumb, and the ghost follows the slider as the water is dragged" {
+  set_time_limit(2m)
+  tab = open_practice()
+  expect text_of(tab, ".rule")
+    == "Size is the slide divided by the shift, in the animal's own widths."
+  slide(tab, 40)
+  expect text_of(tab, ".guess p") == "1.7 m across" and text_of(tab, ".sway") == "40 cm"
+  for (notch, size) in [(49, 170.0), (10, 50.0), (34, 98.0)] {
+    tab.type("Its size", "{notch}")
+    wait(200ms)
+    seen = cross_mantles(tab)
+    expect has_shifted(seen.ghost, 40.0 / size) and has_shifted(seen.mantle, 40.0 / 97.0)
+    expect seen.dots is none
+  }
+}
+
+test "firing measures as in a dive, and \"Show me\" sweeps the sway" {
+  set_time_limit(2m)
+  tab = open_practice()
+  slide(tab, 30)
+  tab.type("Its size", "55")
+  fire(tab)
+  expect tab.texts(css(".truth p")) == [
+    "It's 97 cm across. You said 2 m, which is 106% too big.",
+    "Your 30 cm of sway shifted it 31% of its width. At 2 m, it would have shifted 15%.",
+  ]
+  expect has_shifted(cross_mantles(tab).dots, 0.0)
+  tab.click("Show me")
+  wait(1200ms)
+  seen = cross_mantles(tab)
+  expect has_shifted(seen.dots, 15.0 / 97.0) and has_shifted(seen.ghost, 15.0 / 200.0)
+
+  another(tab)
+  wait(2s)
+  expect text_of(tab, ".guess p") == "1.7 m across" and text_of(tab, ".sway") == "0 cm"
+  expect has_shifted(cross_mantles(tab).mantle, 0.0)
+  fire(tab)
+  expect real_span(tab) == 484.0 and not tab.is_visible("Show me")
+  expect text_of(tab, ".lesson") == "You didn't sway, so nothing showed its size."
+}
+
+test "the tally waits for the lasers, and a double click or a second Enter scores nothing more" {
+  tab = open_practice()
+  tab.type("Its size", "35")
+  tab.double_click("Fire the lasers")
+  tab.press("enter")
+  wait(400ms)
+  expect text_of(tab, ".tally") == "0 of 0 good"
+  wait(2s)
+  expect text_of(tab, ".tally") == "1 of 1 good"
+
+  // On a phone, "Fire the lasers" takes the very place of "Another".
+  tab.resize(390, 800)
+  tab.double_click("Another")
+  wait(1s)
+  expect text_of(tab, ".tally") == "1 of 1 good"
+  fire(tab)
+  for _ in 0..2 { tab.press("enter") }
+  wait(1s)
+  expect text_of(tab, ".tally") == "1 of 2 good" and tab.is_visible("How big is it?")
+}
+
+fn hold(tab: BrowserTab, key: Str, time: Duration) {
+  tab.key_down(key)
+  wait(time)
+  tab.key_repeat(key)
+  tab.key_up(key)
+  wait(1s)
+}
+
+test "on a phone, rounds can be played by keyboard alone" {
+  set_time_limit(2m)
+  tab = open_practice()
+  tab.resize(390, 800)
+  for tally in ["0 of 1 good", "0 of 2 good"] {
+    hold(tab, "left", 200ms)
+    expect text_of(tab, ".sway") == "12 cm" and text_of(tab, ".guess p") == "1.7 m across"
+
+    // The slider takes the arrows, and leaves A and D to steer.
+    tab.press("tab")
+    hold(tab, "right", 1s)
+    expect text_of(tab, ".sway") == "12 cm" and text_of(tab, ".guess p") == "1.8 m across"
+    hold(tab, "d", 400ms)
+    expect text_of(tab, ".sway") == "24 cm" and text_of(tab, ".guess p") == "1.8 m across"
+
+    tab.press("enter")
+    wait(800ms)
+    expect text_of(tab, ".tally") == tally and tab.is_focused("Another")
+    tab.press("enter")
+    wait(200ms)
+  }
+}
+
+test "an arrow that's steering when the slider gets the focus leaves the size alone" {
+  tab = open_practice()
+  tab.key_down("right")
+  tab.focus("Its size")
+  tab.key_repeat("right")
+  tab.key_up("right")
+  expect text_of(tab, ".guess p") == "1.7 m across"
+}

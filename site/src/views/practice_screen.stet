@@ -1,0 +1,64 @@
+// The screen for practice: the tally, the view outside, and a console for each step.
+import ../game
+import ../helm
+import ../rules/look { Look }
+import ../rules/practice { Practice }
+import ../rules/sizing { Notch }
+import ./size_slider { SizeSlider }
+import ./stage { Stage, measured_label }
+import ./truth_console { TruthConsole }
+
+pub view PracticeScreen(practice: Practice) {
+  live tally = practice.tally()
+  live picture = if practice.round is :measuring(_, _, _) {
+    measured_label
+  } else if practice.is_ghost_on {
+    "An octopus among drifting specks, and your ghost"
+  } else {
+    "An octopus among drifting specks"
+  }
+
+  <div class="cockpit practice">
+    <header class="bar">
+      <h1>"Practice"</h1>
+      <p class="tally" role="status">"{@tally.good} of {@tally.total} good"</p>
+      <button class="ghost" on.click={game.leave_practice()}>"Leave"</button>
+    </header>
+    <Stage label={@picture}/>
+    // This outlasts each console, and takes the focus back when its button goes.
+    <div class="consoles" role="group" aria-label="Console" tabindex="-1" autofocus>
+      match practice.round {
+        :sizing(look, notch) => <PracticeConsole look={look} notch={notch}/>
+        :measuring(call, timeline, _) => {
+          <TruthConsole
+            call={call}
+            has_landed={timeline.has_landed()}
+            onward="Another"
+            on.onward={game.change_practice(it => it.deal(it.rail(), it.deck.range))}
+          />
+        }
+      }
+    </div>
+  </div>
+}
+
+view PracticeConsole(look: Look, notch: Notch) {
+  <form class="console trying" on.submit={game.change_practice(it => it.fire())}>
+    <div class="prompt">
+      <h2>"How big is it?"</h2>
+      <p class="rule">"Size is the slide divided by the shift, in the animal's own widths."</p>
+      <p class="how">
+        "Drag the water, or hold A and D. Your sway is " <b class="sway">"{look.sway()} cm"</b> "."
+      </p>
+    </div>
+    <SizeSlider
+      notch={notch}
+      on.set={game.change_practice(it => it.set_notch(value))}
+      on.keydown={helm.keep_arrows(event)}
+    />
+    // A double click on "Another" ends here, and mustn't fire at an animal that hasn't been seen.
+    <button class="primary" on.click={if event.click_count > 1 { event.prevent_default() }}>
+      "Fire the lasers"
+    </button>
+  </form>
+}
