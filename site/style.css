@@ -39,7 +39,7 @@ h1, h2, h3, p { margin: 0 }
 
 .cockpit {
   display: grid;
-  grid-template: auto minmax(11rem, 1fr) auto / minmax(0, 1fr);
+  grid-template: max-content minmax(11rem, 1fr) auto / minmax(0, 1fr);
   height: 100dvh;
 }
 
@@ -66,7 +66,7 @@ h1, h2, h3, p { margin: 0 }
 /* A notice heads the page. During a dive it floats instead, so that the water doesn't move. */
 
 .notices { display: grid; gap: 0.25rem; width: 100%; max-width: 30rem; margin: 0.5rem auto; padding-inline: 0.5rem }
-.notices:has(+ .cockpit > .bar) { position: fixed; inset: 3.25rem 0 auto; z-index: 1; pointer-events: none }
+.notices:has(+ .dive) { position: fixed; inset: 3.25rem 0 auto; z-index: 1; pointer-events: none }
 .notices button { flex: none; pointer-events: auto }
 
 .notices > * {
@@ -84,8 +84,8 @@ h1, h2, h3, p { margin: 0 }
 
 /* The opening screen */
 
-main:has(> .opening) { display: flex; flex-direction: column; height: 100dvh }
-.opening { min-height: 0 }
+main:has(> .opening, > .practice) { display: flex; flex-direction: column; height: 100dvh }
+.opening, .practice { min-height: 0 }
 .opening hgroup { padding: clamp(1rem, 4vh, 2.5rem) 1rem clamp(0.75rem, 3vh, 1.5rem); text-align: center }
 .opening h1 { font-size: clamp(1.7rem, min(6vw, 8vh), 3.6rem); line-height: 1.1 }
 .opening h1 em { color: var(--coral) }
@@ -173,11 +173,16 @@ main:has(> .opening) { display: flex; flex-direction: column; height: 100dvh }
 /* Practice */
 
 .tally { color: var(--dim); white-space: nowrap }
+.practice > .bar { flex-wrap: wrap; row-gap: 0; height: auto; min-height: 3.25rem }
+.settings { display: flex; gap: 1.25rem; margin-inline-start: auto }
+.settings label { display: flex; align-items: center; gap: 0.5rem; margin: 0; color: var(--dim) }
+.settings select { width: auto; color: var(--text) }
+.settings input { margin: 0 }
 .consoles { outline: none }
 .trying .prompt p { min-height: 0; line-height: 1.3 }
 .trying .rule { color: var(--text) }
 .trying .how { font-size: 0.85rem }
-.trying .sway { font-variant-numeric: tabular-nums }
+.trying .sway { white-space: nowrap; font-variant-numeric: tabular-nums }
 
 /* The log */
 
@@ -296,6 +301,17 @@ main:has(> .opening) { display: flex; flex-direction: column; height: 100dvh }
   .band svg { max-height: 16rem }
 }
 
+/* Practice's choices get a row of their own, and then their labels go on top. */
+
+@media (width < 46rem) {
+  .settings { order: 1; justify-content: space-between; width: 100%; padding: 0 0.5rem 0.4rem 0 }
+  .practice > .bar { padding-top: 0.25rem }
+}
+
+@media (width < 28rem) {
+  .settings label { display: grid; grid-template: auto 1fr / auto; gap: 0.1rem; font-size: 0.8rem }
+}
+
 @media (width < 22.5rem) {
   .bar { gap: 0.5rem; padding-inline: 0.75rem 0.25rem }
   .pips li { width: 0.55rem; height: 0.55rem }
@@ -304,11 +320,12 @@ main:has(> .opening) { display: flex; flex-direction: column; height: 100dvh }
 /* Short windows, such as a phone on its side */
 
 @media (height < 32rem) {
-  .cockpit:not(.opening) { grid-template-rows: auto minmax(8rem, 1fr) auto }
-  .cockpit > .bar { height: 2.5rem }
+  .cockpit:not(.opening) { grid-template-rows: max-content minmax(8rem, 1fr) auto }
+  .dive > .bar { height: 2.5rem }
+  .practice > .bar { min-height: 2.5rem }
 
   /* There's no water to spare, so a notice lies on the bar, and stops short of "Leave". */
-  .notices:has(+ .cockpit > .bar) { inset: 0 4.5rem auto 0; width: auto; margin-block: 0.125rem; padding-inline: 0.25rem }
+  .notices:has(+ .dive) { inset: 0 4.5rem auto 0; width: auto; margin-block: 0.125rem; padding-inline: 0.25rem }
   .notices > * { gap: 0.25rem; padding: 0 0 0 0.5rem; font-size: 0.75rem }
 
   .console { grid-template-columns: minmax(0, 1.3fr) minmax(0, 1fr) auto; height: 6rem; min-height: 0; padding-block: 0.25rem }
@@ -316,7 +333,9 @@ main:has(> .opening) { display: flex; flex-direction: column; height: 100dvh }
   .prompt h2 { font-size: 1.15rem }
   .prompt p { font-size: 0.85rem }
   .dials { gap: 0.5rem }
-  .truth { grid-template-rows: none; align-content: center }
+  .trying h2 { display: none }
+  .trying .prompt p { font-size: 0.8rem }
+  .truth, .trying { grid-template-rows: none; align-content: center }
   .onward { flex-direction: column; gap: 0.2rem }
   .onward .primary { min-height: 2.75rem }
   .from-above { height: auto; max-height: 5.25rem; font-size: 17px }

@@ -1,7 +1,9 @@
 // A sighting has to fit its window, since nobody can scroll while they sway.
 import test_tabs { BoundingBox, BrowserTab, css, role, wait }
 import ./pixels { is_amber, is_green, is_octopus, stage }
-import ./playing { fire, look_left, open_look_at, resume_after, slide, sway }
+import ./playing {
+  fire, look_left, open_look_at, open_page, open_practice, resume_after, slide, sway,
+}
 import ./rules/animal { Animal }
 import ./scene/frame { Frame }
 
@@ -15,6 +17,15 @@ test "on a small phone on its side, a look opens with the animal in view" {
   wait(200ms)
   canvas = tab.bounding_box(stage())
   expect canvas.y >= 0.0 and canvas.y + canvas.height <= 320.0
+}
+
+test "in the smallest window, practice opens with the water and the console in view" {
+  tab = open_page()
+  tab.resize(320, 256)
+  tab.click("Practice")
+  wait(200ms)
+  window = BoundingBox { x: 0.0, y: 0.0, width: 320.0, height: 256.0 }
+  expect tab.bounding_boxes(css("canvas, .console")).all(part => is_inside(part, window))
 }
 
 // These are the smallest that are catered for, and both sides of each change of layout.
@@ -41,6 +52,7 @@ fn misfits(tab: BrowserTab) -> List<(Int, Int)> {
         and parts.all(
           part => is_inside(part, console) and parts.count(it => it.overlaps(part)) == 1
         )
+        and tab.bounding_boxes(css(".bar > *")).all(part => not part.overlaps(canvas))
         and not tab.overflows_horizontally(css("html"))
       if not fits { found.push((width, height)) }
     }
@@ -57,6 +69,28 @@ test "at each step of a sighting, every window shows the water and the console t
   expect misfits(tab) == []
   fire(tab)
   expect misfits(tab) == []
+}
+
+test "in practice too, every window shows the water and the console together" {
+  set_time_limit(3m)
+  tab = open_practice()
+  slide(tab, 20)
+  expect misfits(tab) == []
+  water = water_heights(tab)
+  fire(tab)
+  expect misfits(tab) == [] and water_heights(tab) == water
+}
+
+test "practice shows the water, the rule and all its controls without scrolling" {
+  set_time_limit(2m)
+  tab = open_practice()
+  for (width, height) in [(390, 800), (320, 568), (736, 512), (667, 375), (1280, 800)] {
+    tab.resize(width, height)
+    window = BoundingBox { x: 0.0, y: 0.0, width: F64(width), height: F64(height) }
+    parts = tab.bounding_boxes(css("canvas, .rule, .tally, select, input, button"))
+    expect parts.size == 9
+    expect parts.all(part => is_inside(part, window) and parts.count(it => it.overlaps(part)) == 1)
+  }
 }
 
 test "the longest lesson shows in every window from 512 pixels tall, and takes no water away" {
@@ -102,7 +136,7 @@ fn obstructed(tab: BrowserTab) -> List<(Int, Int)> {
     for height in heights {
       tab.resize(width, height)
       notice = tab.bounding_box(role(:alert))
-      controls = tab.bounding_boxes(css(".console, :is(button, select):not([role=alert] *)"))
+      controls = tab.bounding_boxes(css(".console, :is(button, select, input):not([role=alert] *)"))
       window = BoundingBox { x: 0.0, y: 0.0, width: F64(width), height: F64(height) }
       if not is_inside(notice, window) or controls.any(it => it.overlaps(notice)) {
         found.push((width, height))
@@ -132,6 +166,8 @@ test "on every screen and in every window, a notice shows clear of the controls"
   tab.click("Surface")
   expect obstructed(tab) == []
   tab.click(css(".brand"))
+  expect obstructed(tab) == []
+  tab.click("Practice")
   expect obstructed(tab) == []
 }
 

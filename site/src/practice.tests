@@ -112,3 +112,71 @@ test "an arrow that's steering when the slider gets the focus leaves the size al
   tab.key_up("right")
   expect text_of(tab, ".guess p") == "1.7 m across"
 }
+
+fn choices(tab: BrowserTab) -> (Text, Text, Bool) {
+  (tab.value("Rail"), tab.value("Distance"), tab.is_checked("Ghost"))
+}
+
+test "with the switch off, no ghost shows until the lasers land, and the animal stays" {
+  set_time_limit(2m)
+  tab = open_practice()
+  slide(tab, 20)
+  tab.click("Ghost")
+  wait(200ms)
+  expect cross_mantles(tab).ghost is none and text_of(tab, ".sway") == "20 cm"
+  tab.click("Fire the lasers")
+  wait(400ms)
+  expect cross_mantles(tab).ghost is none
+  wait(400ms)
+  expect cross_mantles(tab).ghost is not none and real_span(tab) == 97.0
+  another(tab)
+  expect cross_mantles(tab).ghost is none
+}
+
+test "a change of rail or distance brings a new animal, and scores nothing" {
+  set_time_limit(2m)
+  (choice, option, reach) = each(("Rail", "10 cm", 5.0), ("Distance", "Far", 40.0))
+  tab = open_practice()
+  slide(tab, 20)
+  tab.type("Its size", "35")
+  tab.type(choice, option)
+  wait(200ms)
+  expect text_of(tab, ".guess p") == "1.7 m across" and text_of(tab, ".sway") == "0 cm"
+  expect has_shifted(cross_mantles(tab).mantle, 0.0) and text_of(tab, ".tally") == "0 of 0 good"
+
+  // The arrows steer, though the choice still has the focus.
+  chosen = choices(tab)
+  hold(tab, "right", 1s)
+  expect choices(tab) == chosen
+  seen = cross_mantles(tab)
+  fire(tab)
+  expect real_span(tab) >= 267.0 and has_shifted(seen.mantle, reach / real_span(tab))
+
+  // The rail's stops stay where they are after the lasers.
+  slide(tab, -60)
+  expect has_shifted(cross_mantles(tab).ghost, -reach / 170.0)
+}
+
+test "the choices can be made by keyboard, and keep the focus while a new animal comes" {
+  tab = open_practice()
+  fire(tab)
+  tab.press_in("Distance", "down")
+  tab.press("down")
+  tab.press("tab")
+  tab.press("space")
+  tab.press_in("Rail", "up")
+  expect choices(tab) == ("medium", "middle", false) and tab.is_visible("How big is it?")
+}
+
+test "leaving or reloading forgets the tally and the choices" {
+  (tab, is_reloaded) = (open_practice(), each(false, true))
+  expect choices(tab) == ("long", "any", true)
+  tab.type("Rail", "30 cm")
+  tab.type("Distance", "Near")
+  tab.click("Ghost")
+  fire(tab)
+  expect text_of(tab, ".tally") == "0 of 1 good"
+  if is_reloaded { tab.reload() } else { tab.click("Leave") }
+  tab.click("Practice")
+  expect choices(tab) == ("long", "any", true) and text_of(tab, ".tally") == "0 of 0 good"
+}

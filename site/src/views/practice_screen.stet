@@ -1,6 +1,8 @@
-// The screen for practice: the tally, the view outside, and a console for each step.
+// The screen for practice: the tally and the choices, the view outside, and a console for each step.
 import ../game
 import ../helm
+import ../rules/animal { Range }
+import ../rules/dive { Rail }
 import ../rules/look { Look }
 import ../rules/practice { Practice }
 import ../rules/sizing { Notch }
@@ -22,6 +24,7 @@ pub view PracticeScreen(practice: Practice) {
     <header class="bar">
       <h1>"Practice"</h1>
       <p class="tally" role="status">"{@tally.good} of {@tally.total} good"</p>
+      <Choices rail={practice.rail()} range={practice.deck.range} is_ghost_on={practice.is_ghost_on}/>
       <button class="ghost" on.click={game.leave_practice()}>"Leave"</button>
     </header>
     <Stage label={@picture}/>
@@ -42,13 +45,47 @@ pub view PracticeScreen(practice: Practice) {
   </div>
 }
 
+view Choices(rail: Rail, range: Range?, is_ghost_on: Bool) {
+  <div class="settings">
+    <label>
+      "Rail"
+      <select value={rail} on.change={game.change_practice(it => it.deal(value, it.deck.range))}>
+        for choice in Rail.all {
+          <option value={choice.name}>"{choice.length} cm"</option>
+        }
+      </select>
+    </label>
+    <label>
+      "Distance"
+      <select
+        value={range?.name else "any"}
+        on.change={game.change_practice(it => it.deal(it.rail(), Range.from_name(value)))}
+      >
+        <option value="any">"Any"</option>
+        for choice in Range.all {
+          <option value={choice.name}>{choice.label}</option>
+        }
+      </select>
+    </label>
+    <label>
+      "Ghost"
+      <input
+        type="checkbox"
+        role="switch"
+        checked={is_ghost_on}
+        on.change={game.change_practice(it => { it.is_ghost_on = checked })}
+      />
+    </label>
+  </div>
+}
+
 view PracticeConsole(look: Look, notch: Notch) {
   <form class="console trying" on.submit={game.change_practice(it => it.fire())}>
     <div class="prompt">
       <h2>"How big is it?"</h2>
       <p class="rule">"Size is the slide divided by the shift, in the animal's own widths."</p>
       <p class="how">
-        "Drag the water, or hold A and D. Your sway is " <b class="sway">"{look.sway()} cm"</b> "."
+        "Drag the water, or hold A and D. Sway: " <b class="sway">"{look.sway()} cm"</b>
       </p>
     </div>
     <SizeSlider

@@ -15,7 +15,7 @@ pub view Sighting() {
     else => "An octopus among drifting specks"
   }
 
-  <div class="cockpit">
+  <div class="cockpit dive">
     <header class="bar">
       <h1>"Sighting {@number} of {sightings_per_dive}"</h1>
       <Pips graded={if @is_graded { @number } else { @number - 1 }} current={@number - 1}/>
