@@ -189,6 +189,7 @@ main:has(> .opening, > .practice) { display: flex; flex-direction: column; heigh
 .brand { display: block; font: 600 1.15rem var(--font-heading); white-space: nowrap }
 .brand em { color: var(--coral) }
 .bar > button:last-child { margin-inline-start: auto }
+.log-bar { flex-wrap: wrap; justify-content: space-between; row-gap: 0.4rem; height: auto; min-height: 3.25rem; padding-block: 0.4rem }
 
 .log { display: grid; gap: 1.25rem; grid-template-columns: minmax(0, 1fr); max-width: 72rem; margin: 0 auto; padding: 2rem 1.25rem 3rem }
 .log hgroup { display: grid; justify-items: center; gap: 0.5rem; margin-bottom: 0.5rem; text-align: center }

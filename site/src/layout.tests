@@ -2,7 +2,8 @@
 import test_tabs { BoundingBox, BrowserTab, css, role, wait }
 import ./pixels { is_amber, is_green, is_octopus, stage }
 import ./playing {
-  fire, look_left, open_look_at, open_page, open_practice, resume_after, slide, sway,
+  fire, leaning_dives, log_of, look_left, open_look_at, open_page, open_practice, resume_after,
+  slide, sway,
 }
 import ./rules/animal { Animal }
 import ./scene/frame { Frame }
@@ -112,6 +113,20 @@ fn water_heights(tab: BrowserTab) -> List<F64> {
     tab.resize(width, 512)
     tab.bounding_box(stage()).height
   })
+}
+
+test "the opening screen and the log have room for all their buttons, with a dive unfinished" {
+  tab = resume_after(5)
+  tab.store(:local, "logbook", log_of(leaning_dives()))
+  for onward in ["Leave", "Dive log"] {
+    tab.click(onward)
+    for width in widths {
+      tab.resize(width, 800)
+      buttons = tab.bounding_boxes(css("button:not(th *)"))
+      expect tab.is_visible("Practice") and not tab.overflows_horizontally(css("html"))
+      expect buttons.all(button => buttons.count(it => it.overlaps(button)) == 1)
+    }
+  }
 }
 
 test "on a phone with its storage full, a sighting can be played without dismissing the notice" {

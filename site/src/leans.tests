@@ -16,6 +16,16 @@ test "the log names each lean, nearest first" {
   expect leans_after(leaning_dives(first_guess: 110)) == [far]
 }
 
+test "each lean has a button that opens practice at its distance" {
+  tab = open_log(leaning_dives())
+  expect tab.texts(css(".lean button")) == ["Practice near animals", "Practice far animals"]
+  for (button, distance) in [("Practice near animals", "near"), ("Practice", "any")] {
+    tab.click(button)
+    expect tab.value("Distance") == distance
+    tab.click("Leave")
+  }
+}
+
 test "a lean takes three dives that can be read" {
   for dives in [leaning_dives()[..2] + ["null"], leaning_dives()[..1] + ["null", "7"]] {
     expect leans_after(dives) == ["Three dives will show whether you lean"]

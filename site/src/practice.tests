@@ -1,7 +1,13 @@
 import test_tabs { BrowserTab, css, wait }
 import ./luck { Luck }
 import ./pixels { cross_mantles, has_shifted }
-import ./playing { Loaded, fire, open_practice, real_span, slide, text_of }
+import ./playing {
+  Loaded, fire, leaning_dives, log_of, open_log, open_practice, real_span, resume_after, slide,
+  sway, text_of,
+}
+import ./rules/animal { Range }
+import ./rules/deck { Deck }
+import ./rules/sizing { last_notch, size_at }
 
 // Under Any, this deals animals of 97 cm, 4.84 m, 1.44 m and 2.37 m.
 with test_tabs, Luck = Loaded { seeds: [10] }
@@ -179,4 +185,98 @@ test "leaving or reloading forgets the tally and the choices" {
   if is_reloaded { tab.reload() } else { tab.click("Leave") }
   tab.click("Practice")
   expect choices(tab) == ("long", "any", true) and text_of(tab, ".tally") == "0 of 0 good"
+}
+
+fn nearest_notch(span: Int) -> Int {
+  notches = List.filled_by(last_notch + 1, notch => notch)
+  notches.min_by(notch => (size_at(notch) - span).abs()) else panic("the slider has notches")
+}
+
+// Measures this many animals at the slider's first size, and returns their real ones.
+fn measure(tab: BrowserTab, count: Size) -> List<F64> {
+  List.filled_by(count, _ => {
+    fire(tab)
+    span = real_span(tab)
+    tab.click("Another")
+    span
+  })
+}
+
+test "practicing a lean has no clock, keeps its tally across choices, and leaves the log as it was" {
+  set_time_limit(3m)
+  tab = open_log(leaning_dives())
+  log = tab.screen()
+  tab.click("Practice far animals")
+  expect choices(tab) == ("long", "far", true)
+  wait(200ms)
+  slide(tab, 10)
+  wait(1m)
+  slide(tab, -30)
+  expect text_of(tab, ".sway") == "30 cm"
+
+  var deck = Deck(Range.far, 10)
+  for round in 0..4 {
+    if round > 0 { another(tab) }
+    span = deck.deal().span
+    tab.type("Its size", "{if round < 3 { nearest_notch(span) } else { 0 }}")
+    fire(tab)
+    expect real_span(tab) == F64(span) and 267 <= span <= 600
+  }
+
+  expect text_of(tab, ".tally") == "3 of 4 good"
+  tab.type("Rail", "10 cm")
+  expect text_of(tab, ".guess p") == "1.7 m across" and text_of(tab, ".tally") == "3 of 4 good"
+  for (distance, covered) in [(60, "5 cm"), (-60, "10 cm")] {
+    slide(tab, distance)
+    expect text_of(tab, ".sway") == covered
+  }
+
+  tab.type("Distance", "Any")
+  nine = measure(tab, 9)
+  expect nine.count(span => span <= 116.0) == 3 and nine.count(span => span >= 267.0) == 3
+  tab.click("Leave")
+  expect tab.screen() == log
+}
+
+fn all_stored(tab: BrowserTab) -> List<(Text, Text?)> {
+  tab.stored_keys(:local).map(key => (key, tab.stored(:local, key)))
+    + tab.stored_keys(:session).map(key => (key, tab.stored(:session, key)))
+}
+
+test "practice changes neither the log nor an unfinished dive, which resumes as it was left" {
+  set_time_limit(3m)
+  (tab, is_reloaded) = (resume_after(6), each(true, false))
+  tab.store(:local, "logbook", log_of(leaning_dives()[..2]))
+  sway(tab, 10)
+  tab.type("Its size", "60")
+  tab.click("Leave")
+  saved = all_stored(tab)
+  expect saved.size == 2
+
+  if not is_reloaded { tab.click("Dive log") }
+  tab.click("Practice")
+  wait(200ms)
+  slide(tab, 33)
+  tab.type("Its size", "5")
+  _ = measure(tab, 12)
+  expect text_of(tab, ".tally").ends_with(" of 12 good")
+  if is_reloaded { tab.reload() } else { tab.click("Leave") }
+  tab.set_frame_rate(5)
+  expect all_stored(tab) == saved
+
+  tab.click("Resume at sighting 7")
+  expect tab.has_text(css(".sizing"), "You swayed 10 cm.")
+  expect text_of(tab, ".guess p") == "2.5 m across"
+  fire(tab)
+  slide(tab, 20)
+  expect real_span(tab) == 80.0 and has_shifted(cross_mantles(tab).mantle, 20.0 / 80.0)
+}
+
+test "with an empty log, practice saves nothing" {
+  set_time_limit(2m)
+  tab = open_practice()
+  slide(tab, 10)
+  _ = measure(tab, 9)
+  tab.click("Leave")
+  expect all_stored(tab) == [] and tab.is_visible("Dive") and not tab.is_visible("Dive log")
 }

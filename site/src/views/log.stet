@@ -16,11 +16,14 @@ pub view DiveLog() {
   live dives = game.logbook.value.dives
   live unreadable = game.logbook.value.unreadable.size
 
-  <header class="bar">
+  <header class="bar log-bar">
     <button class="plain brand" on.click={game.show_title()}>
       "How big was that " <em>"octopus"</em> "?"
     </button>
-    <DiveButton/>
+    <div class="row">
+      <button on.click={game.start_practice(none)}>"Practice"</button>
+      <DiveButton/>
+    </div>
   </header>
   <div class="log">
     if @unreadable > 0 {
