@@ -1,6 +1,7 @@
 import test_tabs { BrowserTab, css, open_tab, wait }
 import ./playing {
-  fire, open_dive, real_span, resume, resume_after, saved_dive, slide, spans, sway, text_of,
+  fire, measure_in_practice, open_dive, real_span, resume, resume_after, saved_dive, slide, spans,
+  sway, text_of,
 }
 
 with test_tabs
@@ -224,6 +225,20 @@ test "each dive has new animals, so their sizes can't be learned by heart" {
   start_over(tab)
   third = begin_and_leave(tab)
   expect Set.of([first, second, third].flat_map(it => it.sightings).map(it => it.animal)).size == 27
+}
+
+test "each visit to practice has new animals, and they aren't the unfinished dive's" {
+  set_time_limit(2m)
+  tab = open_dive()
+  unfinished = begin_and_leave(tab)
+  var met: List<List<F64>> = [unfinished.sightings[..3].map(it => F64(it.animal.span))]
+  for _ in 0..2 {
+    tab.click("Practice")
+    met.push(measure_in_practice(tab, 3))
+    tab.click("Leave")
+  }
+
+  expect met[0] != met[1] and met[0] != met[2] and met[1] != met[2]
 }
 
 test "two tabs that finish dives together both get into the log" {

@@ -164,3 +164,13 @@ pub fn open_practice() -> BrowserTab {
   wait(200ms)
   tab
 }
+
+// Measures this many animals at the slider's first size, and returns their real ones.
+pub fn measure_in_practice(tab: BrowserTab, count: Size) -> List<F64> {
+  List.filled_by(count, _ => {
+    fire(tab)
+    span = real_span(tab)
+    tab.click("Another")
+    span
+  })
+}

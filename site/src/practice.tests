@@ -2,8 +2,8 @@ import test_tabs { BrowserTab, css, wait }
 import ./luck { Luck }
 import ./pixels { cross_mantles, has_shifted }
 import ./playing {
-  Loaded, fire, leaning_dives, log_of, open_log, open_practice, real_span, resume_after, slide,
-  sway, text_of,
+  Loaded, fire, leaning_dives, log_of, measure_in_practice, open_log, open_practice, real_span,
+  resume_after, slide, sway, text_of,
 }
 import ./rules/animal { Range }
 import ./rules/deck { Deck }
@@ -192,16 +192,6 @@ fn nearest_notch(span: Int) -> Int {
   notches.min_by(notch => (size_at(notch) - span).abs()) else panic("the slider has notches")
 }
 
-// Measures this many animals at the slider's first size, and returns their real ones.
-fn measure(tab: BrowserTab, count: Size) -> List<F64> {
-  List.filled_by(count, _ => {
-    fire(tab)
-    span = real_span(tab)
-    tab.click("Another")
-    span
-  })
-}
-
 test "practicing a lean has no clock, keeps its tally across choices, and leaves the log as it was" {
   set_time_limit(3m)
   tab = open_log(leaning_dives())
@@ -232,7 +222,7 @@ test "practicing a lean has no clock, keeps its tally across choices, and leaves
   }
 
   tab.type("Distance", "Any")
-  nine = measure(tab, 9)
+  nine = measure_in_practice(tab, 9)
   expect nine.count(span => span <= 116.0) == 3 and nine.count(span => span >= 267.0) == 3
   tab.click("Leave")
   expect tab.screen() == log
@@ -258,7 +248,7 @@ test "practice changes neither the log nor an unfinished dive, which resumes as 
   wait(200ms)
   slide(tab, 33)
   tab.type("Its size", "5")
-  _ = measure(tab, 12)
+  _ = measure_in_practice(tab, 12)
   expect text_of(tab, ".tally").ends_with(" of 12 good")
   if is_reloaded { tab.reload() } else { tab.click("Leave") }
   tab.set_frame_rate(5)
@@ -276,7 +266,7 @@ test "with an empty log, practice saves nothing" {
   set_time_limit(2m)
   tab = open_practice()
   slide(tab, 10)
-  _ = measure(tab, 9)
+  _ = measure_in_practice(tab, 9)
   tab.click("Leave")
   expect all_stored(tab) == [] and tab.is_visible("Dive") and not tab.is_visible("Dive log")
 }

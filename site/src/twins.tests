@@ -1,7 +1,10 @@
 // Plays one sighting twice, changing nothing but the animal's size, and compares what's shown.
 import test_tabs { BrowserTab, TestColor, css, wait }
-import ./pixels { is_octopus, stage }
-import ./playing { resume, saved_dive, slide }
+import ./luck { Luck }
+import ./pixels { is_amber, is_octopus, stage }
+import ./playing {
+  Loaded, calm, fire, open_practice, real_span, resume, resume_after, saved_dive, slide,
+}
 
 with test_tabs
 
@@ -92,4 +95,62 @@ test "the smallest and the largest animal look just the same, unless the camera 
   })
 
   expect moved.count(it => it) > 40
+}
+
+// A search found these two seeds. Under Any they first deal a 50 cm and a 6 m animal, with the same
+// looks.
+const twin_seeds: List<Int> = [38_011_100, 42_638_484]
+
+// What practice shows with the ghost on and then off, at three places on the slider, and the size
+// that it turns out to be.
+fn shown_in_practice() -> (List<Snapshot>, F64) {
+  tab = open_practice()
+  var shots = List<Snapshot>()
+  for _ in ["on", "off"] {
+    for notch in ["49", "0", "100"] {
+      tab.type("Its size", notch)
+      wait(200ms)
+      shots.push(snapshot(tab))
+    }
+
+    tab.click("Ghost")
+  }
+
+  fire(tab)
+  span = real_span(tab)
+  tab.close()
+  (shots, span)
+}
+
+test "in practice too, the smallest and the largest animal look the same until the camera moves"
+    with Luck = Loaded { seeds: twin_seeds } {
+  set_time_limit(4m)
+  (small, small_span) = shown_in_practice()
+  (large, large_span) = shown_in_practice()
+  expect (small_span, large_span) == (50.0, 600.0)
+  for i, shot in small {
+    expect shot.words == large[i].words and shot.markup == large[i].markup
+    expect differences(shot, large[i]) == []
+    expect shot.colors.count(is_octopus) > 100 and shot.colors.any(is_amber) == (i < 3)
+  }
+}
+
+// With reduced motion the clock stands still, so the two can be compared at any time.
+test "practice looks the same whatever dive is unfinished, and is still with reduced motion"
+    with Luck = Loaded { seeds: [10] } {
+  set_time_limit(3m)
+  var shots = List<Snapshot>()
+  for answers in [3, 8] {
+    tab = resume_after(answers)
+    calm(tab)
+    tab.click("Resume at sighting {answers + 1}")
+    tab.click("Leave")
+    tab.click("Practice")
+    wait(answers * 200ms)
+    shots.push(snapshot(tab))
+    tab.close()
+  }
+
+  expect shots[0].words == shots[1].words and shots[0].markup == shots[1].markup
+  expect differences(shots[0], shots[1]) == []
 }
