@@ -1,6 +1,6 @@
 import test_tabs { BrowserTab, css, open_blank_tab, open_tab, wait }
 import ./pixels { octopus_along, stage }
-import ./playing { fire, resume_after }
+import ./playing { fire, open_practice, resume_after }
 
 with test_tabs
 
@@ -84,4 +84,9 @@ test "random clicks and keys don't break the page" {
   set_time_limit(3m)
   tab = resume_after(8)
   tab.run_random_steps(40)
+}
+
+test "random clicks and keys don't break practice" {
+  set_time_limit(3m)
+  open_practice().run_random_steps(40)
 }

@@ -138,8 +138,14 @@ pub fn nudge_guess(notches: F64) {
 
 fn save_guess() {
   if @phase is :sizing(sizing) and @bookmark.value.notch != sizing.notch() {
-    @bookmark.set(Bookmark { dive: @dive, sway: sizing.sway, notch: sizing.notch() })
+    save_sighting(sizing.sway, sizing.notch())
   }
+}
+
+fn save_sighting(sway: Sway, notch: Notch?) {
+  proved require @phase is :looking(_) | :sizing(_)
+
+  @bookmark.set(Bookmark { dive: @dive, sway, notch })
 }
 
 pub fn fire_lasers() {
@@ -166,6 +172,11 @@ fn log_dive(finished: Dive) { @logbook.change(it => it.add(finished)) }
 pub fn erase_log() { @logbook.set(Logbook()) }
 
 pub fn start_practice(range: Range?) {
+  // Its animals come from a draw of their own, and not from the dive's.
+  claim before Practice.new(chosen, seed) {
+    chosen == range and last Luck.seed returned drawn and seed == drawn
+  }
+
   @is_practicing_from_log = @phase is :log
   @phase = :practicing(Practice(range, Luck.seed()))
   stock_practice_water()
@@ -177,6 +188,15 @@ pub fn change_practice(change: pure fn(edit Practice)) {
 }
 
 fn stock_practice_water() {
+  // The animal in the water is the one that the guess will be marked against.
+  claim if @phase is :practicing(practice) {
+    @scene.residents.size == 1
+      and @scene.residents[0].animal == practice.round.animal()
+      and @scene.residents[0].position == practice.round.animal().position()
+  }
+
+  claim before Scene.around(_, gloom) { gloom == 0.0 }
+
   :practicing(practice) = @phase else return
   animal = practice.round.animal()
   if not is_in_water(animal) { @scene = Scene.around(animal, practice_gloom) }
@@ -187,6 +207,9 @@ pub fn leave_practice() {
 }
 
 pub fn advance(elapsed: F64) {
+  // Time never ends practice.
+  claim if old @phase is :practicing(_) { @phase is :practicing(_) }
+
   if not @is_calm { @seconds += elapsed }
   if @is_swaying_itself { @free_carriage.send_to(14.0 * (1.3 * @seconds).sin()) }
   @free_carriage.glide(elapsed)
@@ -199,9 +222,7 @@ pub fn advance(elapsed: F64) {
 fn advance_look(elapsed: F64) {
   if edit @phase is :looking(look) { look.advance(elapsed) }
   :looking(look) = @phase else return
-  if look.has_started and @bookmark.value.sway != look.sway() {
-    @bookmark.set(Bookmark { dive: @dive, sway: look.sway() })
-  }
+  if look.has_started and @bookmark.value.sway != look.sway() { save_sighting(look.sway(), none) }
 
   if look.is_over() { @phase = :sizing(Sizing(look.animal, look.sway())) }
 }

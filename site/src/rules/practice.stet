@@ -67,6 +67,10 @@ pub fn Practice.measured(self) -> Call? {
 }
 
 pub fn Practice.tally(self) -> Tally {
+  claim result.total == @earlier.total + if @measured() is none { 0 } else { 1 }
+  claim result.good
+    == @earlier.good + if @measured() is some(call) and call.is_good() { 1 } else { 0 }
+
   call = @measured() else return @earlier
   Tally { good: @earlier.good + if call.is_good() { 1 } else { 0 }, total: @earlier.total + 1 }
 }
@@ -94,13 +98,13 @@ pub fn Practice.deal(edit self, rail: Rail, range: Range?) {
 }
 
 pub fn Practice.set_notch(edit self, notch: Notch) {
-  claim @is_same_round(old self) and @tally() == old @tally()
+  claim @is_same_round(old self) and @measured() == old @measured()
 
   if edit @round is :sizing(_, set) { set = notch }
 }
 
 pub fn Practice.push(edit self, distance: F64) {
-  claim @is_same_round(old self) and @tally() == old @tally()
+  claim @is_same_round(old self) and @measured() == old @measured()
 
   match edit @round {
     :sizing(look, _) => look.push(distance)
@@ -109,7 +113,7 @@ pub fn Practice.push(edit self, distance: F64) {
 }
 
 pub fn Practice.fire(edit self) {
-  claim @is_same_round(old self) and @tally() == old @tally()
+  claim @is_same_round(old self) and @measured() == old @measured()
   claim if old @round is :sizing(look, notch) {
     @round is :measuring(call, _, _) and call.guess == size_at(notch) and call.sway == look.sway()
   }
@@ -120,7 +124,7 @@ pub fn Practice.fire(edit self) {
 }
 
 pub fn Practice.show_sway(edit self) {
-  claim @is_same_round(old self) and @tally() == old @tally()
+  claim @is_same_round(old self) and @measured() == old @measured()
 
   if edit @round is :measuring(call, _, carriage) { carriage.begin_sweep(call.sway) }
 }

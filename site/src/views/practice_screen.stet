@@ -1,4 +1,5 @@
-// The screen for practice: the tally and the choices, the view outside, and a console for each step.
+// The screen for practice: the tally and the choices, the view outside, and a console for each
+// step.
 import ../game
 import ../helm
 import ../rules/animal { Range }
@@ -6,11 +7,18 @@ import ../rules/dive { Rail }
 import ../rules/look { Look }
 import ../rules/practice { Practice }
 import ../rules/sizing { Notch }
+import ./log { DiveLog }
+import ./sighting { Sighting }
 import ./size_slider { SizeSlider }
 import ./stage { Stage, measured_label }
+import ./title { Title }
 import ./truth_console { TruthConsole }
 
 pub view PracticeScreen(practice: Practice) {
+  // Nothing here saves. The helm is shared with a dive, so it has a way to `save_sighting`, but
+  // that's proved to be called only during one. The other screens are never drawn with this one.
+  claim never uses Storage.set except [game.save_sighting, DiveLog, Sighting, Title]
+
   live tally = practice.tally()
   live picture = if practice.round is :measuring(_, _, _) {
     measured_label
@@ -24,7 +32,11 @@ pub view PracticeScreen(practice: Practice) {
     <header class="bar">
       <h1>"Practice"</h1>
       <p class="tally" role="status">"{@tally.good} of {@tally.total} good"</p>
-      <Choices rail={practice.rail()} range={practice.deck.range} is_ghost_on={practice.is_ghost_on}/>
+      <Choices
+        rail={practice.rail()}
+        range={practice.deck.range}
+        is_ghost_on={practice.is_ghost_on}
+      />
       <button class="ghost" on.click={game.leave_practice()}>"Leave"</button>
     </header>
     <Stage label={@picture}/>

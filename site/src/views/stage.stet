@@ -154,8 +154,9 @@ fn paint_sighting(
   guessed: Ghost?,
   diver_mask: Point? = none,
 ) {
-  porthole.paint_scene(pen, frame, camera, game.scene, game.seconds, diver_mask: diver_mask)
-  if guessed is some(shown) { outline.paint_ghost(pen, camera, shown, game.seconds) }
+  seconds = game.seconds
+  porthole.paint_scene(pen, frame, camera, game.scene, seconds, diver_mask: diver_mask)
+  if guessed is some(shown) { outline.paint_ghost(pen, camera, shown, seconds) }
 }
 
 fn paint_truth(
