@@ -105,9 +105,6 @@ view PracticeConsole(look: Look, notch: Notch) {
       on.set={game.change_practice(it => it.set_notch(value))}
       on.keydown={helm.keep_arrows(event)}
     />
-    // A double click on "Another" ends here, and mustn't fire at an animal that hasn't been seen.
-    <button class="primary" on.click={if event.click_count > 1 { event.prevent_default() }}>
-      "Fire the lasers"
-    </button>
+    <button class="primary">"Fire the lasers"</button>
   </form>
 }
