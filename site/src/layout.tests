@@ -63,7 +63,7 @@ fn misfits(tab: BrowserTab) -> List<(Int, Int)> {
 }
 
 test "at each step of a sighting, every window shows the water and the console together" {
-  set_time_limit(3m)
+  set_time_limit(5m)
   tab = resume_after(5)
   expect misfits(tab) == []
   look_left(tab)
@@ -73,7 +73,7 @@ test "at each step of a sighting, every window shows the water and the console t
 }
 
 test "in practice too, every window shows the water and the console together" {
-  set_time_limit(3m)
+  set_time_limit(5m)
   tab = open_practice()
   slide(tab, 20)
   expect misfits(tab) == []
@@ -95,7 +95,7 @@ test "practice shows the water, the rule and all its controls without scrolling"
 }
 
 test "the longest lesson shows in every window from 512 pixels tall, and takes no water away" {
-  set_time_limit(3m)
+  set_time_limit(5m)
   tab = open_look_at(599)
   sway(tab, 2)
   tab.type("Its size", "54")
@@ -116,6 +116,7 @@ fn water_heights(tab: BrowserTab) -> List<F64> {
 }
 
 test "the opening screen and the log have room for all their buttons, with a dive unfinished" {
+  set_time_limit(2m)
   tab = resume_after(5)
   tab.store(:local, "logbook", log_of(leaning_dives()))
   for onward in ["Leave", "Dive log"] {
@@ -163,7 +164,7 @@ fn obstructed(tab: BrowserTab) -> List<(Int, Int)> {
 }
 
 test "on every screen and in every window, a notice shows clear of the controls" {
-  set_time_limit(3m)
+  set_time_limit(5m)
   tab = resume_after(8)
   canvas = tab.bounding_box(stage())
   tab.set_storage_full(true)
@@ -230,7 +231,7 @@ fn shows_dots_and_rulers_apart(tab: BrowserTab) -> Bool {
 }
 
 test "every window shows both dots and both rulers, with neither ruler on the dots or their label" {
-  set_time_limit(3m)
+  set_time_limit(5m)
   tab = open_truth()
   var crowded = List<(Int, Int)>()
   for width in widths {

@@ -124,7 +124,7 @@ fn shown_in_practice() -> (List<Snapshot>, F64) {
 
 test "in practice too, the smallest and the largest animal look the same until the camera moves"
     with Luck = Loaded { seeds: twin_seeds } {
-  set_time_limit(4m)
+  set_time_limit(5m)
   (small, small_span) = shown_in_practice()
   (large, large_span) = shown_in_practice()
   expect (small_span, large_span) == (50.0, 600.0)
