@@ -101,38 +101,29 @@ test "the smallest and the largest animal look just the same, unless the camera 
 // looks.
 const twin_seeds: List<Int> = [38_011_100, 42_638_484]
 
-// What practice shows with the ghost on and then off, at three places on the slider, and the size
-// that it turns out to be.
-fn shown_in_practice() -> (List<Snapshot>, F64) {
+// What practice shows with the slider at this notch, and the size that it turns out to be.
+fn shown_in_practice(is_ghost_on: Bool, notch: Int) -> (Snapshot, F64) {
   tab = open_practice()
-  var shots = List<Snapshot>()
-  for _ in ["on", "off"] {
-    for notch in ["49", "0", "100"] {
-      tab.type("Its size", notch)
-      wait(200ms)
-      shots.push(snapshot(tab))
-    }
-
-    tab.click("Ghost")
-  }
-
+  if not is_ghost_on { tab.click("Ghost") }
+  tab.type("Its size", "{notch}")
+  wait(200ms)
+  shot = snapshot(tab)
   fire(tab)
   span = real_span(tab)
   tab.close()
-  (shots, span)
+  (shot, span)
 }
 
 test "in practice too, the smallest and the largest animal look the same until the camera moves"
     with Luck = Loaded { seeds: twin_seeds } {
   set_time_limit(5m)
-  (small, small_span) = shown_in_practice()
-  (large, large_span) = shown_in_practice()
+  (is_ghost_on, notch) = (each(true, false), each(49, 0, 100))
+  (small, small_span) = shown_in_practice(is_ghost_on, notch)
+  (large, large_span) = shown_in_practice(is_ghost_on, notch)
   expect (small_span, large_span) == (50.0, 600.0)
-  for i, shot in small {
-    expect shot.words == large[i].words and shot.markup == large[i].markup
-    expect differences(shot, large[i]) == []
-    expect shot.colors.count(is_octopus) > 100 and shot.colors.any(is_amber) == (i < 3)
-  }
+  expect small.words == large.words and small.markup == large.markup
+  expect differences(small, large) == []
+  expect small.colors.count(is_octopus) > 100 and small.colors.any(is_amber) == is_ghost_on
 }
 
 // With reduced motion the clock stands still, so the two can be compared at any time.
