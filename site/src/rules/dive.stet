@@ -6,6 +6,7 @@ import ./animal { Animal, Range, Span }
 import ./call { Call, Guess, Sway }
 
 pub const sightings_per_dive = 9
+pub const skips_per_dive = 2
 
 // How far apart the camera's stops are set, in centimeters.
 pub table Rail | label: Str | length: Sway {
@@ -20,8 +21,17 @@ pub fn Rail.reach(self) -> F64 { F64(@length) / 2.0 }
 pub data Sighting is Json { animal: Animal, rail: Rail }
 pub data Answer is Json { guess: Guess, sway: Sway }
 
-// `answers` has one for each sighting so far.
-pub type Dive { pub readonly sightings: List<Sighting>, pub readonly answers: List<Answer> }
+pub type SkipCount = Int where 1 <= it <= skips_per_dive
+
+// `first_drawn` is what the dive's sightings were before any skip.
+pub data Skips is Json { count: SkipCount, first_drawn: List<Sighting> }
+
+// `answers` has one for each sighting so far. A skipped animal is no longer among the `sightings`.
+pub type Dive {
+  pub readonly sightings: List<Sighting>,
+  pub readonly answers: List<Answer>,
+  skips: Skips? = none,
+}
   claim @sightings.size == sightings_per_dive and @answers.size <= sightings_per_dive
   claim every range in Range.all { @sightings.count(it => it.animal.range() == range) == 3 }
   claim every range in Range.all {
@@ -33,7 +43,7 @@ pub type Dive { pub readonly sightings: List<Sighting>, pub readonly answers: Li
 pub Dive is Json
 
 pub fn Dive.new(seed: Int) -> Dive {
-  claim result.answers.is_empty()
+  claim result.answers.is_empty() and result.skips_used() == 0
 
   var rng = random.new(seed)
   var sightings =
@@ -96,10 +106,73 @@ pub fn Dive.next_sighting(self) -> Sighting? {
 
 // Answers the next sighting. Once a dive is finished, this does nothing.
 pub fn Dive.answer(edit self, answer: Answer) {
-  claim @sightings == old @sightings
+  claim @sightings == old @sightings and @skips == old @skips
   claim @answers == if old @is_finished() { old @answers } else { old @answers + [answer] }
 
   if not @is_finished() { @answers.push(answer) }
+}
+
+pub fn Dive.skips_used(self) -> Int {
+  claim 0 <= result <= 2
+
+  @skips?.count else 0
+}
+
+pub fn Dive.skips_left(self) -> Int { skips_per_dive - @skips_used() }
+
+// Skips don't change these, so they tell one dive from another.
+pub fn Dive.first_drawn(self) -> [Sighting] {
+  if @skips is some(skips) { skips.first_drawn } else { @sightings }
+}
+
+// Puts another animal in the place of the next one. With no skips or no sightings left, this does
+// nothing.
+pub fn Dive.skip(edit self, seed: Int) {
+  spec is_allowed = old @skips_used() < 2 and old @answers.size < 9
+  claim if is_allowed { @skips_used() == old @skips_used() + 1 } else { identical(self, old self) }
+  claim @first_drawn() == old @first_drawn()
+
+  // No call that's been made is changed, and none is added.
+  claim @answers == old @answers and @calls() == old @calls()
+  claim every i, sighting in @sightings { sighting.rail == old @sightings[i].rail }
+
+  // The skipped animal goes and the others stay, and one that went earlier doesn't come back.
+  claim if is_allowed {
+    spec skipped = old @sightings[old @answers.size].animal
+    every known in old @sightings + old @first_drawn() {
+      @sightings.count(it => it.animal == known.animal)
+        == old @sightings.count(it => it.animal == known.animal)
+          - if known.animal == skipped { 1 } else { 0 }
+    }
+  }
+
+  skipped = @next_sighting() else return
+  count = SkipCount.of(@skips_used() + 1) else return
+  @skips = Skips { count, first_drawn: @first_drawn() }
+
+  // One at the same range keeps the dive balanced.
+  var rng = random.new(seed)
+  next = @answers.size
+  animal = animal_unlike(@sightings + @first_drawn(), skipped.animal.range(), edit rng)
+  @sightings[next] = Sighting { ..skipped, animal }
+
+  // If it always came next, the skipped look would tell its range, by a sway that's never logged.
+  // So it changes places with any that's still to come on its rail, which may be itself.
+  var places = List<Int>()
+  for place in next..sightings_per_dive {
+    if @sightings[place].rail == skipped.rail { places.push(place) }
+  }
+
+  @sightings.swap(next, places[rng.below(places.size)])
+}
+
+fn animal_unlike(known: [Sighting], range: Range, edit rng: Rng) -> Animal {
+  claim result.range() == range and every it in known { it.animal.looks != result.looks }
+
+  loop {
+    animal = random_animal(range, edit rng)
+    if known.all(it => it.animal.looks != animal.looks) { return animal }
+  }
 }
 
 pub fn Dive.calls(self) -> List<Call> {

@@ -66,3 +66,68 @@ test "each answer goes with its own animal, and a tenth is ignored" {
   expect dive.is_finished() and dive.calls().size == 9
   expect dive.calls()[4] == Call { animal: dive.sightings[4].animal, guess: 104, sway: 4 }
 }
+
+// Small seeds often repeat the dive's own, and so draw an animal that it already has.
+test "a dive takes two skips at any sightings, which keep its calls and its balance" (
+  seed: u8,
+  tries: List<(u8, u8)>,
+) {
+  var dive = Dive(seed), gone = List<u32>()
+  for place in 0..=sightings_per_dive {
+    for (_, skip_seed) in tries.filter(it => it.0 % 10 == place) {
+      before = copy dive
+      dive.skip(skip_seed)
+      if gone.size == 2 or place == sightings_per_dive {
+        expect dive == before
+        continue
+      }
+
+      gone.push(before.sightings[place].animal.looks)
+      expect dive.calls() == before.calls() and dive.skips_left() == 2 - gone.size
+      expect dive.sightings[place].rail == before.sightings[place].rail
+    }
+
+    dive.answer(Answer { guess: 100 + place, sway: place })
+  }
+
+  expect dive.calls().size == 9 and dive.calls().all(call => not gone.has(call.animal.looks))
+  expect Set.of(dive.sightings.map(it => (it.animal.range(), it.rail))).size == 9
+  expect dive.skips_used() == gone.size and dive.first_drawn() == Dive(seed).sightings
+}
+
+test "a skipped animal doesn't come back, even if the same numbers are drawn again" {
+  var dive = Dive(each(0..30)), gone = List<u32>()
+  for _ in 0..2 {
+    gone.push(dive.sightings[0].animal.looks)
+    dive.skip(each(0..30))
+  }
+
+  expect dive.sightings.all(it => not gone.has(it.animal.looks))
+}
+
+// Each of the six orders comes 200 times in 1,200, give or take 13.
+test "a skipped animal's range says nothing of the next one's, or of any later one's" {
+  orders = List.filled_by(1200, seed => {
+    var dive = Dive(seed)
+    dive.skip(seed + 5000)
+    rail = dive.sightings[0].rail
+    skipped = dive.first_drawn()[0].animal.range()
+
+    // This counts on from the skipped one's range, so that a link with it would show.
+    dive.sightings
+      .filter(it => it.rail == rail)
+      .map(it => (Int(it.animal.range()) - Int(skipped) + 3) % 3)
+  })
+
+  expect Set.of(orders).size == 6
+  for order in Set.of(orders) { expect 150 <= orders.count(it => it == order) <= 250 }
+}
+
+test "a saved dive keeps its skips, can't have a third, and is written as before if it has none" {
+  var dive = Dive(7)
+  expect not json.encode(dive).contains("skips")
+  for seed in 0..2 { dive.skip(seed) }
+  saved = json.encode(dive)
+  expect json.try_decode<Dive>(saved) == dive
+  expect json.try_decode<Dive>(saved.replace(`"count":2`, `"count":3`)) is none
+}
