@@ -75,18 +75,19 @@ fn Logbook.entries(self) -> List<RawJson> {
   entries
 }
 
-// A duplicated tab can finish a dive that's already here, with the answers known. The first stands.
+// A duplicated tab can finish a dive that's already here, with the answers known. The first stands,
+// whatever either has skipped.
 pub fn Logbook.add(edit self, dive: Dive) {
-  spec is_new = every logged in old @dives { logged.sightings != dive.sightings }
+  spec is_new = every logged in old @dives { logged.first_drawn() != dive.first_drawn() }
   claim @dives == if dive.is_finished() and is_new { old @dives + [dive] } else { old @dives }
   claim identical(@unreadable, old @unreadable)
 
   // No dive's calls come to count twice. This isn't the type's claim, since a log that was saved
   // with a repeat in it still has to be read.
-  claim @dives.count(it => it.sightings == dive.sightings)
-    <= max(old @dives.count(it => it.sightings == dive.sightings), 1)
+  claim @dives.count(it => it.first_drawn() == dive.first_drawn())
+    <= max(old @dives.count(it => it.first_drawn() == dive.first_drawn()), 1)
 
-  is_logged = @dives.any(it => it.sightings == dive.sightings)
+  is_logged = @dives.any(it => it.first_drawn() == dive.first_drawn())
   if dive.is_finished() and not is_logged { @dives.push(dive) }
 }
 

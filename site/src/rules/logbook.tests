@@ -70,3 +70,31 @@ test "whatever else is in a log, its whole dives are read, and a save loses noth
   saved = to_text(logbook)
   expect saved.contains(texts) and from_text(saved)?.dives == whole + [latest]
 }
+
+// It skips at these places, and then answers all nine.
+fn skipping(seed: Int, places: [Int], skip_seed: Int) -> Dive {
+  var dive = Dive(seed)
+  for place in 0..9 {
+    for it in places {
+      if it == place { dive.skip(skip_seed) }
+    }
+
+    dive.answer(Answer { guess: 100, sway: 10 })
+  }
+
+  dive
+}
+
+test "two copies of a dive are logged once, whatever each has skipped" {
+  ways: List<List<Int>> = [[], [0], [8], [3, 3], [2, 6]]
+  (first, second) = (skipping(1, ways[each(0..5)], 50), skipping(1, ways[each(0..5)], 60))
+  var logbook = Logbook()
+  logbook.add(first)
+  logbook = from_text(to_text(logbook)) else panic("a sound log is read")
+  logbook.add(second)
+  expect logbook.dives == [first]
+
+  another = skipping(2, [2, 6], 50)
+  logbook.add(another)
+  expect logbook.dives == [first, another]
+}
