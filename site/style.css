@@ -41,6 +41,7 @@ h1, h2, h3, p { margin: 0 }
   display: grid;
   grid-template: max-content minmax(11rem, 1fr) auto / minmax(0, 1fr);
   height: 100dvh;
+  --gutter: max(1rem, 2.5vw, 50vw - 37rem);
 }
 
 .stage {
@@ -58,7 +59,7 @@ h1, h2, h3, p { margin: 0 }
   justify-content: center;
   gap: 0.75rem clamp(1rem, 3.5vw, 3rem);
   min-height: 9.5rem;
-  padding: 0.75rem max(1rem, 2.5vw, 50vw - 37rem);
+  padding: 0.75rem var(--gutter);
   border-top: 1px solid var(--seam);
   background: linear-gradient(var(--hull), var(--abyss));
 }
@@ -141,6 +142,16 @@ main:has(> .opening, > .practice) { display: flex; flex-direction: column; heigh
 .console > button { place-self: center end }
 .console button { margin: 0; white-space: nowrap }
 .console .primary { min-width: 11rem; min-height: 3rem; font-size: 1.05rem; font-weight: 600 }
+
+/* "Skip" lies on a corner of the console, which keeps room for it while the dive has skips. */
+
+.dive { --skip-width: 7rem }
+.dive > .console, .skip { grid-area: 3 / 1 }
+.skip { position: relative; place-self: end; width: var(--skip-width); min-height: 2.25rem; margin: 0.75rem var(--gutter); padding: 0; white-space: nowrap }
+
+@media (width >= 52rem) and (height >= 32rem) {
+  .has-skips :is(.dials, .sizing > button) { margin-bottom: 2.5rem }
+}
 
 /* The truth */
 
@@ -302,6 +313,11 @@ main:has(> .opening, > .practice) { display: flex; flex-direction: column; heigh
   .band svg { max-height: 16rem }
 }
 
+@media (width < 52rem) and (height >= 32rem) {
+  .skip { min-height: 3rem }
+  .has-skips :is(.dials, .sizing > button) { width: calc(100% - var(--skip-width) - 0.75rem); min-width: 0; justify-self: start }
+}
+
 /* Practice's choices get a row of their own, and then their labels go on top. */
 
 @media (width < 46rem) {
@@ -316,6 +332,8 @@ main:has(> .opening, > .practice) { display: flex; flex-direction: column; heigh
 @media (width < 22.5rem) {
   .bar { gap: 0.5rem; padding-inline: 0.75rem 0.25rem }
   .pips li { width: 0.55rem; height: 0.55rem }
+  .has-skips .dials { gap: 0.25rem }
+  .has-skips .dials div { min-width: 5rem }
 }
 
 /* Short windows, such as a phone on its side */
@@ -334,6 +352,7 @@ main:has(> .opening, > .practice) { display: flex; flex-direction: column; heigh
   .prompt h2 { font-size: 1.15rem }
   .prompt p { font-size: 0.85rem }
   .dials { gap: 0.5rem }
+  .skip { min-height: 1.75rem; margin-block: 0.25rem; font-size: 0.85rem }
   .trying h2 { display: none }
   .trying .prompt p { font-size: 0.8rem }
   .truth, .trying { grid-template-rows: none; align-content: center }
@@ -348,6 +367,10 @@ main:has(> .opening, > .practice) { display: flex; flex-direction: column; heigh
   .steps b { display: inline; margin-right: 0.5em; font-size: 1em }
 }
 
+@media (height < 32rem) and (width >= 36rem) {
+  .has-skips :is(.dials, .sizing > button) { margin-bottom: 2rem }
+}
+
 /* With no room either way, the console has two rows, and leaves out its drawings. */
 
 @media (height < 32rem) and (width < 36rem) {
@@ -359,5 +382,7 @@ main:has(> .opening, > .practice) { display: flex; flex-direction: column; heigh
   .rail, .from-above { display: none }
   .dials dd, .guess strong { font-size: 1.3rem }
   .console .primary { min-width: 0; min-height: 2.75rem }
+  .skip { align-self: start; min-height: 1.5rem }
+  .has-skips :is(.look, .sizing) h2 { width: fit-content; margin-bottom: 0.25rem }
   .opening .console { grid-template-columns: minmax(0, 1fr) }
 }

@@ -23,6 +23,9 @@ claim before game.start_dive() { game.resumable_at is none or dialog.confirm ret
 claim never uses Dive.answer except [game.fire_lasers]
 claim never uses Scene.around except [game.go_on, game.stock_practice_water]
 
+// Nothing else changes a dive's animals or uses up its skips.
+claim never uses Dive.skip except [game.skip_sighting]
+
 view Page() {
   <main class="dark" on.keydown={helm.press_key(event)} on.keyup={helm.release_key(event)}>
     <Notices status class="notices"/>

@@ -64,6 +64,12 @@ pub live carriage = match @phase {
   else => @free_carriage
 }
 
+pub live can_skip = @dive.skips_left() > 0 and match @phase {
+  :looking(look) => look.has_started
+  :sizing(_) => true
+  else => false
+}
+
 // From the look to the lasers, the dive's animal is the one in the water, and it's in its place.
 // Page tests check this after each event.
 tested claim match @phase {
@@ -157,6 +163,21 @@ pub fn fire_lasers() {
   @free_carriage = Carriage(:long)
   @is_swaying_itself = false
   @phase = :measuring(call, Timeline {})
+}
+
+pub fn skip_sighting() {
+  claim @dive.calls() == old @dive.calls()
+
+  // It takes one skip, and the look that follows is a fresh one, which can't be skipped yet.
+  claim @dive.skips_used() == old @dive.skips_used() + if old @can_skip { 1 } else { 0 }
+  claim if old @can_skip and @dive.next_sighting() is some(sighting) {
+    @phase is :looking(look) and identical(look, Look(sighting)) and not @can_skip
+  }
+
+  if not @can_skip { return }
+  @dive.skip(Random.below(1 << 48))
+  @bookmark.set(Bookmark { dive: @dive })
+  go_on()
 }
 
 pub fn show_sway() {

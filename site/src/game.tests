@@ -1,15 +1,10 @@
 import test_tabs { BrowserTab, css, open_tab, wait }
 import ./playing {
-  fire, measure_in_practice, open_dive, real_span, resume, resume_after, saved_dive, slide, spans,
-  sway, text_of,
+  fire, leave_and_resume, measure_in_practice, open_dive, real_span, reload, reload_and_resume,
+  resume, resume_after, saved_dive, slide, spans, sway, text_of,
 }
 
 with test_tabs
-
-fn reload(tab: BrowserTab) {
-  tab.reload()
-  tab.set_frame_rate(5)
-}
 
 fn start_over(tab: BrowserTab) {
   tab.click("Start over")
@@ -64,18 +59,6 @@ test "a reload during a look keeps its sway, and gives no second look" {
   reload(tab)
   tab.click("Resume at sighting 7")
   expect tab.has_text(css(".sizing"), "You swayed 23 cm.")
-}
-
-fn leave_and_resume(tab: BrowserTab, number: Int) {
-  tab.click("Leave")
-  tab.click("Resume at sighting {number}")
-  wait(200ms)
-}
-
-fn reload_and_resume(tab: BrowserTab, number: Int) {
-  reload(tab)
-  tab.click("Resume at sighting {number}")
-  wait(200ms)
 }
 
 test "a size that's been set is still there after a reload" {

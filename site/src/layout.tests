@@ -72,6 +72,41 @@ test "at each step of a sighting, every window shows the water and the console t
   expect misfits(tab) == []
 }
 
+// Where "Skip" is in each window, or none if it's off the console or lies on something.
+fn places_of_skip(tab: BrowserTab) -> List<BoundingBox?> {
+  widths.flat_map(width => heights.map(height => {
+    tab.resize(width, height)
+    (skip, console) = (tab.bounding_box("Skip (2 left)"), tab.bounding_box(css(".console")))
+    others = tab.bounding_boxes(css(".console :is(h2, p, svg, dt, dd, input, button)"))
+    is_clear = is_inside(skip, console)
+      and others.all(it => not it.overlaps(skip))
+      and not tab.overflows_horizontally(css(".skip"))
+    if is_clear { some(BoundingBox { ..skip, y: skip.y - console.y }) } else { none }
+  }))
+}
+
+test "in every window, \"Skip\" covers nothing, and stays where it is when the look ends" {
+  set_time_limit(5m)
+  tab = resume_after(5)
+  water = water_heights(tab)
+  tab.key_down("left")
+  wait(400ms)
+  tab.key_up("left")
+  places = places_of_skip(tab)
+  expect tab.is_visible(css(".look")) and not places.has(none) and water_heights(tab) == water
+  wait(6s)
+  expect tab.is_visible(css(".sizing")) and places_of_skip(tab) == places
+}
+
+test "a phone shows the water, the slider, \"Fire the lasers\" and \"Skip\" without scrolling" {
+  tab = resume_after(5)
+  tab.resize(390, 800)
+  look_left(tab)
+  window = BoundingBox { x: 0.0, y: 0.0, width: 390.0, height: 800.0 }
+  parts = [stage(), "Its size", "Fire the lasers", "Skip (2 left)"].map(it => tab.bounding_box(it))
+  expect parts.all(part => is_inside(part, window) and parts.count(it => it.overlaps(part)) == 1)
+}
+
 test "in practice too, every window shows the water and the console together" {
   set_time_limit(5m)
   tab = open_practice()

@@ -107,6 +107,23 @@ pub fn resume(dive: Str, number: Int) -> BrowserTab {
   tab
 }
 
+pub fn reload(tab: BrowserTab) {
+  tab.reload()
+  tab.set_frame_rate(5)
+}
+
+pub fn leave_and_resume(tab: BrowserTab, number: Int) {
+  tab.click("Leave")
+  tab.click("Resume at sighting {number}")
+  wait(200ms)
+}
+
+pub fn reload_and_resume(tab: BrowserTab, number: Int) {
+  reload(tab)
+  tab.click("Resume at sighting {number}")
+  wait(200ms)
+}
+
 // Opens the look at an animal of this size, which is on the long rail.
 pub fn open_look_at(span: Int) -> BrowserTab {
   place = if span <= 116 { 6 } else if span <= 266 { 7 } else { 8 }

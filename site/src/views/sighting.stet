@@ -15,7 +15,7 @@ pub view Sighting() {
     else => "An octopus among drifting specks"
   }
 
-  <div class="cockpit dive">
+  <div class="cockpit dive" class.has-skips={game.dive.skips_left() > 0}>
     <header class="bar">
       <h1>"Sighting {@number} of {sightings_per_dive}"</h1>
       <Pips graded={if @is_graded { @number } else { @number - 1 }} current={@number - 1}/>
@@ -23,7 +23,7 @@ pub view Sighting() {
     </header>
     <Stage label={@picture}/>
     match game.phase {
-      :looking(look) => <LookConsole look={look}/>
+      :looking(look) => <LookConsole look={look} key={game.dive.skips_used()}/>
       :sizing(sizing) => <SizingConsole sizing={sizing}/>
       :measuring(call, _) => {
         <TruthConsole
@@ -34,6 +34,12 @@ pub view Sighting() {
         />
       }
       else => {}
+    }
+    // This outlasts the look's console, so a click that comes as the look ends still finds it.
+    if game.can_skip {
+      <button class="skip" on.click={game.skip_sighting()}>
+        "Skip ({game.dive.skips_left()} left)"
+      </button>
     }
   </div>
 }
