@@ -11,6 +11,9 @@ const longest_frame_ms = 250.0
 var pointers = gestures.Pointers.new()
 var held_keys = Set<Text>()
 
+// After `let_go`, a key that's still down goes on repeating, but that isn't a new move.
+var is_awaiting_press = false
+
 live is_sizing = game.phase is :sizing(_)
 
 table direction_of(code: Str) -> Int {
@@ -51,6 +54,8 @@ task release_keys {
 pub fn press_key(event: KeyEvent) {
   if direction_of(event.code) == 0 or event.ctrl or event.alt or event.meta { return }
   if game.phase is :log { return }
+  if @is_awaiting_press and event.repeat { return event.prevent_default() }
+  @is_awaiting_press = false
 
   // The arrows now belong to the slider, unless they've been held since the look.
   if @is_sizing and not @held_keys.has(event.code) { return }
@@ -64,6 +69,13 @@ pub fn keep_arrows(event: KeyEvent) {
 }
 
 pub fn release_key(event: KeyEvent) { @held_keys.swap_remove(event.code) }
+
+// Nothing that's being held or dragged now will steer any further.
+pub fn let_go() {
+  @held_keys = Set<Text>()
+  @is_awaiting_press = true
+  drop_drag()
+}
 
 pub fn press(event: PointerEvent) { @pointers.press(event) }
 pub fn lift(event: PointerEvent) { @pointers.lift(event) }

@@ -2,8 +2,8 @@ import json { Json }
 import test_tabs { BrowserTab, TestColor, css, wait }
 import ./pixels { is_amber, is_green, is_octopus, stage }
 import ./playing {
-  calm, fire, leave_and_resume, open_dive, open_practice, real_span, reload, reload_and_resume,
-  resume_after, saved_dive, slide, spans, sway, text_of,
+  calm, fire, leave_and_resume, look_left, open_dive, open_practice, real_span, reload,
+  reload_and_resume, resume_after, saved_dive, slide, spans, sway, text_of,
 }
 import ./rules/animal { Animal }
 import ./rules/dive { Dive }
@@ -176,4 +176,103 @@ test "practice has no \"Skip\"" {
   tab = open_practice()
   slide(tab, 10)
   expect text_of(tab, ".sway") == "10 cm" and offer(tab) == ""
+}
+
+test "Tab reaches \"Skip\", Enter on it skips without firing, and the arrows then steer" {
+  set_time_limit(2m)
+  is_at_guess = each(false, true)
+  tab = resume_after(6)
+  tab.resize(390, 800)
+  for button in ["Skip (2 left)", "Skip (1 left)"] {
+    tab.key_down("left")
+    wait(400ms)
+    tab.key_up("left")
+    expect text_of(tab, ".sway") != "0 cm"
+    if is_at_guess {
+      wait(6s)
+      expect tab.is_focused("Its size")
+      tab.press("tab")
+    }
+
+    tab.press("tab")
+    expect tab.is_focused(button)
+    tab.press("enter")
+    wait(1s)
+    expect is_waiting(tab) and text_of(tab, "h1") == "Sighting 7 of 9"
+    expect tab.is_focused(css(".look"))
+  }
+
+  look_left(tab)
+  expect tab.has_text(css(".sizing"), "You swayed 40 cm.")
+  tab.press("enter")
+  expect tab.is_visible("Measuring…")
+}
+
+test "\"Skip\" keeps the focus as the look ends, so a late Enter doesn't fire" {
+  set_time_limit(2m)
+  is_skipped = each(true, false)
+  tab = resume_after(6)
+  slide(tab, 4)
+  tab.focus("Skip (2 left)")
+  wait(5200ms)
+  expect tab.is_visible("How big was it?") and tab.is_focused("Skip (2 left)")
+  tab.press("shift+tab")
+  expect tab.is_focused("Fire the lasers")
+  if is_skipped { tab.press("tab") }
+  tab.press("enter")
+  wait(800ms)
+  if not is_skipped { tab.click("Next sighting") }
+  expect is_waiting(tab) and tab.is_visible("Sighting 7 of 9") == is_skipped
+
+  // The slider has the focus again at the next guess.
+  look_left(tab)
+  expect tab.is_focused("Its size")
+  tab.press("enter")
+  expect tab.is_visible("Measuring…")
+}
+
+test "a click on \"Skip\" that begins in the look and ends at the guess skips" {
+  tab = resume_after(6)
+  slide(tab, 4)
+  tab.point_at("Skip (2 left)", 50.0, 15.0)
+  tab.pointer_down()
+  wait(5200ms)
+  expect tab.is_visible("How big was it?")
+  tab.pointer_up()
+  expect is_waiting(tab)
+}
+
+test "a key that's held through a skip doesn't start the clock, until it's pressed again" {
+  set_time_limit(2m)
+  is_on_slider = each(false, true)
+  tab = resume_after(6)
+  if is_on_slider { sway(tab, 4) }
+  tab.key_down("right")
+  wait(400ms)
+  skip(tab)
+  for _ in 0..3 {
+    tab.key_repeat("right")
+    wait(200ms)
+  }
+
+  expect is_waiting(tab)
+  tab.key_up("right")
+  tab.key_down("right")
+  wait(2s)
+  expect text_of(tab, ".sway") == "40 cm"
+}
+
+test "nor does a drag that's under way" {
+  tab = resume_after(6)
+  tab.point_at(stage(), 600.0, 100.0)
+  tab.pointer_down()
+  tab.point_at(stage(), 640.0, 100.0)
+  wait(400ms)
+  tab.press_in("Skip (2 left)", "enter")
+  tab.point_at(stage(), 900.0, 100.0)
+  wait(1s)
+  tab.pointer_up()
+  expect is_waiting(tab)
+  slide(tab, 7)
+  expect text_of(tab, ".sway") == "7 cm"
 }

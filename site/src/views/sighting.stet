@@ -1,5 +1,6 @@
 // The screen for a dive: the progress, the view outside, and a console for each step.
 import ../game
+import ../helm
 import ../rules/dive { sightings_per_dive }
 import ./look_console { LookConsole }
 import ./sizing_console { SizingConsole }
@@ -15,6 +16,24 @@ pub view Sighting() {
     else => "An octopus among drifting specks"
   }
 
+  // Whether "Skip" has the focus in this look, or had it as the look ended.
+  var is_skip_chosen = false
+
+  fn choose_skip(is_chosen: Bool) {
+    if game.phase is :looking(_) { @is_skip_chosen = is_chosen }
+  }
+
+  fn skip() {
+    game.skip_sighting()
+    helm.let_go()
+    choose_skip(false)
+  }
+
+  fn go_on() {
+    game.go_on()
+    choose_skip(false)
+  }
+
   <div class="cockpit dive" class.has-skips={game.dive.skips_left() > 0}>
     <header class="bar">
       <h1>"Sighting {@number} of {sightings_per_dive}"</h1>
@@ -24,20 +43,25 @@ pub view Sighting() {
     <Stage label={@picture}/>
     match game.phase {
       :looking(look) => <LookConsole look={look} key={game.dive.skips_used()}/>
-      :sizing(sizing) => <SizingConsole sizing={sizing}/>
+      :sizing(sizing) => <SizingConsole sizing={sizing} takes_focus={not @is_skip_chosen}/>
       :measuring(call, _) => {
         <TruthConsole
           call={call}
           has_landed={@is_graded}
           onward={if game.dive.is_finished() { "Surface" } else { "Next sighting" }}
-          on.onward={game.go_on()}
+          on.onward={go_on()}
         />
       }
       else => {}
     }
-    // This outlasts the look's console, so a click that comes as the look ends still finds it.
+    // This outlasts the look's console, so a click or an Enter that comes late still finds it.
     if game.can_skip {
-      <button class="skip" on.click={game.skip_sighting()}>
+      <button
+        class="skip"
+        on.click={skip()}
+        on.focus={choose_skip(true)}
+        on.blur={choose_skip(false)}
+      >
         "Skip ({game.dive.skips_left()} left)"
       </button>
     }
