@@ -255,6 +255,7 @@ main:has(> .opening, > .practice) { display: flex; flex-direction: column; heigh
 .record { container-type: inline-size; display: grid; grid-template-columns: minmax(0, 1fr); gap: 0.75rem; margin-top: 1rem }
 .record > header, .log > footer { display: flex; align-items: center; justify-content: space-between; gap: 1rem }
 .record select { width: auto }
+.skipped { margin-top: -0.5rem; color: var(--dim) }
 .portrait { overflow-x: auto; border: 1px solid var(--seam); border-radius: 14px }
 .portrait canvas { display: block; width: 100%; min-width: 66rem; height: 16.5rem }
 .record tr { --row-background: var(--abyss) }

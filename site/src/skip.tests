@@ -2,11 +2,13 @@ import json { Json }
 import test_tabs { BrowserTab, TestColor, css, wait }
 import ./pixels { is_amber, is_green, is_octopus, stage }
 import ./playing {
-  calm, fire, leave_and_resume, look_left, open_dive, open_practice, real_span, reload,
-  reload_and_resume, resume_after, saved_dive, slide, spans, sway, text_of,
+  calm, centimeters, fire, leaning_dives, leave_and_resume, look_left, open_dive, open_log,
+  open_practice, real_span, reload, reload_and_resume, resume_after, saved_dive, slide, spans, sway,
+  text_of,
 }
 import ./rules/animal { Animal }
 import ./rules/dive { Dive }
+import ./rules/sizing { last_notch, size_at }
 
 with test_tabs
 
@@ -113,6 +115,7 @@ test "a double click uses one skip, the second is the last, and the next dive ha
     tab.click(if number < 9 { "Next sighting" } else { "Surface" })
   }
 
+  expect text_of(tab, ".skipped") == "2 sightings skipped" and tab.count(css("tbody tr")) == 9
   tab.click("Dive again")
   slide(tab, 4)
   expect offer(tab) == "Skip (2 left)"
@@ -275,4 +278,86 @@ test "nor does a drag that's under way" {
   expect is_waiting(tab)
   slide(tab, 7)
   expect text_of(tab, ".sway") == "7 cm"
+}
+
+// Sways 4 cm and makes a good call, and returns the animal's real size.
+fn call_well(tab: BrowserTab, number: Int) -> F64 {
+  slide(tab, 4)
+  leave_and_resume(tab, number)
+  span = saved_animal(tab).span
+  notches = List.filled_by(last_notch + 1, i => i)
+  tab.type("Its size", "{notches.min_by(it => (size_at(it) - span).abs()) else 0}")
+  fire(tab)
+  measured = real_span(tab)
+  tab.click(if number < 9 { "Next sighting" } else { "Surface" })
+  measured
+}
+
+test "the log counts the chosen dive's skips, and has nothing else of them" {
+  set_time_limit(4m)
+  tab = open_dive()
+  var met: List<F64> = [call_well(tab, 1)]
+  slide(tab, 5)
+  slide(tab, -10)
+  expect text_of(tab, ".sway") == "10 cm"
+  skip(tab)
+  for number in 2..=9 { met.push(call_well(tab, number)) }
+  for _ in 0..2 {
+    expect text_of(tab, ".record > header option") == "Dive 1: 9 of 9 good"
+    expect tab.is_visible("1 sighting skipped") and tab.texts(css(".band b"))[0] == "9 of 9 good"
+    expect tab.texts(css("tbody td:nth-child(3)")) == List.filled(9, "4 cm")
+    expect tab.texts(css("tbody td:nth-child(4)")).map(it => centimeters(it)) == met
+    for range in ["Near", "Middle", "Far"] {
+      expect tab.texts(css("td.distance")).count(it => it.starts_with(range)) == 3
+    }
+
+    reload(tab)
+    tab.click("Dive log")
+  }
+
+  tab.click("Dive again")
+  for number in 1..=9 { _ = call_well(tab, number) }
+  expect tab.is_visible("From your last 2 dives") and not tab.has_text(css("main"), "skip")
+  tab.type("Dive", "Dive 1: 9 of 9 good")
+  expect tab.is_visible("1 sighting skipped")
+}
+
+test "a log that was saved before there were skips reads as it did" {
+  tab = open_log(leaning_dives())
+  expect text_of(tab, "h1") == "You judge well with about 30 cm of sway"
+  expect tab.texts(css(".leans p"))
+    == ["You tend to call near animals 40% too big", "You tend to call far animals 25% too small"]
+  for (dive, first_row) in [
+    ("Dive 1: 8 of 9 good", "1 Near, 3 m 10 cm 1 m 1.2 m 20% too big"),
+    ("Dive 2: 6 of 9 good", "1 Near, 3 m 10 cm 1 m 1.4 m 40% too big"),
+    ("Dive 3: 8 of 9 good", "1 Near, 3 m 10 cm 1 m 2 m 100% too big"),
+  ] {
+    tab.type("Dive", dive)
+    rows = tab.texts(css("tbody tr"))
+    expect rows.size == 9 and rows[0] == first_row and not tab.has_text(css("main"), "skip")
+  }
+}
+
+// A browser's "Duplicate tab" copies the unfinished dive, with its answers so far.
+test "a tab and its duplicate log their dive once, whichever of them skips" {
+  set_time_limit(3m)
+  skipping = each((true, false), (false, true), (true, true))
+  tabs = [resume_after(8), resume_after(8)]
+  for i, tab in tabs {
+    if [skipping.0, skipping.1][i] {
+      slide(tab, 4)
+      skip(tab)
+    }
+
+    slide(tab, 4)
+    leave_and_resume(tab, 9)
+  }
+
+  for tab in tabs { tab.click("Fire the lasers") }
+  wait(1s)
+  for tab in tabs {
+    tab.click("Surface")
+    expect tab.count(css(".record > header option")) == 1
+    expect tab.is_visible("1 sighting skipped") == skipping.0
+  }
 }

@@ -14,6 +14,7 @@ import ../wording
 pub view DiveRecord(dives: [Dive]) {
   var chosen = dives.size - 1
   live calls = dives.get(@chosen)?.calls() else []
+  live skips = dives.get(@chosen)?.skips_used() else 0
 
   <section class="record">
     <header>
@@ -25,6 +26,7 @@ pub view DiveRecord(dives: [Dive]) {
         }
       </select>
     </header>
+    if @skips > 0 { <p class="skipped">"{@skips.with_noun("sighting", "sightings")} skipped"</p> }
     <Portrait calls={@calls}/>
     <p class="scroll-hint">"Scroll sideways to see all nine" <Icon name={icons.arrow_right}/></p>
     <CallTable calls={@calls}/>
