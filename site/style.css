@@ -297,7 +297,7 @@ main:has(> .opening, > .practice) { display: flex; flex-direction: column; heigh
   .guess strong { font-size: 1.6rem; line-height: 1.2 }
   .truth { grid-template-rows: auto minmax(0, 1fr) auto }
   .truth .prompt p { margin-top: 0.125rem; font-size: 0.85rem }
-  .from-above { height: 100% }
+  .from-above { height: calc(100% - 0.5rem); margin-bottom: 0.5rem }
   .from-above > text, .onward small { display: none }
 
   .opening .console { grid-template-columns: minmax(0, 1fr); height: auto; gap: 0.75rem }
@@ -318,6 +318,17 @@ main:has(> .opening, > .practice) { display: flex; flex-direction: column; heigh
   .skip { min-height: 3rem }
   .has-skips :is(.dials, .sizing > button) { width: calc(100% - var(--skip-width) - 0.75rem); min-width: 0; justify-self: start }
 }
+
+/* A tall window can spare some water, so that the view from above isn't squeezed. */
+
+@media (width < 52rem) and (height >= 44rem) {
+  .console { height: 16.5rem }
+  .truth { padding-block: 0.625rem }
+}
+
+/* The log's buttons may go under its title. */
+
+@media (width < 32rem) { .log-bar { row-gap: 0.75rem; padding-block: 1rem 0.75rem } }
 
 /* Practice's choices get a row of their own, and then their labels go on top. */
 
@@ -359,7 +370,7 @@ main:has(> .opening, > .practice) { display: flex; flex-direction: column; heigh
   .truth, .trying { grid-template-rows: none; align-content: center }
   .onward { flex-direction: column; gap: 0.2rem }
   .onward .primary { min-height: 2.75rem }
-  .from-above { height: auto; max-height: 5.25rem; font-size: 17px }
+  .from-above { height: auto; margin-bottom: 0; max-height: 5.25rem; font-size: 17px }
   .from-above > text, .onward small, .lesson, .opening hgroup p { display: none }
   .opening hgroup { padding-block: 0.5rem }
   .opening .console { grid-template-columns: minmax(0, 1fr) auto; height: auto; padding-block: 0.5rem }

@@ -2,8 +2,8 @@
 import test_tabs { BoundingBox, BrowserTab, css, role, wait }
 import ./pixels { is_amber, is_green, is_octopus, stage }
 import ./playing {
-  fire, leaning_dives, log_of, look_left, open_look_at, open_page, open_practice, resume_after,
-  slide, sway,
+  fire, leaning_dives, log_of, look_left, open_log, open_look_at, open_page, open_practice,
+  resume_after, slide, sway, text_of,
 }
 import ./rules/animal { Animal }
 import ./scene/frame { Frame }
@@ -278,4 +278,27 @@ test "every window shows both dots and both rulers, with neither ruler on the do
   }
 
   expect crowded == []
+}
+
+test "on a phone, the log's title has room above it" {
+  tab = open_log(leaning_dives())
+  for width in [320, 390, 430] {
+    tab.resize(width, 800)
+    expect tab.bounding_box(css(".brand")).y >= 14.0
+  }
+}
+
+// The label is lowest when the guess is too big. The focus ring takes 4 pixels.
+test "on a phone, the guess's distance is clear of the ring around \"Next sighting\"" {
+  set_time_limit(2m)
+  tab = resume_after(6)
+  look_left(tab)
+  tab.type("Its size", "55")
+  fire(tab)
+  expect text_of(tab, ".from-above .guessed text") == "You: 6 m away"
+  for (width, height) in [(390, 800), (360, 640), (320, 512), (831, 800)] {
+    tab.resize(width, height)
+    label = tab.bounding_box(css(".from-above .guessed text"))
+    expect tab.bounding_box("Next sighting").y - (label.y + label.height) >= 4.0 + 6.0
+  }
 }
