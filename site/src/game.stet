@@ -166,17 +166,26 @@ pub fn fire_lasers() {
 }
 
 pub fn skip_sighting() {
+  if not @can_skip { return }
+  bring_another_animal(Random.below(1 << 48))
+  @bookmark.set(Bookmark { dive: @dive })
+}
+
+// This is apart from the save, after which a proof knows nothing of the vars.
+fn bring_another_animal(seed: Int) {
+  proved require @dive.skips_used() < 2
+  proved require @phase is :sizing(_) or (@phase is :looking(begun) and begun.has_started)
   claim @dive.calls() == old @dive.calls()
 
   // It takes one skip, and the look that follows is a fresh one, which can't be skipped yet.
-  claim @dive.skips_used() == old @dive.skips_used() + if old @can_skip { 1 } else { 0 }
-  claim if old @can_skip and @dive.next_sighting() is some(sighting) {
-    @phase is :looking(look) and identical(look, Look(sighting)) and not @can_skip
+  claim if @dive.next_sighting() is some(sighting) {
+    @dive.skips_used() == old @dive.skips_used() + 1
+      and @phase is :looking(look)
+      and identical(look, Look(sighting))
+      and not @can_skip
   }
 
-  if not @can_skip { return }
-  @dive.skip(Random.below(1 << 48))
-  @bookmark.set(Bookmark { dive: @dive })
+  @dive.skip(seed)
   go_on()
 }
 

@@ -122,6 +122,8 @@ pub fn Dive.skips_left(self) -> Int { skips_per_dive - @skips_used() }
 
 // Skips don't change these, so they tell one dive from another.
 pub fn Dive.first_drawn(self) -> [Sighting] {
+  claim if @skips_used() == 0 { result == @sightings }
+
   if @skips is some(skips) { skips.first_drawn } else { @sightings }
 }
 

@@ -26,7 +26,9 @@ pub view DiveRecord(dives: [Dive]) {
         }
       </select>
     </header>
-    if @skips > 0 { <p class="skipped">"{@skips.with_noun("sighting", "sightings")} skipped"</p> }
+    if @skips > 0 {
+      <p class="skipped">"{@skips.with_noun("sighting", "sightings")} skipped"</p>
+    }
     <Portrait calls={@calls}/>
     <p class="scroll-hint">"Scroll sideways to see all nine" <Icon name={icons.arrow_right}/></p>
     <CallTable calls={@calls}/>
