@@ -319,13 +319,6 @@ main:has(> .opening, > .practice) { display: flex; flex-direction: column; heigh
   .has-skips :is(.dials, .sizing > button) { width: calc(100% - var(--skip-width) - 0.75rem); min-width: 0; justify-self: start }
 }
 
-/* A tall window can spare some water, so that the view from above isn't squeezed. */
-
-@media (width < 52rem) and (height >= 44rem) {
-  .console { height: 16.5rem }
-  .truth { padding-block: 0.625rem }
-}
-
 /* The log's buttons may go under its title. */
 
 @media (width < 32rem) { .log-bar { row-gap: 0.75rem; padding-block: 1rem 0.75rem } }
