@@ -124,6 +124,87 @@ test "the headline names just the distances at which its sway holds, nearest fir
     == ("You judge near and far animals well with about 10 cm of sway", "")
 }
 
+// The headline, the card that has the badge, and "By distance".
+fn findings_of(dives: [Text]) -> List<Text> {
+  tab = open_log(dives)
+  found = [text_of(tab, "h1"), text_of(tab, ".band:has(.badge) h2")] + tab.texts(css(".ranges dd"))
+  tab.close()
+  found
+}
+
+const dive_more = "Dive more to find out"
+const nothing_yet = "Nothing is enough yet"
+const about_10 = "About 10 cm is enough"
+
+test "one or two good calls at a distance's widest sway ask for more dives" {
+  sways = [10, 10, 10, 10, 10, 10, 80, 80, 80]
+  (right, far_wrong) = (marked("--- --- +++", sways: sways), marked("--- --- ++-", sways: sways))
+  expect findings_of([right, right]) == [
+    "You judge well with about 80 cm of sway",
+    "31 to 80 cm of sway",
+    dive_more,
+    dive_more,
+    dive_more,
+  ]
+  expect findings_of([right, far_wrong]) == [
+    "You judge near and middle animals well with about 80 cm of sway",
+    "",
+    dive_more,
+    dive_more,
+    nothing_yet,
+  ]
+}
+
+// Five dives with every near and middle call right, and this many far ones on each rail.
+fn with_far_right(on_each_rail: [Int]) -> List<Text> {
+  List.filled_by(5, dive => {
+    marked(on_each_rail.map(right => if dive < right { "+++" } else { "++-" }).join(" "))
+  })
+}
+
+test "a sway doesn't hold at a distance where nothing is enough, or where it takes more" {
+  expect findings_of(with_far_right([4, 3, 2])) == [
+    "You judge near and middle animals well with about 10 cm of sway",
+    "",
+    about_10,
+    about_10,
+    nothing_yet,
+  ]
+  expect findings_of(with_far_right([4, 1, 4])) == [
+    "You judge well with about 80 cm of sway",
+    "31 to 80 cm of sway",
+    about_10,
+    about_10,
+    "About 80 cm is enough",
+  ]
+  expect findings_of(with_far_right([4, 3, 3])) == [
+    "You judge well with about 10 cm of sway",
+    "Up to 10 cm of sway",
+    about_10,
+    about_10,
+    about_10,
+  ]
+}
+
+test "if a sway is enough only at some distance, the headline says that none is overall" {
+  expect findings_of(List.filled(5, marked("+-- +-- +--")))
+    == ["No sway has been enough overall", "", about_10, nothing_yet, nothing_yet]
+  expect findings_of(List.filled(5, marked("--- --- ---")))
+    == ["No sway has been enough yet", "", nothing_yet, nothing_yet, nothing_yet]
+}
+
+// Up to 10 cm is the only group that's enough, but no distance has three calls in it.
+test "the headline passes over a sway that holds nowhere" {
+  dive = marked("-++ -++ -++", sways: [30, 10, 10, 30, 30, 30, 30, 30, 30])
+  expect findings_of([dive, dive]) == [
+    "No sway has been enough overall",
+    "",
+    nothing_yet,
+    "About 30 cm is enough",
+    "About 30 cm is enough",
+  ]
+}
+
 test "a damaged log doesn't stop the game" {
   tab = open_blank_tab()
   tab.store(:local, "logbook", "\{\"dives\":[{mixed_dive().replace("400", "40")}]}")
