@@ -1,3 +1,4 @@
+import random { Rng }
 import test_tabs { BrowserTab, TestColor, css, open_blank_tab, wait }
 import ./pixels { is_octopus }
 import ./playing { fire, log_of, open_log, open_with, saved_dive, spans, sway, text_of }
@@ -203,6 +204,44 @@ test "the headline passes over a sway that holds nowhere" {
     "About 30 cm is enough",
     "About 30 cm is enough",
   ]
+}
+
+// Each distance has a chance of its own of a good call, and some looks use only a shorter rail's
+// length. So a figure is always 10, 30 or 80 cm, and tells its group.
+fn random_dives(edit rng: Rng) -> List<Text> {
+  chances = List.filled_by(3, _ => [0.2, 0.6, 0.9][rng.below(3)])
+  List.filled_by(1 + rng.below(5), _ => {
+    marks = List.filled_by(9, i => if rng.float() < chances[i % 3] { "+" } else { "-" })
+    sways = List.filled_by(9, i => [10, 30, 80][min(i / 3, rng.below(6))])
+    marked(marks.join(""), sways: sways)
+  })
+}
+
+fn figure_in(words: Str) -> Int? { words.words().list().filter_map(it => it.to_int()).first() }
+
+test "whatever the dives, the headline's words never contradict those of \"By distance\"" {
+  set_time_limit(3m)
+  tab = open_log([mixed_dive()])
+  var rng = random.new(1), openings = Set<Text>()
+  for _ in 0..150 {
+    tab.store(:local, "logbook", log_of(random_dives(edit rng)))
+    (headline, needs) = (text_of(tab, "h1"), tab.texts(css(".ranges dd")))
+    if figure_in(headline) is some(sway) {
+      openings.add(headline.first_bytes(14))
+      for i, distance in ["near", "middle", "far"] {
+        if headline.contains(distance) or headline.starts_with("You judge well") {
+          expect needs[i] == dive_more or (figure_in(needs[i]) is some(needed) and needed <= sway)
+        }
+      }
+    } else {
+      openings.add(headline)
+      has_figure = needs.any(it => figure_in(it) is not none)
+      expect headline == "No sway has been enough {if has_figure { "overall" } else { "yet" }}"
+    }
+  }
+
+  // It began with "well" and with each distance, and said both of the others.
+  expect openings.size == 6
 }
 
 test "a damaged log doesn't stop the game" {

@@ -117,6 +117,14 @@ pub fn headline(calls: [Call]) -> Headline? {
     every range in told.ranges { does_well_at(range, told.band, calls) }
   }
 
+  // Nor where "By distance" says that nothing is enough, or that it takes a wider sway.
+  claim if result is some(told) {
+    every range in told.ranges {
+      spec there = need(calls.filter(call => call.animal.range() == range))
+      there is :too_few_calls or (there is :found(needed, _) and needed.most <= told.band.most)
+    }
+  }
+
   // No distance that's earned is left out, and there's always one to name.
   claim if result is some(told) {
     told.ranges
