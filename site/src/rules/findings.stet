@@ -66,6 +66,15 @@ spec fn suffices(calls: [Call], least: Int, most: Int) -> Bool {
   judges_well(calls, least, most) and judges_well(calls, least, 80)
 }
 
+// The widest band that has any calls has only one or two, and they're good.
+spec fn ends_well(calls: [Call]) -> Bool {
+  any band: Band {
+    spec made = calls.count(call => band.least <= call.sway <= band.most)
+    spec good = calls.count(call => band.least <= call.sway <= band.most and call.is_good())
+    1 <= made <= 2 and good == made and every call in calls { call.sway <= band.most }
+  }
+}
+
 pub fn need(calls: [Call]) -> Need {
   claim if suffices(calls, 0, 10) {
     result is :found(:narrow, _)
@@ -77,8 +86,12 @@ pub fn need(calls: [Call]) -> Need {
     result is :not_found | :too_few_calls
   }
 
-  claim (result is :too_few_calls) == every band: Band {
+  spec is_sparse = every band: Band {
     calls.count(call => band.least <= call.sway <= band.most) < 3
+  }
+
+  claim if result is not :found(_, _) {
+    (result is :too_few_calls) == (is_sparse or ends_well(calls))
   }
 
   claim if result is :found(band, sway) {
@@ -93,7 +106,19 @@ pub fn need(calls: [Call]) -> Need {
 
   if needed_band(calls) is some(band) { return :found(band, usual_sway(band, calls)) }
   has_evidence = Band.all.any(band => calls.count(call => band.holds(call)) >= fewest_calls)
-  if has_evidence { :not_found } else { :too_few_calls }
+  if has_evidence and not is_widest_promising(calls) { :not_found } else { :too_few_calls }
+}
+
+// The widest band that's been tried has gone well, but too seldom to tell.
+fn is_widest_promising(calls: [Call]) -> Bool {
+  widest = Band.all.last_where(band => calls.any(call => band.holds(call))) else return false
+  there = tally(calls, least: widest.least, most: widest.most)
+  there.total < fewest_calls and there.good == there.total
+}
+
+// What "By distance" says of these animals.
+pub fn need_at(range: Range, calls: [Call]) -> Need {
+  need(calls.filter(call => call.animal.range() == range))
 }
 
 fn usual_sway(band: Band, calls: [Call]) -> Int {
@@ -110,7 +135,8 @@ pub fn Headline.holds_everywhere(self) -> Bool {
   Range.all.all(range => @ranges.has(range))
 }
 
-// Of the bands that are enough, this takes the one that holds at the most distances.
+// Of the bands that are enough and hold somewhere, this takes the one that holds at the most
+// distances.
 pub fn headline(calls: [Call]) -> Headline? {
   // Nobody is praised at a distance where that sway has no calls, or fewer than two in three good.
   claim if result is some(told) {
@@ -120,22 +146,25 @@ pub fn headline(calls: [Call]) -> Headline? {
   // Nor where "By distance" says that nothing is enough, or that it takes a wider sway.
   claim if result is some(told) {
     every range in told.ranges {
-      spec there = need(calls.filter(call => call.animal.range() == range))
+      spec there = need_at(range, calls)
       there is :too_few_calls or (there is :found(needed, _) and needed.most <= told.band.most)
     }
   }
 
   // No distance that's earned is left out, and there's always one to name.
   claim if result is some(told) {
-    told.ranges
-        == [Range.near, :middle, :far].filter(range => does_well_at(range, told.band, calls))
+    told.ranges == [Range.near, :middle, :far].filter(range => is_earned(range, told.band, calls))
       and not told.ranges.is_empty()
   }
 
-  claim (result is none) == every band: Band { not suffices(calls, band.least, band.most) }
+  claim (result is none) == every band: Band {
+    not suffices(calls, band.least, band.most)
+      or every range: Range { not is_earned(range, band, calls) }
+  }
+
   claim if result is some(told) {
     suffices(calls, told.band.least, told.band.most) and every other: Band {
-      spec held = Range.all.count(range => does_well_at(range, other, calls))
+      spec held = Range.all.count(range => is_earned(range, other, calls))
       if suffices(calls, other.least, other.most) {
         held < told.ranges.size or (held == told.ranges.size and told.band.most <= other.most)
       }
@@ -153,21 +182,38 @@ pub fn headline(calls: [Call]) -> Headline? {
   // On a tie the first wins, which is the narrowest.
   enough = Band.all.filter(band => is_enough(band, calls))
   band = try enough.max_by(it => ranges_held(it, calls).size)
-  proof enough_holds_somewhere(band, calls)
-  Headline { band, usual_sway: usual_sway(band, calls), ranges: ranges_held(band, calls) }
+  ranges = ranges_held(band, calls)
+  if ranges.is_empty() { return none }
+  Headline { band, usual_sway: usual_sway(band, calls), ranges }
 }
 
 fn ranges_held(band: Band, calls: [Call]) -> List<Range> {
-  claim result.size == Range.all.count(range => does_well_at(range, band, calls))
+  claim result.size == Range.all.count(range => is_earned(range, band, calls))
 
   Range.all.filter(range => holds_at(range, band, calls))
 }
 
 fn holds_at(range: Range, band: Band, calls: [Call]) -> Bool {
+  claim result == is_earned(range, band, calls)
+
+  is_mostly_good_at(range, band, calls) and match need_at(range, calls) {
+    :found(needed, _) => needed.most <= band.most
+    :too_few_calls => true
+    :not_found => false
+  }
+}
+
+fn is_mostly_good_at(range: Range, band: Band, calls: [Call]) -> Bool {
   claim result == does_well_at(range, band, calls)
 
   there = tally(calls.filter(it => it.animal.range() == range), least: band.least, most: band.most)
   there.total > 0 and there.is_mostly_good()
+}
+
+spec fn is_earned(range: Range, band: Band, calls: [Call]) -> Bool {
+  there = need_at(range, calls)
+  takes_more = there is :found(needed, _) and needed.least > band.most
+  does_well_at(range, band, calls) and there is not :not_found and not takes_more
 }
 
 spec fn does_well_at(range: Range, band: Band, calls: [Call]) -> Bool {
@@ -178,23 +224,6 @@ spec fn does_well_at(range: Range, band: Band, calls: [Call]) -> Bool {
 
 spec fn is_made_at(range: Range, band: Band, call: Call) -> Bool {
   band.least <= call.sway <= band.most and range.least_span <= call.animal.span <= range.most_span
-}
-
-// A band's calls are shared out among the distances, so they can't be mostly bad at every one.
-proof fn enough_holds_somewhere(band: Band, calls: [Call]) {
-  require judges_well(calls, band.least, band.most)
-  claim does_well_at(:near, band, calls)
-    or does_well_at(:middle, band, calls)
-    or does_well_at(:far, band, calls)
-
-  prove calls.count(call => band.least <= call.sway <= band.most)
-    == calls.count(call => is_made_at(:near, band, call))
-      + calls.count(call => is_made_at(:middle, band, call))
-      + calls.count(call => is_made_at(:far, band, call))
-  prove calls.count(call => band.least <= call.sway <= band.most and call.is_good())
-    == calls.count(call => is_made_at(:near, band, call) and call.is_good())
-      + calls.count(call => is_made_at(:middle, band, call) and call.is_good())
-      + calls.count(call => is_made_at(:far, band, call) and call.is_good())
 }
 
 // This is a median, so that one wild guess doesn't swamp the rest.

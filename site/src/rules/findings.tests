@@ -28,6 +28,14 @@ test "too few calls give no finding, however good they were" {
   expect need(at(10, "++") + at(30, "++") + at(80, "++")) == :too_few_calls
 }
 
+test "one or two calls at the widest sway that was tried give no finding, if they're all good" {
+  expect need(at(10, "---") + at(80, "+")) == :too_few_calls
+  expect need(at(30, "++") + at(10, "---")) == :too_few_calls
+  expect need(at(10, "---") + at(80, "+-")) == :not_found
+  expect need(at(10, "---") + at(30, "++") + at(80, "-")) == :not_found
+  expect need(at(10, "+-+") + at(80, "+")) == :found(:narrow, 10)
+}
+
 test "a band's limits belong to it" {
   calls = at(0, "+") + at(10, "-") + at(11, "+") + at(30, "+") + at(31, "-") + at(80, "-")
   tallies = Band.all.map(band => tally(calls, least: band.least, most: band.most))

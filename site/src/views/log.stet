@@ -76,6 +76,8 @@ view Findings(calls: [Call], dives: Int) {
           "You judge {wording.animals_at(headline.ranges)} well with about "
         }
         <em>"{headline.usual_sway} cm"</em> " of sway"
+      } else if Range.all.any(range => findings.need_at(range, calls) is :found(_, _)) {
+        "No sway has been enough overall"
       } else {
         "No sway has been enough yet"
       }
@@ -85,11 +87,17 @@ view Findings(calls: [Call], dives: Int) {
   <details class="workings">
     <summary>"How this is worked out"</summary>
     <p>
-      "A good call is within {good_percent}% of the real size. A sway is enough when two calls in "
-      "three are good, both at that sway and with your wider ones counted in. It holds at a "
-      "distance when you've made calls there, and two in three are good. Of the sways that are "
-      "enough, the headline takes the one that holds at the most distances, and the narrowest on a "
-      "tie."
+      "A good call is within {good_percent}% of the real size. A sway is enough when it has at "
+      "least three calls, and two in three are good, both at that sway and with your wider ones "
+      "counted in. “By distance” gives the narrowest that's enough for those animals alone. If "
+      "there's none, it asks for more dives when no sway has three calls there, or when your widest "
+      "there has only one or two, all good."
+    </p>
+    <p>
+      "A sway holds at a distance when you've made calls there, and two in three are good, unless "
+      "“By distance” says that nothing is enough there, or gives a wider sway. Of the sways that "
+      "are enough and hold somewhere, the headline takes the one that holds at the most distances, "
+      "and the narrowest on a tie."
     </p>
     <p>
       "You lean at a distance when at least three in four of your calls there are over "
@@ -113,9 +121,7 @@ view Findings(calls: [Call], dives: Int) {
       for range in Range.all {
         <div>
           <dt>"{range.label} animals"</dt>
-          <dd>
-            {need_in_brief(findings.need(calls.filter(call => call.animal.range() == range)))}
-          </dd>
+          <dd>{need_in_brief(findings.need_at(range, calls))}</dd>
         </div>
       }
     </dl>
