@@ -1,0 +1,70 @@
+// Each finished dive is saved, or the player is told that it isn't.
+import test_tabs { BrowserTab, css }
+import ./playing { fire, open_log, open_page, reload, saved_dive, spans }
+
+with test_tabs
+
+// This many of its calls are good, which tells it from the others in the log's list.
+fn dive_with(good: Int, answers: Int) -> Text {
+  sizes = List.filled_by(9, i => if i == 0 { 60 + good } else { spans[i] })
+  guesses = List.filled_by(answers, i => if i < good { sizes[i] } else { 900 })
+  saved_dive(guesses, List.filled(9, 10), sizes: sizes)
+}
+
+// From the log, this makes a dive's last call and surfaces, with no reload.
+fn finish(tab: BrowserTab, good: Int) {
+  tab.store(:session, "bookmark", "\{\"dive\":{dive_with(good, 8)},\"sway\":10}")
+  tab.fire_event(css("main"), "storage")
+  tab.click("Resume at sighting 9")
+  fire(tab)
+  tab.click("Surface")
+}
+
+// The good calls in each dive that's listed, oldest first.
+fn listed(tab: BrowserTab) -> List<Int> {
+  tab.texts(css(".record > header option"))
+    .reversed()
+    .filter_map(it => it.words().list()[2].to_int())
+}
+
+// Chromium keeps this many characters of local storage. Unlike `set_storage_full`, filling it
+// leaves the unfinished dive's storage alone.
+const quota = 5 * 1024 * 1024
+
+fn fill_storage(tab: BrowserTab) {
+  log = tab.stored(:local, "logbook") else ""
+  tab.store(:local, "filler", "x".repeat(quota - log.size - 100))
+}
+
+fn make_room(tab: BrowserTab) { tab.store(:local, "filler", none) }
+
+fn erase(tab: BrowserTab) {
+  tab.click("Erase the log")
+  tab.click("Erase")
+}
+
+fn listed_after_reload(tab: BrowserTab) -> List<Int> {
+  reload(tab)
+  tab.click("Dive log")
+  listed(tab)
+}
+
+fn open_another_tab() -> BrowserTab {
+  tab = open_page()
+  tab.click("Dive log")
+  tab
+}
+
+test "once there's room, a tab saves its unsaved dives after those of another tab" {
+  set_time_limit(2m)
+  (first, second) = (open_log([dive_with(0, 9)]), open_another_tab())
+  fill_storage(first)
+  finish(first, 1)
+  make_room(first)
+  finish(second, 2)
+  finish(first, 3)
+  for tab in [first, second] {
+    expect listed(tab) == [0, 2, 1, 3]
+    expect listed_after_reload(tab) == [0, 2, 1, 3]
+  }
+}
