@@ -1,6 +1,9 @@
 // Each finished dive is saved, or the player is told that it isn't.
+import random
 import test_tabs { BrowserTab, css }
 import ./playing { fire, open_log, open_page, reload, saved_dive, spans }
+import ./rules/findings { tally }
+import ./rules/logbook { from_text }
 
 with test_tabs
 
@@ -31,9 +34,10 @@ fn listed(tab: BrowserTab) -> List<Int> {
 // leaves the unfinished dive's storage alone.
 const quota = 5 * 1024 * 1024
 
+// What's left is enough for the keys and Stet's own records, but not for a dive.
 fn fill_storage(tab: BrowserTab) {
   log = tab.stored(:local, "logbook") else ""
-  tab.store(:local, "filler", "x".repeat(quota - log.size - 100))
+  tab.store(:local, "filler", "x".repeat(quota - log.size - 400))
 }
 
 fn make_room(tab: BrowserTab) { tab.store(:local, "filler", none) }
@@ -66,5 +70,41 @@ test "once there's room, a tab saves its unsaved dives after those of another ta
   for tab in [first, second] {
     expect listed(tab) == [0, 2, 1, 3]
     expect listed_after_reload(tab) == [0, 2, 1, 3]
+  }
+}
+
+fn stored_dives(tab: BrowserTab) -> List<Int> {
+  logbook = from_text(tab.stored(:local, "logbook") else `{"dives":[]}`) else panic("it's no log")
+  logbook.dives.map(dive => Int(tally(dive.calls()).good))
+}
+
+test "whatever two tabs do, each lists what's saved and then its own unsaved dives" {
+  set_time_limit(3m)
+  var rng = random.new(each(0..3))
+  tabs = [open_log([dive_with(0, 9)]), open_another_tab()]
+  var saved: List<Int> = [0], unsaved: List<List<Int>> = [[], []], finished = 0
+  while finished < 8 {
+    (at, is_full, step) = (rng.below(2), rng.below(2) == 0, rng.below(8))
+    tab = tabs[at]
+    if is_full { fill_storage(tab) } else { make_room(tab) }
+    if step == 0 {
+      reload(tab)
+      unsaved[at] = []
+    } else if step <= 2 and tab.is_visible("Erase the log") {
+      erase(tab)
+      saved = []
+      unsaved[at] = []
+    } else {
+      finished += 1
+      finish(tab, finished)
+      unsaved[at].push(finished)
+      if not is_full { saved.append(replace(edit unsaved[at], [])) }
+    }
+
+    expect stored_dives(tab) == saved
+    for i, either in tabs {
+      if either.is_visible("Dive log") { either.click("Dive log") }
+      expect listed(either) == saved + unsaved[i]
+    }
   }
 }
