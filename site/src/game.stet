@@ -29,7 +29,16 @@ pub type Phase =
 // once it's been changed.
 data Bookmark is Json { dive: Dive? = none, sway: Sway? = none, notch: Notch? = none }
 
-pub live logbook = storage.slot("logbook", Logbook(), from_text: from_text, to_text: to_text)
+// A slot whose save has failed stops following other tabs. So the log is read through one slot, and
+// written through another.
+pub live saved_log = storage.slot("logbook", Logbook(), from_text: from_text, to_text: to_text)
+live log_writer = storage.slot("logbook", Logbook(), from_text: from_text, to_text: to_text)
+
+// The dives that were finished here and couldn't be saved, oldest first.
+var unsaved = List<Dive>()
+
+pub live logbook = @saved_log.value.followed_by(@unsaved)
+
 live bookmark = storage.slot("bookmark", Bookmark {}, area: :session)
 
 // The number of the sighting at which an unfinished dive can be resumed.
@@ -197,9 +206,20 @@ pub fn show_sway() {
   if edit @phase is :practicing(practice) { practice.show_sway() }
 }
 
-fn log_dive(finished: Dive) { @logbook.change(it => it.add(finished)) }
+fn log_dive(finished: Dive) {
+  @unsaved.push(finished)
+  @saved_log.read_again()  // It may not have heard of another tab's save.
+  @log_writer.set(@logbook)
+  if not @log_writer.has_failed { @unsaved = [] }
+}
 
-pub fn erase_log() { @logbook.set(Logbook()) }
+pub fn erase_log() {
+  @unsaved = []
+  @log_writer.set(Logbook())
+
+  // Removing it takes no room.
+  if @log_writer.has_failed { _ = Storage.set(:local, "logbook", none) }
+}
 
 pub fn start_practice(range: Range?) {
   // Its animals come from a draw of their own, and not from the dive's.

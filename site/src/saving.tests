@@ -1,7 +1,9 @@
 // Each finished dive is saved, or the player is told that it isn't.
 import random
 import test_tabs { BrowserTab, css }
-import ./playing { fire, open_log, open_page, reload, saved_dive, spans }
+import ./playing {
+  fire, log_of, open_log, open_page, open_with, reload, reload_and_resume, saved_dive, spans,
+}
 import ./rules/findings { tally }
 import ./rules/logbook { from_text }
 
@@ -107,4 +109,31 @@ test "whatever two tabs do, each lists what's saved and then its own unsaved div
       expect listed(either) == saved + unsaved[i]
     }
   }
+}
+
+test "a dive goes after one that another tab saved unheard" {
+  tab = open_log([dive_with(0, 9)])
+  tab.store(:session, "bookmark", "\{\"dive\":{dive_with(2, 8)},\"sway\":10}")
+  reload_and_resume(tab, 9)
+  tab.store(:local, "logbook", log_of([dive_with(0, 9), dive_with(1, 9)]), is_heard: false)
+  fire(tab)
+  expect stored_dives(tab) == [0, 1, 2]
+}
+
+test "text that isn't a log is still set aside when the save has had to wait for room" {
+  set_time_limit(2m)
+  tab = open_with("oops")
+  fill_storage(tab)
+  finish(tab, 1)
+  expect tab.stored(:local, "logbook") == "oops"
+  make_room(tab)
+  finish(tab, 2)
+  expect stored_dives(tab) == [1, 2] and tab.stored(:local, "logbook.unread") == "oops"
+}
+
+test "the log can be erased when nothing at all can be written" {
+  tab = open_log([dive_with(0, 9)])
+  tab.set_storage_full(true)
+  erase(tab)
+  expect tab.is_visible("The log is empty") and stored_dives(tab) == []
 }

@@ -91,6 +91,18 @@ pub fn Logbook.add(edit self, dive: Dive) {
   if dive.is_finished() and not is_logged { @dives.push(dive) }
 }
 
+pub fn Logbook.followed_by(self, later: [Dive]) -> Logbook {
+  // Nothing that was here is lost or moved, and every later dive that's finished is there too.
+  claim result.dives.starts_with(@dives) and identical(result.unreadable, @unreadable)
+  claim every dive in later {
+    if dive.is_finished() { result.dives.any(it => it.first_drawn() == dive.first_drawn()) }
+  }
+
+  var logbook = copy self
+  for dive in later { logbook.add(dive) }
+  logbook
+}
+
 pub fn Logbook.recent_calls(self) -> List<Call> {
   spec counted = min(@dives.size, 5)
   claim result == @dives[@dives.size - counted..].flat_map(dive => dive.calls())

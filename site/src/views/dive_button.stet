@@ -8,7 +8,7 @@ pub view DiveButton(...button) {
   >
     if game.resumable_at is some(number) {
       "Resume at sighting {number}"
-    } else if game.logbook.value.dives.is_empty() {
+    } else if game.logbook.dives.is_empty() {
       "Dive"
     } else {
       "Dive again"

@@ -13,8 +13,8 @@ import ./dive_record { DiveRecord }
 import ./lean_list { LeanList }
 
 pub view DiveLog() {
-  live dives = game.logbook.value.dives
-  live unreadable = game.logbook.value.unreadable.size
+  live dives = game.logbook.dives
+  live unreadable = game.logbook.unreadable.size
 
   <header class="bar log-bar">
     <button class="plain brand" on.click={game.show_title()}>
@@ -39,10 +39,10 @@ pub view DiveLog() {
         <p>"Finish a dive, and it will show how much sway you need."</p>
       </hgroup>
     } else {
-      <Findings calls={game.logbook.value.recent_calls()} dives={min(@dives.size, recent_dives)}/>
+      <Findings calls={game.logbook.recent_calls()} dives={min(@dives.size, recent_dives)}/>
       <DiveRecord dives={@dives} key={@dives.size}/>
     }
-    if not game.logbook.value.is_empty() {
+    if not game.logbook.is_empty() {
       <footer>
         <p>"The log is kept in this browser only."</p>
         <button class="ghost" on.click={await offer_to_erase()}>"Erase the log"</button>

@@ -22,7 +22,7 @@ pub view Title() {
         </li>
       </ol>
       <div class="choices">
-        if game.logbook.is_unreadable {
+        if game.saved_log.is_unreadable {
           <p class="alert warning" role="status">"Your saved log couldn't be read"</p>
         }
         <DiveButton autofocus/>
@@ -31,7 +31,7 @@ pub view Title() {
           if game.resumable_at is not none {
             <button on.click={await offer_to_start_over()}>"Start over"</button>
           }
-          if not game.logbook.value.is_empty() {
+          if not game.logbook.is_empty() {
             <button on.click={game.show_log()}>"Dive log"</button>
           }
         </div>
