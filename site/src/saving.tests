@@ -1,6 +1,6 @@
 // Each finished dive is saved, or the player is told that it isn't.
 import random
-import test_tabs { BrowserTab, css }
+import test_tabs { BrowserTab, css, role }
 import ./playing {
   fire, log_of, open_log, open_page, open_with, reload, reload_and_resume, saved_dive, spans,
 }
@@ -44,6 +44,14 @@ fn fill_storage(tab: BrowserTab) {
 
 fn make_room(tab: BrowserTab) { tab.store(:local, "filler", none) }
 
+// Whether the notice shows, and the log's line about unsaved dives.
+fn warnings(tab: BrowserTab) -> (Bool, Text) {
+  (
+    tab.texts(role(:alert)).any(it => it.starts_with("Your changes couldn't be saved")),
+    tab.texts(css(".log p")).filter(it => it.ends_with("n't saved")).join("|"),
+  )
+}
+
 fn erase(tab: BrowserTab) {
   tab.click("Erase the log")
   tab.click("Erase")
@@ -53,6 +61,28 @@ fn listed_after_reload(tab: BrowserTab) -> List<Int> {
   reload(tab)
   tab.click("Dive log")
   listed(tab)
+}
+
+test "each dive that can't be saved brings a notice, and the log counts them until there's room" {
+  set_time_limit(2m)
+  is_erased = each(false, true)
+  tab = open_log([dive_with(0, 9)])
+  fill_storage(tab)
+  finish(tab, 1)
+  at_first = warnings(tab)
+  expect listed(tab) == [0, 1]
+  tab.click("Dismiss")
+  expect not warnings(tab).0
+  finish(tab, 2)
+  expect listed(tab) == [0, 1, 2] and warnings(tab) == (true, "2 dives aren't saved")
+  expect at_first == (true, "1 dive isn't saved")
+
+  if is_erased { erase(tab) }
+  make_room(tab)
+  finish(tab, 3)
+  expect warnings(tab) == (false, "")
+  expected: List<Int> = if is_erased { [3] } else { [0, 1, 2, 3] }
+  expect listed_after_reload(tab) == expected
 }
 
 fn open_another_tab() -> BrowserTab {
@@ -70,7 +100,7 @@ test "once there's room, a tab saves its unsaved dives after those of another ta
   finish(second, 2)
   finish(first, 3)
   for tab in [first, second] {
-    expect listed(tab) == [0, 2, 1, 3]
+    expect listed(tab) == [0, 2, 1, 3] and warnings(tab) == (false, "")
     expect listed_after_reload(tab) == [0, 2, 1, 3]
   }
 }
