@@ -2,7 +2,8 @@
 import random
 import test_tabs { BrowserTab, css, role }
 import ./playing {
-  fire, log_of, open_log, open_page, open_with, reload, reload_and_resume, saved_dive, spans,
+  fire, log_of, open_log, open_page, open_with, reload, reload_and_resume, resume_after, saved_dive,
+  spans, sway,
 }
 import ./rules/findings { tally }
 import ./rules/logbook { from_text }
@@ -110,11 +111,20 @@ fn stored_dives(tab: BrowserTab) -> List<Int> {
   logbook.dives.map(dive => Int(tally(dive.calls()).good))
 }
 
-test "whatever two tabs do, each lists what's saved and then its own unsaved dives" {
+fn line_for(unsaved: Int) -> Text {
+  match unsaved {
+    0 => ""
+    1 => "1 dive isn't saved"
+    else => "{unsaved} dives aren't saved"
+  }
+}
+
+test "whatever two tabs do, each lists what's saved and then its unsaved dives, and says so" {
   set_time_limit(3m)
   var rng = random.new(each(0..3))
   tabs = [open_log([dive_with(0, 9)]), open_another_tab()]
   var saved: List<Int> = [0], unsaved: List<List<Int>> = [[], []], finished = 0
+  var has_notice = [false, false]
   while finished < 8 {
     (at, is_full, step) = (rng.below(2), rng.below(2) == 0, rng.below(8))
     tab = tabs[at]
@@ -122,21 +132,26 @@ test "whatever two tabs do, each lists what's saved and then its own unsaved div
     if step == 0 {
       reload(tab)
       unsaved[at] = []
+      has_notice[at] = false
     } else if step <= 2 and tab.is_visible("Erase the log") {
       erase(tab)
       saved = []
       unsaved[at] = []
+      has_notice[at] = false
     } else {
+      if has_notice[at] and step > 3 { tab.click("Dismiss") }
       finished += 1
       finish(tab, finished)
       unsaved[at].push(finished)
       if not is_full { saved.append(replace(edit unsaved[at], [])) }
+      has_notice[at] = is_full
     }
 
     expect stored_dives(tab) == saved
     for i, either in tabs {
       if either.is_visible("Dive log") { either.click("Dive log") }
       expect listed(either) == saved + unsaved[i]
+      expect warnings(either) == (has_notice[i], line_for(unsaved[i].size))
     }
   }
 }
@@ -166,4 +181,18 @@ test "the log can be erased when nothing at all can be written" {
   tab.set_storage_full(true)
   erase(tab)
   expect tab.is_visible("The log is empty") and stored_dives(tab) == []
+}
+
+test "with all storage full, a dismissed notice stays away until the dive is finished" {
+  set_time_limit(2m)
+  tab = resume_after(7)
+  tab.set_storage_full(true)
+  sway(tab, 10)
+  tab.click("Dismiss")
+  fire(tab)
+  tab.click("Next sighting")
+  sway(tab, 10)
+  expect not warnings(tab).0
+  fire(tab)
+  expect warnings(tab).0 and tab.count(role(:alert)) == 1
 }
