@@ -1,4 +1,3 @@
-import notices { Notices }
 import widgets/dialog
 import ./game
 import ./helm
@@ -7,6 +6,7 @@ import ./rules/dive { Dive }
 import ./scene/scene { Scene }
 import ./views/log { DiveLog }
 import ./views/practice_screen { PracticeScreen }
+import ./views/save_notice { SaveNotice }
 import ./views/sighting { Sighting }
 import ./views/title { Title }
 
@@ -28,7 +28,7 @@ claim never uses Dive.skip except [game.skip_sighting]
 
 view Page() {
   <main class="dark" on.keydown={helm.press_key(event)} on.keyup={helm.release_key(event)}>
-    <Notices status class="notices"/>
+    <SaveNotice/>
     match game.phase {
       :title => <Title/>
       :log => <DiveLog/>

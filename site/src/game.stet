@@ -32,14 +32,22 @@ data Bookmark is Json { dive: Dive? = none, sway: Sway? = none, notch: Notch? = 
 // A slot whose save has failed stops following other tabs. So the log is read through one slot, and
 // written through another.
 pub live saved_log = storage.slot("logbook", Logbook(), from_text: from_text, to_text: to_text)
-live log_writer = storage.slot("logbook", Logbook(), from_text: from_text, to_text: to_text)
+live log_writer = storage.slot("logbook", Logbook(), from_text: from_text, to_text: to_text, shows_notice: false)
 
 // The dives that were finished here and couldn't be saved, oldest first.
 var unsaved = List<Dive>()
 
 pub live logbook = @saved_log.value.followed_by(@unsaved)
 
-live bookmark = storage.slot("bookmark", Bookmark {}, area: :session)
+// This leaves out any that a duplicate of this tab has saved.
+pub live unsaved_count = @logbook.dives.size - @saved_log.value.dives.size
+
+live bookmark = storage.slot("bookmark", Bookmark {}, area: :session, shows_notice: false)
+
+// One notice serves for both, but a save that works takes back only its own.
+var has_log_notice = false
+var has_bookmark_notice = false
+pub live has_notice = @has_log_notice or @has_bookmark_notice
 
 // The number of the sighting at which an unfinished dive can be resumed.
 pub live resumable_at = if @bookmark.value.dive is some(left) and not left.is_finished() {
@@ -97,7 +105,7 @@ fn new_dive() -> Dive { Dive(Random.below(1 << 48)) }
 
 pub fn start_dive() {
   @dive = new_dive()
-  @bookmark.set(Bookmark {})
+  save_bookmark(Bookmark {})
   go_on()
 }
 
@@ -160,14 +168,22 @@ fn save_guess() {
 fn save_sighting(sway: Sway, notch: Notch?) {
   proved require @phase is :looking(_) | :sizing(_)
 
-  @bookmark.set(Bookmark { dive: @dive, sway, notch })
+  save_bookmark(Bookmark { dive: @dive, sway, notch })
+}
+
+fn save_bookmark(latest: Bookmark) {
+  had_failed = @bookmark.has_failed
+  @bookmark.set(latest)
+
+  // A look saves at every centimeter, so a run of failures has just one notice.
+  if @bookmark.has_failed != had_failed { @has_bookmark_notice = @bookmark.has_failed }
 }
 
 pub fn fire_lasers() {
   :sizing(sizing) = @phase else return
   @dive.answer(Answer { guess: sizing.guess(), sway: sizing.sway })
   call = @dive.calls().last() else panic("an answer was just given")
-  @bookmark.set(Bookmark { dive: @dive })
+  save_bookmark(Bookmark { dive: @dive })
   if @dive.is_finished() { log_dive(@dive) }
   @free_carriage = Carriage(:long)
   @is_swaying_itself = false
@@ -177,7 +193,7 @@ pub fn fire_lasers() {
 pub fn skip_sighting() {
   if not @can_skip { return }
   bring_another_animal(Random.below(1 << 48))
-  @bookmark.set(Bookmark { dive: @dive })
+  save_bookmark(Bookmark { dive: @dive })
 }
 
 // This is apart from the save, after which a proof knows nothing of the vars.
@@ -210,6 +226,7 @@ fn log_dive(finished: Dive) {
   @unsaved.push(finished)
   @saved_log.read_again()  // It may not have heard of another tab's save.
   @log_writer.set(@logbook)
+  @has_log_notice = @log_writer.has_failed
   if not @log_writer.has_failed { @unsaved = [] }
 }
 
@@ -217,8 +234,14 @@ pub fn erase_log() {
   @unsaved = []
   @log_writer.set(Logbook())
 
-  // Removing it takes no room.
-  if @log_writer.has_failed { _ = Storage.set(:local, "logbook", none) }
+  // Even an empty log takes room, but removing it doesn't.
+  is_erased = not @log_writer.has_failed or Storage.set(:local, "logbook", none)
+  @has_log_notice = not is_erased
+}
+
+pub fn dismiss_notice() {
+  @has_log_notice = false
+  @has_bookmark_notice = false
 }
 
 pub fn start_practice(range: Range?) {

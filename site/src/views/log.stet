@@ -31,6 +31,11 @@ pub view DiveLog() {
         "{@unreadable.with_noun("saved dive", "saved dives")} couldn't be read"
       </p>
     }
+    if game.unsaved_count > 0 {
+      <p class="alert warning" role="status">
+        "{game.unsaved_count.with_noun("dive isn't", "dives aren't")} saved"
+      </p>
+    }
     if @dives.is_empty() {
       <hgroup>
         <h1 tabindex="-1" autofocus>
