@@ -324,7 +324,7 @@ test "the log counts the chosen dive's skips, and has nothing else of them" {
 
 test "a log that was saved before there were skips reads as it did" {
   tab = open_log(leaning_dives())
-  expect text_of(tab, "h1") == "You judge well with about 30 cm of sway"
+  expect text_of(tab, "h1") == "You judge middle and far animals well with about 10 cm of sway"
   expect tab.texts(css(".leans p"))
     == ["You tend to call near animals 40% too big", "You tend to call far animals 25% too small"]
   for (dive, first_row) in [
