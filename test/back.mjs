@@ -118,7 +118,7 @@ try {
   await see("Dive again")
   assert.doesNotMatch(await screen(), /Resume|Sighting/)
   await click("Dive log")
-  await see("A first estimate, from one dive")
+  await see("FROM ONE DIVE")
 } finally {
   sessionId = undefined
   send("Browser.close")

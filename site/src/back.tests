@@ -2,8 +2,7 @@
 // these send what it would hear, and test/back.mjs tries the real thing.
 import test_tabs { BrowserTab, css, wait }
 import ./playing {
-  fire, leave_and_resume, log_of, open_page, reload, resume_after, saved_dive, slide, spans,
-  text_of,
+  fire, leave_and_resume, log_of, open_page, reload, resume_after, saved_dive, spans, text_of,
 }
 
 with test_tabs
@@ -19,12 +18,19 @@ fn bookmark_after(answers: Int, sizes: [Int] = spans) -> Text {
   "\{\"dive\":{saved_dive(sizes[..answers], List.filled(9, 10), sizes: sizes)}}"
 }
 
+// This sways in a look, and changes a guess. Either is saved.
+fn nudge(tab: BrowserTab) {
+  tab.key_down("right")
+  wait(400ms)
+  tab.key_up("right")
+}
+
 type Screen = opening | waiting | look | guess | truth
 
 // From the opening screen, this goes on with a dive that's at its third sighting.
 fn play_to(tab: BrowserTab, screen: Screen) {
   if screen != :opening { tab.click("Resume at sighting 3") }
-  if screen is :look | :guess | :truth { slide(tab, 4) }
+  if screen is :look | :guess | :truth { nudge(tab) }
   if screen is :guess | :truth { leave_and_resume(tab, 3) }
   if screen == :truth { fire(tab) }
 }
@@ -46,6 +52,7 @@ test "wherever a page was left, it comes back to the newest dive, and saves no o
   ]
 
   tab = open_page()
+  tab.resize(320, 256)  // It's quicker to paint.
   for (found, offer) in cases {
     tab.store(:session, "bookmark", bookmark_after(2))
     reload(tab)
@@ -60,7 +67,7 @@ test "wherever a page was left, it comes back to the newest dive, and saves no o
 
     if offer != "Dive" {
       tab.click(offer)
-      slide(tab, 4)
+      nudge(tab)
     }
 
     reload(tab)

@@ -1,8 +1,9 @@
 // The state of the game, and everything that changes it.
-import json { Json }
+import json
 import storage
 import ./luck { Luck }
 import ./rules/animal { Animal, Range }
+import ./rules/bookmark { Bookmark, newer }
 import ./rules/call { Call, Sway }
 import ./rules/carriage { Carriage }
 import ./rules/dive { Answer, Dive, sightings_per_dive }
@@ -24,11 +25,6 @@ pub type Phase =
   | log
   | practicing(Practice)
 
-// `sway` is there once the next sighting's look has begun. Resuming then goes straight to the
-// guess, since a second look would be movement that the log never heard of. `notch` is that guess,
-// once it's been changed.
-data Bookmark is Json { dive: Dive? = none, sway: Sway? = none, notch: Notch? = none }
-
 // A slot whose save has failed stops following other tabs. So the log is read through one slot, and
 // written through another.
 pub live saved_log = storage.slot("logbook", Logbook(), from_text: from_text, to_text: to_text)
@@ -42,7 +38,12 @@ pub live logbook = @saved_log.value.followed_by(@unsaved)
 // This leaves out any that a duplicate of this tab has saved.
 pub live unsaved_count = @logbook.dives.size - @saved_log.value.dives.size
 
-live bookmark = storage.slot("bookmark", Bookmark {}, area: :session, shows_notice: false)
+live saved_bookmark = storage.slot("bookmark", Bookmark {}, area: :session, shows_notice: false)
+
+// What the page came back to after Back or Forward, which stands until its next save.
+var caught_up: Bookmark? = none
+
+live bookmark = @caught_up else @saved_bookmark.value
 
 // One notice serves for both, but a save that works takes back only its own.
 var has_log_notice = false
@@ -50,7 +51,7 @@ var has_bookmark_notice = false
 pub live has_notice = @has_log_notice or @has_bookmark_notice
 
 // The number of the sighting at which an unfinished dive can be resumed.
-pub live resumable_at = if @bookmark.value.dive is some(left) and not left.is_finished() {
+pub live resumable_at = if @bookmark.dive is some(left) and not left.is_finished() {
   some(left.answers.size + 1)
 } else {
   none
@@ -97,6 +98,28 @@ tested claim match @phase {
   :title | :log => true
 }
 
+// Back and Forward bring a page back with its vars, though the tab may have played on in another. So
+// it leaves its dive as it's put away, and catches up when it returns.
+task follow_the_tab {
+  loop {
+    await Window.wait_for(["pagehide"])
+    if @phase is :looking(_) | :sizing(_) | :measuring(_, _) { show_title() }
+    stored = Storage.get(:session, "bookmark")
+    var latest = copy @bookmark
+
+    await Window.wait_for(["pageshow"])
+    found = Storage.get(:session, "bookmark")
+    if found != stored {
+      latest = newer(latest, json.try_decode<Bookmark>(found else "") else Bookmark {})
+    }
+
+    // A browser may hand it an old copy, of a dive that has since been finished.
+    @saved_log.read_again()
+    is_over = latest.dive is some(left) and @logbook.has(left)
+    @caught_up = if is_over { Bookmark {} } else { latest }
+  }
+}
+
 fn is_in_water(animal: Animal) -> Bool {
   @scene.residents.map(it => (it.animal, it.position)) == [(animal, animal.position())]
 }
@@ -110,11 +133,11 @@ pub fn start_dive() {
 }
 
 pub fn resume_dive() {
-  @dive = @bookmark.value.dive else return
+  @dive = @bookmark.dive else return
   go_on()
-  if @phase is :looking(look) and @bookmark.value.sway is some(sway) {
+  if @phase is :looking(look) and @bookmark.sway is some(sway) {
     @phase = :sizing(Sizing(look.animal, sway))
-    if @bookmark.value.notch is some(notch) { set_guess(notch) }
+    if @bookmark.notch is some(notch) { set_guess(notch) }
   }
 }
 
@@ -160,7 +183,7 @@ pub fn nudge_guess(notches: F64) {
 }
 
 fn save_guess() {
-  if @phase is :sizing(sizing) and @bookmark.value.notch != sizing.notch() {
+  if @phase is :sizing(sizing) and @bookmark.notch != sizing.notch() {
     save_sighting(sizing.sway, sizing.notch())
   }
 }
@@ -172,11 +195,12 @@ fn save_sighting(sway: Sway, notch: Notch?) {
 }
 
 fn save_bookmark(latest: Bookmark) {
-  had_failed = @bookmark.has_failed
-  @bookmark.set(latest)
+  had_failed = @saved_bookmark.has_failed
+  @saved_bookmark.set(latest)
+  @caught_up = none
 
   // A look saves at every centimeter, so a run of failures has just one notice.
-  if @bookmark.has_failed != had_failed { @has_bookmark_notice = @bookmark.has_failed }
+  if @saved_bookmark.has_failed != had_failed { @has_bookmark_notice = @saved_bookmark.has_failed }
 }
 
 pub fn fire_lasers() {
@@ -295,7 +319,7 @@ pub fn advance(elapsed: F64) {
 fn advance_look(elapsed: F64) {
   if edit @phase is :looking(look) { look.advance(elapsed) }
   :looking(look) = @phase else return
-  if look.has_started and @bookmark.value.sway != look.sway() { save_sighting(look.sway(), none) }
+  if look.has_started and @bookmark.sway != look.sway() { save_sighting(look.sway(), none) }
 
   if look.is_over() { @phase = :sizing(Sizing(look.animal, look.sway())) }
 }

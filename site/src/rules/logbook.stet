@@ -30,6 +30,8 @@ pub fn Logbook.new() -> Logbook { Logbook {} }
 
 pub fn Logbook.is_empty(self) -> Bool { @dives.is_empty() and @unreadable.is_empty() }
 
+pub fn Logbook.has(self, dive: Dive) -> Bool { @dives.any(it => it.first_drawn() == dive.first_drawn()) }
+
 // Returns none if the text isn't a list of dives at all.
 pub fn from_text(text: Str) -> Logbook? {
   // A sound log is read in one go. Any object at all would pass for an empty one.
@@ -87,8 +89,7 @@ pub fn Logbook.add(edit self, dive: Dive) {
   claim @dives.count(it => it.first_drawn() == dive.first_drawn())
     <= max(old @dives.count(it => it.first_drawn() == dive.first_drawn()), 1)
 
-  is_logged = @dives.any(it => it.first_drawn() == dive.first_drawn())
-  if dive.is_finished() and not is_logged { @dives.push(dive) }
+  if dive.is_finished() and not @has(dive) { @dives.push(dive) }
 }
 
 pub fn Logbook.followed_by(self, later: [Dive]) -> Logbook {
