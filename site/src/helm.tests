@@ -1,7 +1,7 @@
-// A drag has to end even when the canvas never hears the button come up.
+// A drag or a key has to stop steering even when the page never hears it come up.
 import test_tabs { BrowserTab, TestColor, css, open_blank_tab, wait }
 import ./pixels { stage }
-import ./playing { fire, resume_after, saved_dive, spans, sway, text_of }
+import ./playing { fire, open_dive, resume_after, saved_dive, spans, sway, text_of }
 
 with test_tabs
 
@@ -70,4 +70,35 @@ test "on every screen, a mouse moves things only while it's pressed, however a p
   tab.pointer_down()
   pass_over_the_water(tab)
   expect shown(tab) != before
+}
+
+// Chromium's menu takes the keys while it's open, so the page never hears this one come up.
+fn let_go_in_menu(tab: BrowserTab, key: Str, menu: Str) {
+  tab.click(menu)
+  tab.key_up(key)
+  tab.press("escape")
+}
+
+test "a key that's let go in one of practice's menus steers neither practice nor a dive" {
+  set_time_limit(2m)
+  (key, menu) = each(("d", "Rail"), ("left", "Distance"))
+  is_resumed = each(true, false)
+  tab = if is_resumed { resume_after(6) } else { open_dive() }
+  tab.click("Leave")
+  tab.click("Practice")
+  tab.key_down(key)
+  wait(200ms)
+  let_go_in_menu(tab, key, menu)
+  tab.type("Rail", "30 cm")
+  wait(1s)
+  expect text_of(tab, ".sway") == "0 cm"
+
+  tab.click("Leave")
+  tab.click(if is_resumed { "Resume at sighting 7" } else { "Dive" })
+  wait(2s)
+  expect text_of(tab, ".dials dd") == "0 cm|6.0 s"
+  middle = tab.bounding_box(css(".camera rect")).x
+  tab.key_down("a")
+  wait(1s)
+  expect tab.bounding_box(css(".camera rect")).x < middle - 10.0
 }
