@@ -1,7 +1,9 @@
 // A drag or a key has to stop steering even when the page never hears it come up.
 import test_tabs { BrowserTab, TestColor, css, open_blank_tab, wait }
 import ./pixels { stage }
-import ./playing { fire, open_dive, resume_after, saved_dive, spans, sway, text_of }
+import ./playing {
+  fire, leaning_dives, log_of, open_dive, resume_after, saved_dive, spans, sway, text_of,
+}
 
 with test_tabs
 
@@ -101,4 +103,61 @@ test "a key that's let go in one of practice's menus steers neither practice nor
   tab.key_down("a")
   wait(1s)
   expect tab.bounding_box(css(".camera rect")).x < middle - 10.0
+}
+
+// These are the places where a key can come up. A browser may report it only in the first two.
+type Hiding =
+  | plain_sight
+  | question
+  | log_menu
+  | menu_by_key(Text)
+  | event(name: Text, target: Text)
+  | command_key
+
+// It begins and ends on the opening screen. Where the tests' browser would report the release, the
+// key is left down, which is all the same to the page.
+fn let_go_in(tab: BrowserTab, key: Str, hiding: Hiding) {
+  match hiding {
+    :plain_sight => tab.key_up(key)
+    :question => {
+      tab.click("Start over")
+      tab.key_up(key)
+      tab.click("Cancel")
+    }
+    :log_menu => {
+      tab.click("Dive log")
+      let_go_in_menu(tab, key, "Dive")
+      tab.click(css(".brand"))
+    }
+    :menu_by_key(opener) => {
+      tab.click("Practice")
+      tab.press_in("Rail", opener)
+      tab.press("escape")
+      tab.click("Leave")
+    }
+    :event(name, target) => tab.fire_event(css(target), name)
+    :command_key => tab.press("meta")
+  }
+}
+
+test "wherever a key is let go, the next look waits, and the keys still steer" {
+  set_time_limit(2m)
+  openers = ["space", "enter", "f4", "alt+down", "up"].map(it => Hiding.menu_by_key(it))
+  events = [
+    ("contextmenu", "canvas"), ("contextmenu", "h1"), ("dragstart", "h1"), ("pagehide", "main"),
+  ].map(((name, target)) => Hiding.event(name, target))
+  hidings = [Hiding.plain_sight, :question, :log_menu, :command_key] + openers + events
+
+  tab = resume_after(6)
+  tab.resize(390, 400)
+  tab.store(:local, "logbook", log_of(leaning_dives()))
+  tab.click("Leave")
+  tab.key_down("a")
+  let_go_in(tab, "a", hidings[each(0..hidings.size)])
+  tab.click("Resume at sighting 7")
+  wait(400ms)
+  expect text_of(tab, ".dials dd") == "0 cm|6.0 s"
+  tab.key_down("right")
+  wait(2s)
+  expect text_of(tab, ".sway") == "40 cm"
 }
