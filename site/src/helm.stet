@@ -1,4 +1,5 @@
 // Turns drags, held keys and the passing of time into moves in the game.
+import browser
 import extra/gestures
 import ./game
 
@@ -11,7 +12,7 @@ const longest_frame_ms = 250.0
 var pointers = gestures.Pointers.new()
 var held_keys = Set<Text>()
 
-// After `let_go`, a key that's still down goes on repeating, but that isn't a new move.
+// After `let_go_of_keys`, a key that's still down goes on repeating, but that isn't a new move.
 var is_awaiting_press = false
 
 live is_sizing = game.phase is :sizing(_)
@@ -43,13 +44,25 @@ task end_drag_with_look {
   drop_drag()
 }
 
-// A key that's let go in another window is never reported.
+// A key that's let go in a menu, in a drag of text, in another window or page, or under a Mac's
+// Command key is never reported. So the keys stop steering as any of those begins.
 task release_keys {
+  document.on_mousedown(event => if is_on_menu(event) { let_go_of_keys() })
+  document.on_keydown(event => {
+    if event.key == "Meta" or (is_on_menu(event) and may_open_menu(event.key)) { let_go_of_keys() }
+  })
+
+  document.on_contextmenu(_ => let_go_of_keys())
+  document.on_dragstart(_ => let_go_of_keys())
   loop {
-    await Window.wait_for(["blur"])
+    await Window.wait_for(["blur", "pagehide"])
     @held_keys = Set<Text>()
   }
 }
+
+fn is_on_menu(event: Event) -> Bool { event.target?.as<HTMLSelectElement>() is not none }
+
+fn may_open_menu(key: Str) -> Bool { key is " " | "Enter" | "F4" | "ArrowUp" | "ArrowDown" }
 
 pub fn press_key(event: KeyEvent) {
   if direction_of(event.code) == 0 or event.ctrl or event.alt or event.meta { return }
@@ -72,9 +85,13 @@ pub fn release_key(event: KeyEvent) { @held_keys.swap_remove(event.code) }
 
 // Nothing that's being held or dragged now will steer any further.
 pub fn let_go() {
+  let_go_of_keys()
+  drop_drag()
+}
+
+fn let_go_of_keys() {
   @held_keys = Set<Text>()
   @is_awaiting_press = true
-  drop_drag()
 }
 
 pub fn press(event: PointerEvent) { @pointers.press(event) }
