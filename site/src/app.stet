@@ -15,6 +15,9 @@ with Luck = PureChance {}
 // The log is erased only once the player has said yes.
 claim before game.erase_log() { dialog.confirm returned true }
 
+// Only these write to storage, so only they have to take care not to save over something newer.
+claim never uses Storage.set except [game.log_dive, game.erase_log, game.save_bookmark]
+
 // A new dive takes the place of an unfinished one only once the player has said yes.
 claim before game.start_dive() { game.resumable_at is none or dialog.confirm returned true }
 

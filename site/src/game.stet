@@ -28,7 +28,9 @@ pub type Phase =
 // A slot whose save has failed stops following other tabs. So the log is read through one slot, and
 // written through another.
 pub live saved_log = storage.slot("logbook", Logbook(), from_text: from_text, to_text: to_text)
-live log_writer = storage.slot("logbook", Logbook(), from_text: from_text, to_text: to_text, shows_notice: false)
+
+live log_writer =
+  storage.slot("logbook", Logbook(), from_text: from_text, to_text: to_text, shows_notice: false)
 
 // The dives that were finished here and couldn't be saved, oldest first.
 var unsaved = List<Dive>()
@@ -98,8 +100,8 @@ tested claim match @phase {
   :title | :log => true
 }
 
-// Back and Forward bring a page back with its vars, though the tab may have played on in another. So
-// it leaves its dive as it's put away, and catches up when it returns.
+// Back and Forward bring a page back with its vars, though the tab may have played on in another.
+// So it leaves its dive as it's put away, and catches up when it returns.
 task follow_the_tab {
   loop {
     await Window.wait_for(["pagehide"])

@@ -13,7 +13,9 @@ pub data Bookmark is Json { dive: Dive? = none, sway: Sway? = none, notch: Notch
 // the newer, unless it's from earlier in the same dive.
 pub fn newer(held: Bookmark, found: Bookmark) -> Bookmark {
   claim result == held or result == found
-  claim if held.dive is some(ours) and found.dive is some(theirs) and ours.first_drawn() == theirs.first_drawn() {
+  claim if held.dive is some(ours)
+      and found.dive is some(theirs)
+      and ours.first_drawn() == theirs.first_drawn() {
     // No call is undone, and at the same sighting no skip or look is given back.
     result.dive is some(kept)
       and kept.answers.size == max(ours.answers.size, theirs.answers.size)
@@ -29,7 +31,11 @@ pub fn newer(held: Bookmark, found: Bookmark) -> Bookmark {
 
   (some(ours), some(theirs)) = (held.dive, found.dive) else return found
   is_same_dive = ours.first_drawn() == theirs.first_drawn()
-  if is_same_dive and progress(theirs, found.sway) < progress(ours, held.sway) { held } else { found }
+  if is_same_dive and progress(theirs, found.sway) < progress(ours, held.sway) {
+    held
+  } else {
+    found
+  }
 }
 
 // This only grows as a dive is played.

@@ -118,6 +118,9 @@ fn is_widest_promising(calls: [Call]) -> Bool {
 
 // What "By distance" says of these animals.
 pub fn need_at(range: Range, calls: [Call]) -> Need {
+  claim result
+    == need(calls.filter(call => range.least_span <= call.animal.span <= range.most_span))
+
   need(calls.filter(call => call.animal.range() == range))
 }
 

@@ -30,7 +30,9 @@ pub fn Logbook.new() -> Logbook { Logbook {} }
 
 pub fn Logbook.is_empty(self) -> Bool { @dives.is_empty() and @unreadable.is_empty() }
 
-pub fn Logbook.has(self, dive: Dive) -> Bool { @dives.any(it => it.first_drawn() == dive.first_drawn()) }
+pub fn Logbook.has(self, dive: Dive) -> Bool {
+  @dives.any(it => it.first_drawn() == dive.first_drawn())
+}
 
 // Returns none if the text isn't a list of dives at all.
 pub fn from_text(text: Str) -> Logbook? {
@@ -96,8 +98,19 @@ pub fn Logbook.followed_by(self, later: [Dive]) -> Logbook {
   // Nothing that was here is lost or moved, and every later dive that's finished is there too.
   claim result.dives.starts_with(@dives) and identical(result.unreadable, @unreadable)
   claim every dive in later {
-    if dive.is_finished() { result.dives.any(it => it.first_drawn() == dive.first_drawn()) }
+    if dive.is_finished() {
+      result.dives.any(it => it.first_drawn() == dive.first_drawn())
+    }
   }
+
+  // New dives come last, in their order.
+  spec are_new = every i, dive in later {
+    dive.is_finished()
+      and not @has(dive)
+      and every earlier in 0..i { later[earlier].first_drawn() != dive.first_drawn() }
+  }
+
+  claim if are_new { result.dives == @dives + later }
 
   var logbook = copy self
   for dive in later { logbook.add(dive) }
