@@ -1,5 +1,7 @@
 # Reviews
 
+These have been fixed since: bugs 1 to 3 of the first review, and bug 1 and the headline of the second.
+
 ## 2027-01-09, at f23800a
 
 I played the built site in Chromium, by mouse, keys and touch, with reloads, two tabs, Back, full
