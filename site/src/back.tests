@@ -1,9 +1,8 @@
 // Back and Forward bring back a page that was put away. The tests' browser loads it afresh, so
 // these send what it would hear, and test/back.mjs tries the real thing.
 import test_tabs { BrowserTab, css, wait }
-import ./playing {
-  fire, leave_and_resume, log_of, open_page, reload, resume_after, saved_dive, spans, text_of,
-}
+import ./playing { fire, leave_and_resume, open_page, reload, resume_after, text_of }
+import ./samples { bookmark_of, dive_after, log_of, spans }
 
 with test_tabs
 
@@ -12,10 +11,6 @@ fn away(tab: BrowserTab, meanwhile: fn()) {
   meanwhile()
   tab.fire_event(css("main"), "pageshow")
   wait(200ms)
-}
-
-fn bookmark_after(answers: Int, sizes: [Int] = spans) -> Text {
-  "\{\"dive\":{saved_dive(sizes[..answers], List.filled(9, 10), sizes: sizes)}}"
 }
 
 // This sways in a look, and changes a guess. Either is saved.
@@ -44,17 +39,17 @@ test "wherever a page was left, it comes back to the newest dive, and saves no o
   // start.
   cases: List<(Text?, Text)> = [
     (none, own),
-    (bookmark_after(1), own),
-    (bookmark_after(5), "Resume at sighting 6"),
-    (bookmark_after(1, sizes: spans.reversed()), "Resume at sighting 2"),
-    (bookmark_after(9), "Dive"),
+    (bookmark_of(dive_after(1)), own),
+    (bookmark_of(dive_after(5)), "Resume at sighting 6"),
+    (bookmark_of(dive_after(1, sizes: spans.reversed())), "Resume at sighting 2"),
+    (bookmark_of(dive_after(9)), "Dive"),
     (`{}`, "Dive"),
   ]
 
   tab = open_page()
   tab.resize(320, 256)  // It's quicker to paint.
   for (found, offer) in cases {
-    tab.store(:session, "bookmark", bookmark_after(2))
+    tab.store(:session, "bookmark", bookmark_of(dive_after(2)))
     reload(tab)
     tab.set_storage_full(is_full)
     play_to(tab, screen)
@@ -78,6 +73,6 @@ test "wherever a page was left, it comes back to the newest dive, and saves no o
 // By way of another site, Chromium hands a page its old session storage.
 test "a page that comes back to an old copy doesn't offer a dive that's in the log" {
   tab = resume_after(2)
-  away(tab, () => tab.store(:local, "logbook", log_of([saved_dive(spans, List.filled(9, 10))])))
+  away(tab, () => tab.store(:local, "logbook", log_of([dive_after(9)])))
   expect text_of(tab, ".primary") == "Dive again"
 }

@@ -1,8 +1,9 @@
-import test_tabs { BrowserTab, css, open_tab, wait }
+import test_tabs { BrowserTab, css, wait }
 import ./playing {
   fire, leave_and_resume, measure_in_practice, open_dive, real_span, reload, reload_and_resume,
-  resume, resume_after, saved_dive, slide, spans, sway, text_of,
+  resume, resume_after, slide, sway, text_of,
 }
+import ./samples { saved_dive, spans }
 
 with test_tabs
 

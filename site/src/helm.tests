@@ -1,9 +1,8 @@
 // A drag or a key has to stop steering even when the page never hears it come up.
 import test_tabs { BrowserTab, TestColor, css, open_blank_tab, wait }
 import ./pixels { stage }
-import ./playing {
-  fire, leaning_dives, log_of, open_dive, resume_after, saved_dive, spans, sway, text_of,
-}
+import ./playing { fire, open_dive, resume_after, sway, text_of }
+import ./samples { dive_after, leaning_dives, log_of }
 
 with test_tabs
 
@@ -33,7 +32,7 @@ type Screen = opening | look | guess | truth
 fn open_still(screen: Screen) -> BrowserTab {
   tab = open_blank_tab()
   tab.set_reduced_motion(true)
-  tab.store(:local, "logbook", "\{\"dives\":[{saved_dive(spans, List.filled(9, 10))}]}")
+  tab.store(:local, "logbook", log_of([dive_after(9)]))
   tab.visit("/")
   tab.set_frame_rate(5)
   if screen != :opening { tab.click("Dive again") }

@@ -2,10 +2,11 @@
 import test_tabs { BoundingBox, BrowserTab, css, role, wait }
 import ./pixels { is_amber, is_green, is_octopus, stage }
 import ./playing {
-  fire, leaning_dives, log_of, look_left, open_log, open_look_at, open_page, open_practice,
-  resume_after, slide, sway, text_of,
+  fire, look_left, open_log, open_look_at, open_page, open_practice, resume_after, slide, sway,
+  text_of,
 }
 import ./rules/animal { Animal }
+import ./samples { leaning_dives, log_of }
 import ./scene/frame { Frame }
 
 with test_tabs

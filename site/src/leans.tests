@@ -1,5 +1,6 @@
 import test_tabs { css }
-import ./playing { dives_guessing, leaning_dives, open_log }
+import ./playing { open_log }
+import ./samples { dives_guessing, leaning_dives }
 
 with test_tabs
 

@@ -1,7 +1,8 @@
 // The small things on the canvas, which have to stay readable.
 import test_tabs { BrowserTab, TestColor, wait }
 import ./pixels { is_amber, is_green, is_octopus, stage }
-import ./playing { fire, look_left, resume, resume_after, saved_dive }
+import ./playing { fire, look_left, resume, resume_after }
+import ./samples { dive_after }
 
 with test_tabs
 
@@ -11,7 +12,7 @@ const guess_bar_y = 143.0
 // Opens a dive of these sizes on a phone, at the sighting with this number, and sets a guess.
 fn size_on_a_phone(number: Int, notch: Int) -> BrowserTab {
   sizes = [50, 200, 600, 100, 150, 500, 80, 250, 300]
-  tab = resume(saved_dive(sizes[..number - 1], [10, 10], sizes: sizes), number)
+  tab = resume(dive_after(number - 1, sizes: sizes), number)
   tab.resize(390, 800)
   look_left(tab)
   tab.type("Its size", "{notch}")

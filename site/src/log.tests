@@ -1,19 +1,10 @@
 import random { Rng }
 import test_tabs { BrowserTab, TestColor, css, open_blank_tab, wait }
 import ./pixels { is_octopus }
-import ./playing { fire, log_of, open_log, open_with, saved_dive, spans, sway, text_of }
+import ./playing { fire, open_log, open_with, sway, text_of }
+import ./samples { bookmark_of, dive_after, log_of, mixed_dive, poor_dive, saved_dive, spans }
 
 with test_tabs
-
-// The misses are +10, −50, +125; 0, +20, −40; +5, −20, +10.
-fn mixed_dive() -> Text {
-  saved_dive([110, 100, 900, 50, 180, 300, 84, 200, 330], [10, 9, 10, 24, 30, 26, 80, 60, 75])
-}
-
-// Only the near animal is right on each rail.
-fn poor_dive() -> Text {
-  saved_dive([100, 30, 30, 50, 30, 30, 80, 30, 30], [8, 8, 8, 30, 30, 30, 80, 80, 80])
-}
 
 test "the log names the sway that was enough, and tallies each band" {
   tab = open_log([mixed_dive()])
@@ -246,7 +237,7 @@ test "whatever the dives, the headline's words never contradict those of \"By di
 
 test "a damaged log doesn't stop the game" {
   tab = open_blank_tab()
-  tab.store(:local, "logbook", "\{\"dives\":[{mixed_dive().replace("400", "40")}]}")
+  tab.store(:local, "logbook", log_of([mixed_dive().replace("400", "40")]))
   tab.visit("/")
   expect tab.is_visible("Dive log")
   tab.click("Dive")
@@ -260,12 +251,7 @@ fn damaged_dive() -> Text {
 
 // Plays the last sighting of a dive that isn't in any of these logs, and surfaces.
 fn finish_a_dive(tab: BrowserTab) {
-  sizes = spans.reversed()
-  tab.store(
-    :session,
-    "bookmark",
-    "\{\"dive\":{saved_dive(sizes[..8], List.filled(8, 10), sizes: sizes)}}",
-  )
+  tab.store(:session, "bookmark", bookmark_of(dive_after(8, sizes: spans.reversed())))
   tab.reload()
   tab.set_frame_rate(5)
   tab.click("Resume at sighting 9")
@@ -363,7 +349,7 @@ test "erasing the log asks first, and lasts" {
 
 test "a dive that's finished in another tab shows up" {
   tab = open_log([mixed_dive()])
-  tab.store(:local, "logbook", "\{\"dives\":[{mixed_dive()},{poor_dive()}]}")
+  tab.store(:local, "logbook", log_of([mixed_dive(), poor_dive()]))
   expect tab.texts(css("tbody tr"))[0] == "1 Near, 3 m 8 cm 1 m 1 m exactly right"
 }
 
@@ -383,8 +369,8 @@ test "the chosen dive's portrait begins with its two largest animals, at one sca
 // A frozen tab misses some of another's saves, and then catches up all at once.
 test "the portrait follows a log that's been erased and refilled in another tab" {
   tab = open_log([poor_dive().replace("500", "270").replace("400", "280")])
-  tab.store(:local, "logbook", "\{\"dives\":[]}", is_heard: false)
-  tab.store(:local, "logbook", "\{\"dives\":[{mixed_dive()}]}")
+  tab.store(:local, "logbook", log_of([]), is_heard: false)
+  tab.store(:local, "logbook", log_of([mixed_dive()]))
   wait(200ms)
   expect tab.texts(css("tbody tr"))[5] == "6 Far, 15 m 26 cm 5 m 3 m 40% too small"
   expect is_octopus(tab.color_at(css(".portrait canvas"), 207.0, 50.0))
@@ -408,9 +394,10 @@ test "whatever another tab saves, the log shows just what it would if it were op
   tab = open_log([large])
   tab.set_reduced_motion(true)
   reopen_log(tab)
-  for dives in [small, "{small},{large}", "{large},{small}", large] {
+  logs: List<List<Text>> = [[small], [small, large], [large, small], [large]]
+  for dives in logs {
     earlier = shown(tab)
-    tab.store(:local, "logbook", "\{\"dives\":[{dives}]}")
+    tab.store(:local, "logbook", log_of(dives))
     updated = shown(tab)
     reopen_log(tab)
     is_as_fresh = updated == shown(tab)

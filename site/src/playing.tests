@@ -4,6 +4,7 @@ import test_tabs { BrowserTab, css, open_blank_tab, open_tab, wait }
 import ./luck { Luck }
 import ./pixels { stage }
 import ./rules/dive { Dive }
+import ./samples { bookmark_of, dive_after, log_of, saved_dive, spans }
 
 pub fn open_page() -> BrowserTab {
   tab = open_tab("/")
@@ -66,22 +67,7 @@ pub fn centimeters(words: Str) -> F64 {
 
 pub fn real_span(tab: BrowserTab) -> F64 { centimeters(text_of(tab, "b.real")) }
 
-// The same nine animals in each dive: near, middle and far on the short rail, then on the medium
-// one and on the long one.
-pub const spans = [100, 200, 400, 50, 150, 500, 80, 250, 300]
-
-// It has an answer for each guess.
-pub fn saved_dive(guesses: [Int], sways: [Int], sizes: [Int] = spans) -> Text {
-  rails = ["short", "medium", "long"]
-  sightings = List.filled_by(
-    9,
-    i => "\{\"animal\":\{\"span\":{sizes[i]},\"looks\":{i}},\"rail\":\"{rails[i / 3]}\"}",
-  )
-  answers = List.filled_by(guesses.size, i => "\{\"guess\":{guesses[i]},\"sway\":{sways[i]}}")
-  "\{\"sightings\":[{sightings.join(",")}],\"answers\":[{answers.join(",")}]}"
-}
-
-// Opens a dive of those animals, in which the first few have been guessed exactly.
+// Opens a dive of the usual animals, in which the first few have been guessed exactly.
 pub fn resume_after(answers: Int) -> BrowserTab {
   resume(saved_dive(spans[..answers], [10, 10, 10, 30, 30, 30, 80, 80]), answers + 1)
 }
@@ -99,7 +85,7 @@ pub fn open_dive_of(seed: Int) -> BrowserTab { resume(json.encode(Dive(seed)), 1
 // Opens a saved dive at the sighting with this number.
 pub fn resume(dive: Str, number: Int) -> BrowserTab {
   tab = open_blank_tab()
-  tab.store(:session, "bookmark", "\{\"dive\":{dive}}")
+  tab.store(:session, "bookmark", bookmark_of(dive))
   tab.visit("/")
   tab.set_frame_rate(5)
   tab.click("Resume at sighting {number}")
@@ -129,10 +115,8 @@ pub fn open_look_at(span: Int) -> BrowserTab {
   place = if span <= 116 { 6 } else if span <= 266 { 7 } else { 8 }
   var sizes = List.filled_by(9, i => spans[i])
   sizes[place] = span
-  resume(saved_dive(sizes[..place], List.filled(8, 10), sizes: sizes), place + 1)
+  resume(dive_after(place, sizes: sizes), place + 1)
 }
-
-pub fn log_of(dives: [Text]) -> Text { "\{\"dives\":[{dives.join(",")}]}" }
 
 // The opening screen, with this text as the saved log.
 pub fn open_with(saved: Str) -> BrowserTab {
@@ -148,21 +132,6 @@ pub fn open_log(dives: [Text]) -> BrowserTab {
   tab.click("Dive log")
   wait(200ms)
   tab
-}
-
-// Dives of a 1 m, a 2 m and a 4 m animal on each rail, with three guesses at each distance in each.
-pub fn dives_guessing(near: [Int], middle: [Int], far: [Int]) -> List<Text> {
-  sizes = [100, 200, 400, 100, 200, 400, 100, 200, 400]
-  List.filled_by(near.size / 3, dive => {
-    guesses = [0, 1, 2].map(rail => 3 * dive + rail).flat_map(i => [near[i], middle[i], far[i]])
-    saved_dive(guesses, [10, 10, 10, 30, 30, 30, 80, 80, 80], sizes: sizes)
-  })
-}
-
-// Three dives, in which near animals are mostly called too big, and far ones too small.
-pub fn leaning_dives(first_guess: Int = 120) -> List<Text> {
-  near = [first_guess, 120, 130, 140, 150, 160, 200, 100, 80]
-  dives_guessing(near, List.filled(9, 200), List.filled(9, 300))
 }
 
 // Each visit to practice has the next of these seeds, and then they start again.

@@ -2,12 +2,13 @@ import test_tabs { BrowserTab, css, wait }
 import ./luck { Luck }
 import ./pixels { cross_mantles, has_shifted }
 import ./playing {
-  Loaded, fire, leaning_dives, log_of, measure_in_practice, open_log, open_practice, real_span,
-  resume_after, slide, sway, text_of,
+  Loaded, fire, measure_in_practice, open_log, open_practice, real_span, resume_after, slide, sway,
+  text_of,
 }
 import ./rules/animal { Range }
 import ./rules/deck { Deck }
 import ./rules/sizing { last_notch, size_at }
+import ./samples { leaning_dives, log_of }
 
 // Under Any, this deals animals of 97 cm, 4.84 m, 1.44 m and 2.37 m.
 with test_tabs, Luck = Loaded { seeds: [10] }

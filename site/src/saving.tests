@@ -2,24 +2,17 @@
 import random
 import test_tabs { BrowserTab, css, role }
 import ./playing {
-  fire, log_of, open_log, open_page, open_with, reload, reload_and_resume, resume_after, saved_dive,
-  spans, sway,
+  fire, open_log, open_page, open_with, reload, reload_and_resume, resume_after, sway,
 }
 import ./rules/findings { tally }
 import ./rules/logbook { from_text }
+import ./samples { bookmark_of, dive_with, log_of }
 
 with test_tabs
 
-// This many of its calls are good, which tells it from the others in the log's list.
-fn dive_with(good: Int, answers: Int) -> Text {
-  sizes = List.filled_by(9, i => if i == 0 { 60 + good } else { spans[i] })
-  guesses = List.filled_by(answers, i => if i < good { sizes[i] } else { 900 })
-  saved_dive(guesses, List.filled(9, 10), sizes: sizes)
-}
-
 // From the log, this makes a dive's last call and surfaces, with no reload.
 fn finish(tab: BrowserTab, good: Int) {
-  tab.store(:session, "bookmark", "\{\"dive\":{dive_with(good, 8)},\"sway\":10}")
+  tab.store(:session, "bookmark", bookmark_of(dive_with(good, 8), sway: 10))
   tab.fire_event(css("main"), "storage")
   tab.click("Resume at sighting 9")
   fire(tab)
@@ -107,7 +100,7 @@ test "once there's room, a tab saves its unsaved dives after those of another ta
 }
 
 fn stored_dives(tab: BrowserTab) -> List<Int> {
-  logbook = from_text(tab.stored(:local, "logbook") else `{"dives":[]}`) else panic("it's no log")
+  logbook = from_text(tab.stored(:local, "logbook") else log_of([])) else panic("it's no log")
   logbook.dives.map(dive => Int(tally(dive.calls()).good))
 }
 
@@ -158,7 +151,7 @@ test "whatever two tabs do, each lists what's saved and then its unsaved dives, 
 
 test "a dive goes after one that another tab saved unheard" {
   tab = open_log([dive_with(0, 9)])
-  tab.store(:session, "bookmark", "\{\"dive\":{dive_with(2, 8)},\"sway\":10}")
+  tab.store(:session, "bookmark", bookmark_of(dive_with(2, 8), sway: 10))
   reload_and_resume(tab, 9)
   tab.store(:local, "logbook", log_of([dive_with(0, 9), dive_with(1, 9)]), is_heard: false)
   fire(tab)

@@ -2,13 +2,13 @@ import json { Json }
 import test_tabs { BrowserTab, TestColor, css, wait }
 import ./pixels { is_amber, is_green, is_octopus, stage }
 import ./playing {
-  calm, centimeters, fire, leaning_dives, leave_and_resume, look_left, open_dive, open_log,
-  open_practice, real_span, reload, reload_and_resume, resume_after, saved_dive, slide, spans, sway,
-  text_of,
+  calm, centimeters, fire, leave_and_resume, look_left, open_dive, open_log, open_practice,
+  real_span, reload, reload_and_resume, resume_after, slide, sway, text_of,
 }
 import ./rules/animal { Animal }
 import ./rules/dive { Dive }
 import ./rules/sizing { last_notch, size_at }
+import ./samples { bookmark_of, dive_after, leaning_dives }
 
 with test_tabs
 
@@ -157,8 +157,7 @@ test "when nothing can be saved, leaving still doesn't give a skip back" {
 
 test "a dive that was left at a guess before there were skips resumes there, with two" {
   tab = resume_after(0)
-  dive = saved_dive(spans[..6], List.filled(6, 10))
-  tab.store(:session, "bookmark", "\{\"dive\":{dive},\"sway\":23,\"notch\":70}")
+  tab.store(:session, "bookmark", bookmark_of(dive_after(6), sway: 23, notch: 70))
   reload_and_resume(tab, 7)
   expect tab.has_text(css(".sizing"), "You swayed 23 cm.") and offer(tab) == "Skip (2 left)"
   expect text_of(tab, ".guess p") == "3.5 m across"

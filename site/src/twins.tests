@@ -2,9 +2,8 @@
 import test_tabs { BrowserTab, TestColor, css, wait }
 import ./luck { Luck }
 import ./pixels { is_amber, is_octopus, stage }
-import ./playing {
-  Loaded, calm, fire, open_practice, real_span, resume, resume_after, saved_dive, slide,
-}
+import ./playing { Loaded, calm, fire, open_practice, real_span, resume, resume_after, slide }
+import ./samples { dive_after }
 
 with test_tabs
 
@@ -44,7 +43,7 @@ fn snapshot(tab: BrowserTab) -> Snapshot {
 // The fourth sighting has the first of these two sizes, and the sixth has the other.
 fn shown_with(span: Int, other_span: Int) -> Shown {
   sizes = [100, 200, 400, span, 150, other_span, 80, 250, 300]
-  tab = resume(saved_dive(sizes[..3], [10, 10, 10], sizes: sizes), 4)
+  tab = resume(dive_after(3, sizes: sizes), 4)
   wait(800ms)
   waiting = snapshot(tab)
 
