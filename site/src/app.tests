@@ -1,6 +1,6 @@
-import test_tabs { BrowserTab, css, open_blank_tab, open_tab, wait }
+import test_tabs { BrowserTab, css, wait }
 import ./pixels { octopus_along, stage }
-import ./playing { fire, open_practice, resume_after }
+import ./playing { fire, look_left, open_page, open_practice, resume_after }
 
 with test_tabs
 
@@ -18,8 +18,7 @@ fn three_heads(tab: BrowserTab) -> List<F64> {
 }
 
 test "the opening scene sways until it's dragged, and a third of the size shifts three times as far" {
-  tab = open_tab("/")
-  tab.set_frame_rate(5)
+  tab = open_page()
   wait(200ms)
   at_first = three_heads(tab)
   wait(800ms)
@@ -41,10 +40,7 @@ test "the opening scene sways until it's dragged, and a third of the size shifts
 }
 
 test "with reduced motion, the opening scene keeps still until it's moved" {
-  tab = open_blank_tab()
-  tab.set_reduced_motion(true)
-  tab.visit("/")
-  tab.set_frame_rate(5)
+  tab = open_page(is_calm: true)
   wait(200ms)
   at_first = three_heads(tab)
   wait(1s)
@@ -66,9 +62,7 @@ test "every screen fits a phone, upright or on its side" {
     tab.resize(width, height)
     wait(400ms)
     expect fits(tab, height)
-    tab.key_down("left")
-    wait(6400ms)
-    tab.key_up("left")
+    look_left(tab)
     expect fits(tab, height)
     fire(tab)
     expect fits(tab, height)

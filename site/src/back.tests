@@ -1,7 +1,7 @@
 // Back and Forward bring back a page that was put away. The tests' browser loads it afresh, so
 // these send what it would hear, and test/back.mjs tries the real thing.
 import test_tabs { BrowserTab, css, wait }
-import ./playing { fire, leave_and_resume, open_page, reload, resume_after, text_of }
+import ./playing { fire, hold, leave_and_resume, open_page, reload, resume_after, text_of }
 import ./samples { bookmark_of, dive_after, log_of, spans }
 
 with test_tabs
@@ -13,19 +13,12 @@ fn away(tab: BrowserTab, meanwhile: fn()) {
   wait(200ms)
 }
 
-// This sways in a look, and changes a guess. Either is saved.
-fn nudge(tab: BrowserTab) {
-  tab.key_down("right")
-  wait(400ms)
-  tab.key_up("right")
-}
-
 type Screen = opening | waiting | look | guess | truth
 
 // From the opening screen, this goes on with a dive that's at its third sighting.
 fn play_to(tab: BrowserTab, screen: Screen) {
   if screen != :opening { tab.click("Resume at sighting 3") }
-  if screen is :look | :guess | :truth { nudge(tab) }
+  if screen is :look | :guess | :truth { hold(tab, "right", 400ms) }
   if screen is :guess | :truth { leave_and_resume(tab, 3) }
   if screen == :truth { fire(tab) }
 }
@@ -62,7 +55,7 @@ test "wherever a page was left, it comes back to the newest dive, and saves no o
 
     if offer != "Dive" {
       tab.click(offer)
-      nudge(tab)
+      hold(tab, "right", 400ms)  // This sways in a look, and changes a guess. Either is saved.
     }
 
     reload(tab)

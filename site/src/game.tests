@@ -1,7 +1,7 @@
 import test_tabs { BrowserTab, css, wait }
 import ./playing {
-  fire, leave_and_resume, measure_in_practice, open_dive, real_span, reload, reload_and_resume,
-  resume, resume_after, slide, sway, text_of,
+  fire, leave_and_resume, measure_in_practice, open_dive, open_sighting, real_span, reload,
+  reload_and_open_log, reload_and_resume, resume_after, slide, sway, text_of,
 }
 import ./samples { saved_dive, spans }
 
@@ -36,8 +36,7 @@ test "beginning a dive, and starting it over, keep the dives that are in the log
   slide(tab, 4)
   tab.click("Leave")
   start_over(tab)
-  reload(tab)
-  tab.click("Dive log")
+  reload_and_open_log(tab)
   expect logged.size == 9 and tab.texts(css("tbody tr")) == logged
 }
 
@@ -228,7 +227,7 @@ test "each visit to practice has new animals, and they aren't the unfinished div
 test "two tabs that finish dives together both get into the log" {
   set_time_limit(2m)
   other_dive = saved_dive(spans[..8], List.filled(8, 10), sizes: spans.reversed())
-  tabs = [resume_after(8), resume(other_dive, 9)]
+  tabs = [resume_after(8), open_sighting(other_dive, 9)]
   for tab in tabs { sway(tab, 10) }
   for tab in tabs { tab.click("Fire the lasers") }
   wait(1s)

@@ -1,6 +1,6 @@
 import test_tabs { BrowserTab, css, wait }
 import ./pixels { animal_width, cross_mantles, has_shifted, is_amber, is_green, mantle_y, stage }
-import ./playing { calm, fire, look_left, open_look_at, slide, sway, text_of }
+import ./playing { fire, hold, look_left, open_look_at, slide, sway, text_of }
 
 with test_tabs
 
@@ -71,13 +71,7 @@ test "once the lasers land, the console says how far the sway shifted each of th
 }
 
 fn open_after_30_cm(is_calm: Bool = false) -> BrowserTab {
-  tab = open_look_at(100)
-  if is_calm {
-    calm(tab)
-    tab.click("Resume at sighting 7")
-    wait(200ms)
-  }
-
+  tab = open_look_at(100, is_calm: is_calm)
   sway(tab, 30)
   fire(tab)
   tab
@@ -103,13 +97,7 @@ test "a drag or a key takes over from the sweep" {
   (tab, is_by_key) = (open_after_30_cm(), each(false, true))
   tab.click("Show me")
   wait(1200ms)
-  if is_by_key {
-    tab.key_down("right")
-    wait(200ms)
-    tab.key_up("right")
-  } else {
-    slide(tab, 12)
-  }
+  if is_by_key { hold(tab, "right", 200ms) } else { slide(tab, 12) }
 
   wait(4s)
   expect is_camera_at(tab, 27.0)

@@ -1,7 +1,7 @@
 // A drag or a key has to stop steering even when the page never hears it come up.
-import test_tabs { BrowserTab, TestColor, css, open_blank_tab, wait }
+import test_tabs { BrowserTab, TestColor, css, wait }
 import ./pixels { stage }
-import ./playing { fire, open_dive, resume_after, sway, text_of }
+import ./playing { fire, open_dive, open_page, resume_after, sway, text_of }
 import ./samples { dive_after, leaning_dives, log_of }
 
 with test_tabs
@@ -28,13 +28,8 @@ test "after a right click, moving the mouse doesn't use up the look" {
 
 type Screen = opening | look | guess | truth
 
-// With reduced motion, nothing on the canvas changes unless the player changes it.
 fn open_still(screen: Screen) -> BrowserTab {
-  tab = open_blank_tab()
-  tab.set_reduced_motion(true)
-  tab.store(:local, "logbook", log_of([dive_after(9)]))
-  tab.visit("/")
-  tab.set_frame_rate(5)
+  tab = open_page(log: log_of([dive_after(9)]), is_calm: true)
   if screen != :opening { tab.click("Dive again") }
   if screen is :guess | :truth { sway(tab, 10) }
   if screen == :truth { fire(tab) }

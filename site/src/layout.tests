@@ -2,8 +2,8 @@
 import test_tabs { BoundingBox, BrowserTab, css, role, wait }
 import ./pixels { is_amber, is_green, is_octopus, stage }
 import ./playing {
-  fire, look_left, open_log, open_look_at, open_page, open_practice, resume_after, slide, sway,
-  text_of,
+  fire, hold, look_left, open_log, open_look_at, open_page, open_practice, resume_after, slide,
+  sway, text_of,
 }
 import ./rules/animal { Animal }
 import ./samples { leaning_dives, log_of }
@@ -90,9 +90,7 @@ test "in every window, \"Skip\" covers nothing, and stays where it is when the l
   set_time_limit(5m)
   tab = resume_after(5)
   water = water_heights(tab)
-  tab.key_down("left")
-  wait(400ms)
-  tab.key_up("left")
+  hold(tab, "left", 400ms)
   places = places_of_skip(tab)
   expect tab.is_visible(css(".look")) and not places.has(none) and water_heights(tab) == water
   wait(6s)
@@ -204,9 +202,7 @@ test "on every screen and in every window, a notice shows clear of the controls"
   tab = resume_after(8)
   canvas = tab.bounding_box(stage())
   tab.set_storage_full(true)
-  tab.key_down("left")
-  wait(400ms)
-  tab.key_up("left")
+  hold(tab, "left", 400ms)
 
   // It comes in the middle of a look, so it mustn't move the water.
   expect tab.is_visible(role(:alert)) and tab.bounding_box(stage()) == canvas

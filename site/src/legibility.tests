@@ -1,7 +1,7 @@
 // The small things on the canvas, which have to stay readable.
 import test_tabs { BrowserTab, TestColor, wait }
 import ./pixels { is_amber, is_green, is_octopus, stage }
-import ./playing { fire, look_left, resume, resume_after }
+import ./playing { fire, hold, look_left, open_sighting, resume_after }
 import ./samples { dive_after }
 
 with test_tabs
@@ -12,7 +12,7 @@ const guess_bar_y = 143.0
 // Opens a dive of these sizes on a phone, at the sighting with this number, and sets a guess.
 fn size_on_a_phone(number: Int, notch: Int) -> BrowserTab {
   sizes = [50, 200, 600, 100, 150, 500, 80, 250, 300]
-  tab = resume(dive_after(number - 1, sizes: sizes), number)
+  tab = open_sighting(dive_after(number - 1, sizes: sizes), number)
   tab.resize(390, 800)
   look_left(tab)
   tab.type("Its size", "{notch}")
@@ -51,9 +51,7 @@ test "a guess's bar has an arrowhead only at a side where it's cut" {
   for x in [46.0, 343.0] { expect is_amber(tab.color_at(stage(), x, guess_bar_y - 5.0)) }
 
   for (key, cut) in [("left", [false, true]), ("right", [true, false])] {
-    tab.key_down(key)
-    wait(2s)
-    tab.key_up(key)
+    hold(tab, key, 2s)
     expect arrowheads(tab) == cut
   }
 }

@@ -1,7 +1,9 @@
 import random { Rng }
-import test_tabs { BrowserTab, TestColor, css, open_blank_tab, wait }
+import test_tabs { BrowserTab, TestColor, css, wait }
 import ./pixels { is_octopus }
-import ./playing { fire, open_log, open_with, sway, text_of }
+import ./playing {
+  fire, open_log, open_page, reload, reload_and_open_log, reload_and_resume, sway, text_of,
+}
 import ./samples { bookmark_of, dive_after, log_of, mixed_dive, poor_dive, saved_dive, spans }
 
 with test_tabs
@@ -236,9 +238,7 @@ test "whatever the dives, the headline's words never contradict those of \"By di
 }
 
 test "a damaged log doesn't stop the game" {
-  tab = open_blank_tab()
-  tab.store(:local, "logbook", log_of([mixed_dive().replace("400", "40")]))
-  tab.visit("/")
+  tab = open_page(log: log_of([mixed_dive().replace("400", "40")]))
   expect tab.is_visible("Dive log")
   tab.click("Dive")
   expect text_of(tab, "h1") == "Sighting 1 of 9"
@@ -252,10 +252,7 @@ fn damaged_dive() -> Text {
 // Plays the last sighting of a dive that isn't in any of these logs, and surfaces.
 fn finish_a_dive(tab: BrowserTab) {
   tab.store(:session, "bookmark", bookmark_of(dive_after(8, sizes: spans.reversed())))
-  tab.reload()
-  tab.set_frame_rate(5)
-  tab.click("Resume at sighting 9")
-  wait(200ms)
+  reload_and_resume(tab, 9)
   sway(tab, 10)
   fire(tab)
   tab.click("Surface")
@@ -272,7 +269,7 @@ test "a damaged dive hides no others, and stays stored and reported until the lo
   expect tab.is_visible(notice)
 
   finish_a_dive(tab)
-  reopen_log(tab)
+  reload_and_open_log(tab)
   expect listed(tab) == ["Dive 1: 6 of 9 good", "Dive 2: 3 of 9 good", "Dive 3: 8 of 9 good"]
   expect tab.is_visible(notice)
   expect (tab.stored(:local, "logbook") else "").contains(damaged_dive())
@@ -305,7 +302,7 @@ test "a saved log that isn't a list of dives is reported, and set aside by the n
     each("oops", `{"dives":7}`, `{"dives":null}`, `{"dive5":[]}`),
     "Your saved log couldn't be read",
   )
-  tab = open_with(saved)
+  tab = open_page(log: saved)
   expect tab.is_visible(message) and not tab.is_visible("Dive log")
   finish_a_dive(tab)
   expect listed(tab) == ["Dive 1: 8 of 9 good"] and not tab.has_text(css("main"), "couldn't")
@@ -343,7 +340,7 @@ test "erasing the log asks first, and lasts" {
   tab.click("Erase the log")
   tab.click("Erase")
   expect text_of(tab, "h1") == "The log is empty"
-  tab.reload()
+  reload(tab)
   expect tab.is_visible("Dive") and not tab.is_visible("Dive log")
 }
 
@@ -382,24 +379,17 @@ fn shown(tab: BrowserTab) -> (Text, List<TestColor>) {
   (tab.screen(), row)
 }
 
-fn reopen_log(tab: BrowserTab) {
-  tab.reload()
-  tab.set_frame_rate(5)
-  tab.click("Dive log")
-}
-
 test "whatever another tab saves, the log shows just what it would if it were opened afresh" {
   set_time_limit(2m)
   (large, small) = (mixed_dive(), poor_dive().replace("500", "270").replace("400", "280"))
-  tab = open_log([large])
-  tab.set_reduced_motion(true)
-  reopen_log(tab)
+  tab = open_page(log: log_of([large]), is_calm: true)
+  tab.click("Dive log")
   logs: List<List<Text>> = [[small], [small, large], [large, small], [large]]
   for dives in logs {
     earlier = shown(tab)
     tab.store(:local, "logbook", log_of(dives))
     updated = shown(tab)
-    reopen_log(tab)
+    reload_and_open_log(tab)
     is_as_fresh = updated == shown(tab)
     expect is_as_fresh and updated.1 != earlier.1
   }

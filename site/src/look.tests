@@ -1,6 +1,6 @@
-import test_tabs { BrowserTab, css, wait }
+import test_tabs { css, wait }
 import ./pixels { octopus_along, stage }
-import ./playing { calm, open_dive, open_page, rail_length, resume_after, slide, sway, text_of }
+import ./playing { hold, open_dive, open_page, rail_length, resume_after, slide, sway, text_of }
 import ./scene/snow
 
 with test_tabs
@@ -21,11 +21,7 @@ test "the clock waits for the first move, and the look lasts six seconds" {
 test "the keys take the camera from stop to stop, and the gauge follows" {
   tab = open_dive()
   length = rail_length(tab)
-  for key in ["left", "d"] {
-    tab.key_down(key)
-    wait(2400ms)
-    tab.key_up(key)
-  }
+  for key in ["left", "d"] { hold(tab, key, 2400ms) }
 
   expect text_of(tab, ".sway") == "{length} cm"
   (camera, stops) = (tab.bounding_box(css(".camera rect")), tab.bounding_box(css(".stops")))
@@ -115,16 +111,8 @@ test "a drag that's cut off by the start of a dive doesn't go on steering" {
 }
 
 // With reduced motion the specks don't drift. A sighting's number is the seed of its snow.
-fn open_still_water(number: Int) -> BrowserTab {
-  tab = resume_after(number - 1)
-  calm(tab)
-  tab.click("Resume at sighting {number}")
-  wait(200ms)
-  tab
-}
-
 test "the specks shift by the same camera as the animal, each by its own distance" {
-  tab = open_still_water(1)
+  tab = resume_after(0, is_calm: true)
   slide(tab, 50)
 
   var checked = List<F64>()
@@ -143,7 +131,7 @@ test "the specks shift by the same camera as the animal, each by its own distanc
 }
 
 test "the animal hides the specks behind it, and not those in front" {
-  tab = open_still_water(1)
+  tab = resume_after(0, is_calm: true)
   var shown = List<F64>(), hidden = List<F64>()
   for speck in snow.scatter(1) {
     (at, scale) = (speck.position(0.0), 3.0 * 0.62 * 596.0 / speck.start.z)
@@ -160,7 +148,7 @@ test "the animal hides the specks behind it, and not those in front" {
 }
 
 test "a slide brings specks in front of a far animal that would be behind a near one" {
-  tab = open_still_water(9)
+  tab = resume_after(8, is_calm: true)
   slide(tab, -50)
 
   // The camera is at the long rail's stop, and the animal is 9 m away.

@@ -1,14 +1,23 @@
 // The steps that page tests share.
 import json
-import test_tabs { BrowserTab, css, open_blank_tab, open_tab, wait }
+import test_tabs { BrowserTab, css, open_blank_tab, wait }
 import ./luck { Luck }
 import ./pixels { stage }
 import ./rules/dive { Dive }
 import ./samples { bookmark_of, dive_after, log_of, saved_dive, spans }
 
-pub fn open_page() -> BrowserTab {
-  tab = open_tab("/")
-  tab.set_frame_rate(5)
+// Every frame has to be painted, so a few make for a quick test.
+const frame_rate = 5
+
+// The opening screen, with these texts saved. A calm page has reduced motion, so nothing on its
+// canvas changes unless the player changes it.
+pub fn open_page(log: Text? = none, bookmark: Text? = none, is_calm: Bool = false) -> BrowserTab {
+  tab = open_blank_tab()
+  if is_calm { tab.set_reduced_motion(true) }
+  if log is not none { tab.store(:local, "logbook", log) }
+  if bookmark is not none { tab.store(:session, "bookmark", bookmark) }
+  tab.visit("/")
+  tab.set_frame_rate(frame_rate)
   tab
 }
 
@@ -46,12 +55,16 @@ pub fn sway(tab: BrowserTab, centimeters: Int) {
   wait(4200ms)
 }
 
-// Uses up a look by the keyboard, which works in a window of any size.
-pub fn look_left(tab: BrowserTab) {
-  tab.key_down("left")
-  wait(6400ms)
-  tab.key_up("left")
+// If it `repeats`, it does so once, just before it comes up.
+pub fn hold(tab: BrowserTab, key: Str, time: Duration, repeats: Bool = false) {
+  tab.key_down(key)
+  wait(time)
+  if repeats { tab.key_repeat(key) }
+  tab.key_up(key)
 }
+
+// Uses up a look by the keyboard, which works in a window of any size.
+pub fn look_left(tab: BrowserTab) { hold(tab, "left", 6400ms) }
 
 pub fn fire(tab: BrowserTab) {
   tab.click("Fire the lasers")
@@ -68,67 +81,56 @@ pub fn centimeters(words: Str) -> F64 {
 pub fn real_span(tab: BrowserTab) -> F64 { centimeters(text_of(tab, "b.real")) }
 
 // Opens a dive of the usual animals, in which the first few have been guessed exactly.
-pub fn resume_after(answers: Int) -> BrowserTab {
-  resume(saved_dive(spans[..answers], [10, 10, 10, 30, 30, 30, 80, 80]), answers + 1)
-}
-
-// With reduced motion, nothing on the canvas changes unless the player changes it.
-pub fn calm(tab: BrowserTab) {
-  tab.set_reduced_motion(true)
-  tab.reload()
-  tab.set_frame_rate(5)
+pub fn resume_after(answers: Int, is_calm: Bool = false) -> BrowserTab {
+  dive = saved_dive(spans[..answers], [10, 10, 10, 30, 30, 30, 80, 80])
+  open_sighting(dive, answers + 1, is_calm: is_calm)
 }
 
 // Opens the dive that the page would play if it drew this seed.
-pub fn open_dive_of(seed: Int) -> BrowserTab { resume(json.encode(Dive(seed)), 1) }
+pub fn open_dive_of(seed: Int) -> BrowserTab { open_sighting(json.encode(Dive(seed)), 1) }
 
 // Opens a saved dive at the sighting with this number.
-pub fn resume(dive: Str, number: Int) -> BrowserTab {
-  tab = open_blank_tab()
-  tab.store(:session, "bookmark", bookmark_of(dive))
-  tab.visit("/")
-  tab.set_frame_rate(5)
+pub fn open_sighting(dive: Str, number: Int, is_calm: Bool = false) -> BrowserTab {
+  tab = open_page(bookmark: bookmark_of(dive), is_calm: is_calm)
+  resume(tab, number)
+  tab
+}
+
+pub fn resume(tab: BrowserTab, number: Int) {
   tab.click("Resume at sighting {number}")
   wait(200ms)
-  tab
 }
 
 pub fn reload(tab: BrowserTab) {
   tab.reload()
-  tab.set_frame_rate(5)
+  tab.set_frame_rate(frame_rate)
 }
 
 pub fn leave_and_resume(tab: BrowserTab, number: Int) {
   tab.click("Leave")
-  tab.click("Resume at sighting {number}")
-  wait(200ms)
+  resume(tab, number)
 }
 
 pub fn reload_and_resume(tab: BrowserTab, number: Int) {
   reload(tab)
-  tab.click("Resume at sighting {number}")
-  wait(200ms)
+  resume(tab, number)
+}
+
+pub fn reload_and_open_log(tab: BrowserTab) {
+  reload(tab)
+  tab.click("Dive log")
 }
 
 // Opens the look at an animal of this size, which is on the long rail.
-pub fn open_look_at(span: Int) -> BrowserTab {
+pub fn open_look_at(span: Int, is_calm: Bool = false) -> BrowserTab {
   place = if span <= 116 { 6 } else if span <= 266 { 7 } else { 8 }
   var sizes = List.filled_by(9, i => spans[i])
   sizes[place] = span
-  resume(dive_after(place, sizes: sizes), place + 1)
-}
-
-// The opening screen, with this text as the saved log.
-pub fn open_with(saved: Str) -> BrowserTab {
-  tab = open_blank_tab()
-  tab.store(:local, "logbook", saved)
-  tab.visit("/")
-  tab.set_frame_rate(5)
-  tab
+  open_sighting(dive_after(place, sizes: sizes), place + 1, is_calm: is_calm)
 }
 
 pub fn open_log(dives: [Text]) -> BrowserTab {
-  tab = open_with(log_of(dives))
+  tab = open_page(log: log_of(dives))
   tab.click("Dive log")
   wait(200ms)
   tab

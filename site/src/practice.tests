@@ -2,8 +2,8 @@ import test_tabs { BrowserTab, css, wait }
 import ./luck { Luck }
 import ./pixels { cross_mantles, has_shifted }
 import ./playing {
-  Loaded, fire, measure_in_practice, open_log, open_practice, real_span, resume_after, slide, sway,
-  text_of,
+  Loaded, fire, hold, measure_in_practice, open_log, open_practice, real_span, reload, resume_after,
+  slide, sway, text_of,
 }
 import ./rules/animal { Range }
 import ./rules/deck { Deck }
@@ -80,27 +80,22 @@ test "the tally waits for the lasers, and a double click or a second Enter score
   expect text_of(tab, ".tally") == "1 of 2 good" and tab.is_visible("How big is it?")
 }
 
-fn hold(tab: BrowserTab, key: Str, time: Duration) {
-  tab.key_down(key)
-  wait(time)
-  tab.key_repeat(key)
-  tab.key_up(key)
-  wait(1s)
-}
-
 test "on a phone, rounds can be played by keyboard alone" {
   set_time_limit(2m)
   tab = open_practice()
   tab.resize(390, 800)
   for tally in ["0 of 1 good", "0 of 2 good"] {
-    hold(tab, "left", 200ms)
+    hold(tab, "left", 200ms, repeats: true)
+    wait(1s)
     expect text_of(tab, ".sway") == "12 cm" and text_of(tab, ".guess p") == "1.7 m across"
 
     // The slider takes the arrows, and leaves A and D to steer.
     tab.press("tab")
-    hold(tab, "right", 1s)
+    hold(tab, "right", 1s, repeats: true)
+    wait(1s)
     expect text_of(tab, ".sway") == "12 cm" and text_of(tab, ".guess p") == "1.8 m across"
-    hold(tab, "d", 400ms)
+    hold(tab, "d", 400ms, repeats: true)
+    wait(1s)
     expect text_of(tab, ".sway") == "24 cm" and text_of(tab, ".guess p") == "1.8 m across"
 
     tab.press("enter")
@@ -153,7 +148,8 @@ test "a change of rail or distance brings a new animal, and scores nothing" {
 
   // The arrows steer, though the choice still has the focus.
   chosen = choices(tab)
-  hold(tab, "right", 1s)
+  hold(tab, "right", 1s, repeats: true)
+  wait(1s)
   expect choices(tab) == chosen
   seen = cross_mantles(tab)
   fire(tab)
@@ -183,7 +179,7 @@ test "leaving or reloading forgets the tally and the choices" {
   tab.click("Ghost")
   fire(tab)
   expect text_of(tab, ".tally") == "0 of 1 good"
-  if is_reloaded { tab.reload() } else { tab.click("Leave") }
+  if is_reloaded { reload(tab) } else { tab.click("Leave") }
   tab.click("Practice")
   expect choices(tab) == ("long", "any", true) and text_of(tab, ".tally") == "0 of 0 good"
 }
@@ -251,8 +247,7 @@ test "practice changes neither the log nor an unfinished dive, which resumes as 
   tab.type("Its size", "5")
   _ = measure_in_practice(tab, 12)
   expect text_of(tab, ".tally").ends_with(" of 12 good")
-  if is_reloaded { tab.reload() } else { tab.click("Leave") }
-  tab.set_frame_rate(5)
+  if is_reloaded { reload(tab) } else { tab.click("Leave") }
   expect all_stored(tab) == saved
 
   tab.click("Resume at sighting 7")

@@ -2,7 +2,7 @@
 import random
 import test_tabs { BrowserTab, css, role }
 import ./playing {
-  fire, open_log, open_page, open_with, reload, reload_and_resume, resume_after, sway,
+  fire, open_log, open_page, reload, reload_and_open_log, reload_and_resume, resume_after, sway,
 }
 import ./rules/findings { tally }
 import ./rules/logbook { from_text }
@@ -52,8 +52,7 @@ fn erase(tab: BrowserTab) {
 }
 
 fn listed_after_reload(tab: BrowserTab) -> List<Int> {
-  reload(tab)
-  tab.click("Dive log")
+  reload_and_open_log(tab)
   listed(tab)
 }
 
@@ -160,7 +159,7 @@ test "a dive goes after one that another tab saved unheard" {
 
 test "text that isn't a log is still set aside when the save has had to wait for room" {
   set_time_limit(2m)
-  tab = open_with("oops")
+  tab = open_page(log: "oops")
   fill_storage(tab)
   finish(tab, 1)
   expect tab.stored(:local, "logbook") == "oops"

@@ -2,8 +2,8 @@ import json { Json }
 import test_tabs { BrowserTab, TestColor, css, wait }
 import ./pixels { is_amber, is_green, is_octopus, stage }
 import ./playing {
-  calm, centimeters, fire, leave_and_resume, look_left, open_dive, open_log, open_practice,
-  real_span, reload, reload_and_resume, resume_after, slide, sway, text_of,
+  centimeters, fire, hold, leave_and_resume, look_left, open_dive, open_log, open_practice,
+  real_span, reload_and_open_log, reload_and_resume, resume_after, slide, sway, text_of,
 }
 import ./rules/animal { Animal }
 import ./rules/dive { Dive }
@@ -63,9 +63,7 @@ fn marks(tab: BrowserTab) -> List<Text?> {
 
 test "a skip measures nothing, and brings another animal under the same number" {
   set_time_limit(2m)
-  tab = resume_after(1)
-  calm(tab)
-  tab.click("Resume at sighting 2")
+  tab = resume_after(1, is_calm: true)
   sway(tab, 10)
   tab.type("Its size", "0")
   fire(tab)
@@ -124,9 +122,7 @@ test "a double click uses one skip, the second is the last, and the next dive ha
 test "leaving or reloading neither undoes a skip nor gives it back" {
   set_time_limit(2m)
   (is_reloaded, is_at_guess) = (each(false, true), each(false, true))
-  tab = resume_after(2)
-  calm(tab)
-  tab.click("Resume at sighting 3")
+  tab = resume_after(2, is_calm: true)
   slide(tab, 3)
   if is_at_guess {
     wait(5200ms)
@@ -186,9 +182,7 @@ test "Tab reaches \"Skip\", Enter on it skips without firing, and the arrows the
   tab = resume_after(6)
   tab.resize(390, 800)
   for button in ["Skip (2 left)", "Skip (1 left)"] {
-    tab.key_down("left")
-    wait(400ms)
-    tab.key_up("left")
+    hold(tab, "left", 400ms)
     expect text_of(tab, ".sway") != "0 cm"
     if is_at_guess {
       wait(6s)
@@ -310,8 +304,7 @@ test "the log counts the chosen dive's skips, and has nothing else of them" {
       expect tab.texts(css("td.distance")).count(it => it.starts_with(range)) == 3
     }
 
-    reload(tab)
-    tab.click("Dive log")
+    reload_and_open_log(tab)
   }
 
   tab.click("Dive again")

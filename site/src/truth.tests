@@ -4,8 +4,8 @@ import ./pixels {
   octopus_along, stage,
 }
 import ./playing {
-  centimeters, fire, open_dive, open_dive_of, rail_length, real_span, resume_after, slide, sway,
-  text_of,
+  centimeters, fire, hold, open_dive, open_dive_of, rail_length, real_span, resume_after, slide,
+  sway, text_of,
 }
 
 with test_tabs
@@ -106,9 +106,7 @@ test "on a phone's dense screen, the animal's place, its shift and the dots are 
   expect mantle_height(tab, at_first, y).is_near(y, 1.5)
 
   // The console's words change at the first move, which mustn't move the canvas.
-  tab.key_down("right")
-  wait(2s)
-  tab.key_up("right")
+  hold(tab, "right", 2s)
   expect tab.bounding_box(stage()) == canvas
   expect octopus_along(tab, y).middle().is_near(195.0 - 15.0 * scale, 1.5)
 

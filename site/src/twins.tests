@@ -2,7 +2,7 @@
 import test_tabs { BrowserTab, TestColor, css, wait }
 import ./luck { Luck }
 import ./pixels { is_amber, is_octopus, stage }
-import ./playing { Loaded, calm, fire, open_practice, real_span, resume, resume_after, slide }
+import ./playing { Loaded, fire, open_practice, open_sighting, real_span, resume_after, slide }
 import ./samples { dive_after }
 
 with test_tabs
@@ -43,7 +43,7 @@ fn snapshot(tab: BrowserTab) -> Snapshot {
 // The fourth sighting has the first of these two sizes, and the sixth has the other.
 fn shown_with(span: Int, other_span: Int) -> Shown {
   sizes = [100, 200, 400, span, 150, other_span, 80, 250, 300]
-  tab = resume(dive_after(3, sizes: sizes), 4)
+  tab = open_sighting(dive_after(3, sizes: sizes), 4)
   wait(800ms)
   waiting = snapshot(tab)
 
@@ -131,9 +131,7 @@ test "practice looks the same whatever dive is unfinished, and is still with red
   set_time_limit(3m)
   var shots = List<Snapshot>()
   for answers in [3, 8] {
-    tab = resume_after(answers)
-    calm(tab)
-    tab.click("Resume at sighting {answers + 1}")
+    tab = resume_after(answers, is_calm: true)
     tab.click("Leave")
     tab.click("Practice")
     wait(answers * 200ms)
