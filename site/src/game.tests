@@ -1,16 +1,12 @@
 import test_tabs { BrowserTab, css, wait }
 import ./playing {
-  fire, leave_and_resume, measure_in_practice, open_dive, open_sighting, real_span, reload,
-  reload_and_open_log, reload_and_resume, resume_after, slide, sway, text_of,
+  fire, leave_and_resume, listed, measure_in_practice, open_dive, open_sighting, real_span, reload,
+  reload_and_open_log, reload_and_resume, resume_after, slide, start_over, sway, text_of,
+  unfinished_dive,
 }
 import ./samples { saved_dive, spans }
 
 with test_tabs
-
-fn start_over(tab: BrowserTab) {
-  tab.click("Start over")
-  tab.click("Discard")
-}
 
 test "the last call is logged once, with its sway and guess, even after a reload" {
   tab = resume_after(8)
@@ -21,7 +17,7 @@ test "the last call is logged once, with its sway and guess, even after a reload
   expect tab.is_visible("Dive again")
   tab.click("Dive log")
   expect tab.texts(css("tbody tr"))[8] == "9 Far, 9 m 44 cm 3 m 3.5 m 17% too big"
-  expect tab.count(css(".record > header option")) == 1
+  expect listed(tab).size == 1
   tab.click("Dive again")
   expect text_of(tab, "h1") == "Sighting 1 of 9"
 }
@@ -191,29 +187,26 @@ test "starting over forgets the unfinished dive" {
   expect tab.is_visible("Dive") and not tab.is_visible("Start over")
 }
 
-// The page first saves a dive when its first look begins.
-fn begin_and_leave(tab: BrowserTab) -> Dive {
-  slide(tab, 4)
-  tab.click("Leave")
-  saved = json.decode<Bookmark>(tab.stored(:session, "bookmark") else "")
-  saved.dive else panic("no dive was saved")
-}
-
 test "each dive has new animals, so their sizes can't be learned by heart" {
   tab = open_dive()
-  first = begin_and_leave(tab)
-  start_over(tab)
-  second = begin_and_leave(tab)
-  reload(tab)
-  start_over(tab)
-  third = begin_and_leave(tab)
-  expect Set.of([first, second, third].flat_map(it => it.sightings).map(it => it.animal)).size == 27
+  var animals = Set<Animal>()
+  for is_reloaded in [false, true, false] {
+    slide(tab, 4)
+    tab.click("Leave")
+    for sighting in unfinished_dive(tab).sightings { animals.add(sighting.animal) }
+    if is_reloaded { reload(tab) }
+    start_over(tab)
+  }
+
+  expect animals.size == 27
 }
 
 test "each visit to practice has new animals, and they aren't the unfinished dive's" {
   set_time_limit(2m)
   tab = open_dive()
-  unfinished = begin_and_leave(tab)
+  slide(tab, 4)
+  tab.click("Leave")
+  unfinished = unfinished_dive(tab)
   var met: List<List<F64>> = [unfinished.sightings[..3].map(it => F64(it.animal.span))]
   for _ in 0..2 {
     tab.click("Practice")
@@ -233,7 +226,7 @@ test "two tabs that finish dives together both get into the log" {
   wait(1s)
   for tab in tabs {
     tab.click("Surface")
-    expect tab.count(css(".record > header option")) == 2
+    expect listed(tab).size == 2
   }
 }
 
@@ -245,7 +238,7 @@ test "a dive that's finished in a tab and in its duplicate is logged once, as it
     sway(tab, 10)
     answer(tab, notch)
     tab.click("Surface")
-    expect tab.texts(css(".record > header option")) == ["Dive 1: 8 of 9 good"]
+    expect listed(tab) == ["Dive 1: 8 of 9 good"]
     expect tab.texts(css("tbody tr"))[8] == "9 Far, 9 m 10 cm 3 m 1 m 67% too small"
     tab.close()
   }

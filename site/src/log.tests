@@ -2,9 +2,9 @@ import random { Rng }
 import test_tabs { BrowserTab, TestColor, css, wait }
 import ./pixels { is_octopus }
 import ./playing {
-  fire, open_log, open_page, reload, reload_and_open_log, reload_and_resume, sway, text_of,
+  erase, finish, listed, open_log, open_page, reload, reload_and_open_log, text_of,
 }
-import ./samples { bookmark_of, dive_after, log_of, mixed_dive, poor_dive, saved_dive, spans }
+import ./samples { log_of, mixed_dive, poor_dive, saved_dive, spans }
 
 with test_tabs
 
@@ -73,10 +73,10 @@ fn marked(marks: Str, sways: [Int] = [10, 10, 10, 30, 30, 30, 80, 80, 80]) -> Te
   )
 }
 
-// The headline, and the card that has the badge.
-fn verdict(dives: [Text]) -> (Text, Text) {
+// The headline, the card that has the badge, and "By distance".
+fn findings_of(dives: [Text]) -> List<Text> {
   tab = open_log(dives)
-  found = (text_of(tab, "h1"), text_of(tab, ".band:has(.badge) h2"))
+  found = [text_of(tab, "h1"), text_of(tab, ".band:has(.badge) h2")] + tab.texts(css(".ranges dd"))
   tab.close()
   found
 }
@@ -92,38 +92,31 @@ test "a player who misses every far animal is praised only for the near and midd
 
 test "the headline takes the narrowest sway that holds at every distance" {
   (far_right, far_wrong) = (marked("++- +++ +++"), marked("++- ++- +++"))
-  expect verdict(List.filled(3, far_right) + List.filled(2, far_wrong))
-    == ("You judge well with about 80 cm of sway", "31 to 80 cm of sway")
+  expect findings_of(List.filled(3, far_right) + List.filled(2, far_wrong))[..2]
+    == ["You judge well with about 80 cm of sway", "31 to 80 cm of sway"]
   for right in [4, 2] {
-    expect verdict(List.filled(right, far_right) + [far_wrong])
-      == ("You judge well with about 30 cm of sway", "11 to 30 cm of sway")
+    expect findings_of(List.filled(right, far_right) + [far_wrong])[..2]
+      == ["You judge well with about 30 cm of sway", "11 to 30 cm of sway"]
   }
 }
 
 test "one dive is enough for a headline" {
-  expect verdict([marked("+++ +++ +++")])
-    == ("You judge well with about 10 cm of sway", "Up to 10 cm of sway")
-  expect verdict([marked("++- +++ +++")])
-    == ("You judge well with about 30 cm of sway", "11 to 30 cm of sway")
-  expect verdict([marked("--- --- ---")]) == ("No sway has been enough yet", "")
+  expect findings_of([marked("+++ +++ +++")])[..2]
+    == ["You judge well with about 10 cm of sway", "Up to 10 cm of sway"]
+  expect findings_of([marked("++- +++ +++")])[..2]
+    == ["You judge well with about 30 cm of sway", "11 to 30 cm of sway"]
+  expect findings_of([marked("--- --- ---")])[..2] == ["No sway has been enough yet", ""]
 }
 
 test "the headline names just the distances at which its sway holds, nearest first" {
   only_near = marked("--- +-- +--", sways: [5, 5, 5, 20, 5, 5, 20, 5, 5])
-  expect verdict([only_near, only_near])
-    == ("You judge near animals well with about 20 cm of sway", "")
-  expect verdict(List.filled(3, marked("+++ +++ +++")) + List.filled(2, marked("+-- ++- ++-")))
-    == ("You judge near and middle animals well with about 30 cm of sway", "")
-  expect verdict([marked("+-+ -++ ++-")])
-    == ("You judge near and far animals well with about 10 cm of sway", "")
-}
-
-// The headline, the card that has the badge, and "By distance".
-fn findings_of(dives: [Text]) -> List<Text> {
-  tab = open_log(dives)
-  found = [text_of(tab, "h1"), text_of(tab, ".band:has(.badge) h2")] + tab.texts(css(".ranges dd"))
-  tab.close()
-  found
+  expect findings_of([only_near, only_near])[..2]
+    == ["You judge near animals well with about 20 cm of sway", ""]
+  expect findings_of(
+    List.filled(3, marked("+++ +++ +++")) + List.filled(2, marked("+-- ++- ++-"))
+  )[..2] == ["You judge near and middle animals well with about 30 cm of sway", ""]
+  expect findings_of([marked("+-+ -++ ++-")])[..2]
+    == ["You judge near and far animals well with about 10 cm of sway", ""]
 }
 
 const dive_more = "Dive more to find out"
@@ -249,17 +242,6 @@ fn damaged_dive() -> Text {
   mixed_dive().replace(`,{"animal":{"span":300,"looks":8},"rail":"long"}`, "")
 }
 
-// Plays the last sighting of a dive that isn't in any of these logs, and surfaces.
-fn finish_a_dive(tab: BrowserTab) {
-  tab.store(:session, "bookmark", bookmark_of(dive_after(8, sizes: spans.reversed())))
-  reload_and_resume(tab, 9)
-  sway(tab, 10)
-  fire(tab)
-  tab.click("Surface")
-}
-
-fn listed(tab: BrowserTab) -> List<Text> { tab.texts(css(".record > header option")).reversed() }
-
 test "a damaged dive hides no others, and stays stored and reported until the log is erased" {
   set_time_limit(2m)
   notice = "1 saved dive couldn't be read"
@@ -268,14 +250,14 @@ test "a damaged dive hides no others, and stays stored and reported until the lo
   expect text_of(tab, ".eyebrow").lower_ascii() == "from your last 2 dives"
   expect tab.is_visible(notice)
 
-  finish_a_dive(tab)
+  reload(tab)
+  finish(tab, 8)
   reload_and_open_log(tab)
   expect listed(tab) == ["Dive 1: 6 of 9 good", "Dive 2: 3 of 9 good", "Dive 3: 8 of 9 good"]
   expect tab.is_visible(notice)
   expect (tab.stored(:local, "logbook") else "").contains(damaged_dive())
 
-  tab.click("Erase the log")
-  tab.click("Erase")
+  erase(tab)
   expect text_of(tab, "h1") == "The log is empty" and not tab.has_text(css("main"), "couldn't")
   expect tab.stored_keys(:local) == ["logbook"] and tab.stored(:local, "logbook") == log_of([])
 }
@@ -291,8 +273,7 @@ test "a log with no readable dive can still be opened and erased" {
   tab = open_log([damaged_dive(), "null"])
   expect tab.is_visible("2 saved dives couldn't be read") and listed(tab) == []
   expect text_of(tab, "h1") == "No dives to show"
-  tab.click("Erase the log")
-  tab.click("Erase")
+  erase(tab)
   expect text_of(tab, "h1") == "The log is empty" and not tab.has_text(css("main"), "couldn't")
 }
 
@@ -304,7 +285,8 @@ test "a saved log that isn't a list of dives is reported, and set aside by the n
   )
   tab = open_page(log: saved)
   expect tab.is_visible(message) and not tab.is_visible("Dive log")
-  finish_a_dive(tab)
+  reload(tab)
+  finish(tab, 8)
   expect listed(tab) == ["Dive 1: 8 of 9 good"] and not tab.has_text(css("main"), "couldn't")
   expect tab.stored(:local, "logbook.unread") == saved
   tab.click(css(".brand"))
@@ -337,8 +319,7 @@ test "erasing the log asks first, and lasts" {
   tab.click("Erase the log")
   tab.click("Cancel")
   expect tab.count(css("tbody tr")) == 9
-  tab.click("Erase the log")
-  tab.click("Erase")
+  erase(tab)
   expect text_of(tab, "h1") == "The log is empty"
   reload(tab)
   expect tab.is_visible("Dive") and not tab.is_visible("Dive log")

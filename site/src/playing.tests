@@ -3,8 +3,10 @@ import json
 import test_tabs { BrowserTab, css, open_blank_tab, wait }
 import ./luck { Luck }
 import ./pixels { stage }
+import ./rules/bookmark { Bookmark }
 import ./rules/dive { Dive }
-import ./samples { bookmark_of, dive_after, log_of, saved_dive, spans }
+import ./rules/sizing { last_notch, size_at }
+import ./samples { bookmark_of, dive_after, dive_with, log_of, saved_dive, spans }
 
 // Every frame has to be painted, so a few make for a quick test.
 const frame_rate = 5
@@ -161,4 +163,38 @@ pub fn measure_in_practice(tab: BrowserTab, count: Size) -> List<F64> {
     tab.click("Another")
     span
   })
+}
+
+pub fn nearest_notch(span: Int) -> Int {
+  notches = List.filled_by(last_notch + 1, notch => notch)
+  notches.min_by(notch => (size_at(notch) - span).abs()) else panic("the slider has notches")
+}
+
+// From the log or the opening screen, this ends a dive that has this many good calls, and surfaces.
+// It doesn't reload.
+pub fn finish(tab: BrowserTab, good: Int) {
+  tab.store(:session, "bookmark", bookmark_of(dive_with(good, 8), sway: 10))
+  tab.fire_event(css("main"), "storage")
+  tab.click("Resume at sighting 9")
+  fire(tab)
+  tab.click("Surface")
+}
+
+// The dives in the log's list, oldest first.
+pub fn listed(tab: BrowserTab) -> List<Text> { tab.texts(css(".record > header option")).reversed() }
+
+pub fn erase(tab: BrowserTab) {
+  tab.click("Erase the log")
+  tab.click("Erase")
+}
+
+pub fn start_over(tab: BrowserTab) {
+  tab.click("Start over")
+  tab.click("Discard")
+}
+
+// The page first saves a dive when its first look begins.
+pub fn unfinished_dive(tab: BrowserTab) -> Dive {
+  saved = json.decode<Bookmark>(tab.stored(:session, "bookmark") else "")
+  saved.dive else panic("no dive was saved")
 }

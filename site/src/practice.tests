@@ -1,13 +1,9 @@
 import test_tabs { BrowserTab, css, wait }
 import ./luck { Luck }
 import ./pixels { cross_mantles, has_shifted }
-import ./playing {
-  Loaded, fire, hold, measure_in_practice, open_log, open_practice, real_span, reload, resume_after,
-  slide, sway, text_of,
-}
+import ./playing { Loaded, fire, hold, measure_in_practice, nearest_notch, open_log, open_practice, real_span, reload, resume_after, slide, sway, text_of }
 import ./rules/animal { Range }
 import ./rules/deck { Deck }
-import ./rules/sizing { last_notch, size_at }
 import ./samples { leaning_dives, log_of }
 
 // Under Any, this deals animals of 97 cm, 4.84 m, 1.44 m and 2.37 m.
@@ -182,11 +178,6 @@ test "leaving or reloading forgets the tally and the choices" {
   if is_reloaded { reload(tab) } else { tab.click("Leave") }
   tab.click("Practice")
   expect choices(tab) == ("long", "any", true) and text_of(tab, ".tally") == "0 of 0 good"
-}
-
-fn nearest_notch(span: Int) -> Int {
-  notches = List.filled_by(last_notch + 1, notch => notch)
-  notches.min_by(notch => (size_at(notch) - span).abs()) else panic("the slider has notches")
 }
 
 test "practicing a lean has no clock, keeps its tally across choices, and leaves the log as it was" {

@@ -2,7 +2,8 @@
 import random
 import test_tabs { BrowserTab, css, role }
 import ./playing {
-  fire, open_log, open_page, reload, reload_and_open_log, reload_and_resume, resume_after, sway,
+  erase, finish, fire, listed, open_log, open_page, reload, reload_and_open_log, reload_and_resume,
+  resume_after, sway,
 }
 import ./rules/findings { tally }
 import ./rules/logbook { from_text }
@@ -10,20 +11,9 @@ import ./samples { bookmark_of, dive_with, log_of }
 
 with test_tabs
 
-// From the log, this makes a dive's last call and surfaces, with no reload.
-fn finish(tab: BrowserTab, good: Int) {
-  tab.store(:session, "bookmark", bookmark_of(dive_with(good, 8), sway: 10))
-  tab.fire_event(css("main"), "storage")
-  tab.click("Resume at sighting 9")
-  fire(tab)
-  tab.click("Surface")
-}
-
-// The good calls in each dive that's listed, oldest first.
-fn listed(tab: BrowserTab) -> List<Int> {
-  tab.texts(css(".record > header option"))
-    .reversed()
-    .filter_map(it => it.words().list()[2].to_int())
+// How the log lists dives that have these numbers of good calls.
+fn scoring(good: [Int]) -> List<Text> {
+  List.filled_by(good.size, i => "Dive {i + 1}: {good[i]} of 9 good")
 }
 
 // Chromium keeps this many characters of local storage. Unlike `set_storage_full`, filling it
@@ -46,16 +36,6 @@ fn warnings(tab: BrowserTab) -> (Bool, Text) {
   )
 }
 
-fn erase(tab: BrowserTab) {
-  tab.click("Erase the log")
-  tab.click("Erase")
-}
-
-fn listed_after_reload(tab: BrowserTab) -> List<Int> {
-  reload_and_open_log(tab)
-  listed(tab)
-}
-
 test "each dive that can't be saved brings a notice, and the log counts them until there's room" {
   set_time_limit(2m)
   is_erased = each(false, true)
@@ -63,11 +43,11 @@ test "each dive that can't be saved brings a notice, and the log counts them unt
   fill_storage(tab)
   finish(tab, 1)
   at_first = warnings(tab)
-  expect listed(tab) == [0, 1]
+  expect listed(tab) == scoring([0, 1])
   tab.click("Dismiss")
   expect not warnings(tab).0
   finish(tab, 2)
-  expect listed(tab) == [0, 1, 2] and warnings(tab) == (true, "2 dives aren't saved")
+  expect listed(tab) == scoring([0, 1, 2]) and warnings(tab) == (true, "2 dives aren't saved")
   expect at_first == (true, "1 dive isn't saved")
 
   if is_erased { erase(tab) }
@@ -75,7 +55,8 @@ test "each dive that can't be saved brings a notice, and the log counts them unt
   finish(tab, 3)
   expect warnings(tab) == (false, "")
   expected: List<Int> = if is_erased { [3] } else { [0, 1, 2, 3] }
-  expect listed_after_reload(tab) == expected
+  reload_and_open_log(tab)
+  expect listed(tab) == scoring(expected)
 }
 
 fn open_another_tab() -> BrowserTab {
@@ -93,8 +74,9 @@ test "once there's room, a tab saves its unsaved dives after those of another ta
   finish(second, 2)
   finish(first, 3)
   for tab in [first, second] {
-    expect listed(tab) == [0, 2, 1, 3] and warnings(tab) == (false, "")
-    expect listed_after_reload(tab) == [0, 2, 1, 3]
+    expect listed(tab) == scoring([0, 2, 1, 3]) and warnings(tab) == (false, "")
+    reload_and_open_log(tab)
+    expect listed(tab) == scoring([0, 2, 1, 3])
   }
 }
 
@@ -142,7 +124,7 @@ test "whatever two tabs do, each lists what's saved and then its unsaved dives, 
     expect stored_dives(tab) == saved
     for i, either in tabs {
       if either.is_visible("Dive log") { either.click("Dive log") }
-      expect listed(either) == saved + unsaved[i]
+      expect listed(either) == scoring(saved + unsaved[i])
       expect warnings(either) == (has_notice[i], line_for(unsaved[i].size))
     }
   }

@@ -1,13 +1,10 @@
-import json { Json }
 import test_tabs { BrowserTab, TestColor, css, wait }
 import ./pixels { is_amber, is_green, is_octopus, stage }
 import ./playing {
-  centimeters, fire, hold, leave_and_resume, look_left, open_dive, open_log, open_practice,
-  real_span, reload_and_open_log, reload_and_resume, resume_after, slide, sway, text_of,
+  centimeters, fire, hold, leave_and_resume, listed, look_left, nearest_notch, open_dive, open_log,
+  open_practice, real_span, reload_and_open_log, reload_and_resume, resume_after, slide, start_over,
+  sway, text_of, unfinished_dive,
 }
-import ./rules/animal { Animal }
-import ./rules/dive { Dive }
-import ./rules/sizing { last_notch, size_at }
 import ./samples { bookmark_of, dive_after, leaning_dives }
 
 with test_tabs
@@ -24,13 +21,6 @@ fn skip(tab: BrowserTab) {
 
 fn is_waiting(tab: BrowserTab) -> Bool {
   text_of(tab, ".dials dd") == "0 cm|6.0 s" and offer(tab) == ""
-}
-
-data Saved is Json { dive: Dive }
-
-fn saved_animal(tab: BrowserTab) -> Animal {
-  saved = json.decode<Saved>(tab.stored(:session, "bookmark") else "")
-  saved.dive.next_sighting()?.animal else panic("the dive is over")
 }
 
 // A grid over the animal, and over where its dots and rulers would be.
@@ -84,7 +74,7 @@ test "a skip measures nothing, and brings another animal under the same number" 
   expect seen.any(is_octopus) and not seen.any(it => is_amber(it) or is_green(it))
   expect seen.filter(is_octopus) != first_seen.filter(is_octopus)
 
-  animal = saved_animal(tab)
+  animal = unfinished_dive(tab).sightings[2].animal
   sway(tab, 4)
   expect text_of(tab, ".guess p") == "1.7 m across" and offer(tab) == "Skip (1 left)"
   expect tab.has_text(css(".sizing"), "You swayed 4 cm.")
@@ -164,8 +154,7 @@ test "starting over brings two skips again" {
   slide(tab, 3)
   skip(tab)
   tab.click("Leave")
-  tab.click("Start over")
-  tab.click("Discard")
+  start_over(tab)
   slide(tab, 3)
   expect offer(tab) == "Skip (2 left)"
 }
@@ -277,9 +266,8 @@ test "nor does a drag that's under way" {
 fn call_well(tab: BrowserTab, number: Int) -> F64 {
   slide(tab, 4)
   leave_and_resume(tab, number)
-  span = saved_animal(tab).span
-  notches = List.filled_by(last_notch + 1, i => i)
-  tab.type("Its size", "{notches.min_by(it => (size_at(it) - span).abs()) else 0}")
+  span = unfinished_dive(tab).sightings[number - 1].animal.span
+  tab.type("Its size", "{nearest_notch(span)}")
   fire(tab)
   measured = real_span(tab)
   tab.click(if number < 9 { "Next sighting" } else { "Surface" })
@@ -296,7 +284,7 @@ test "the log counts the chosen dive's skips, and has nothing else of them" {
   skip(tab)
   for number in 2..=9 { met.push(call_well(tab, number)) }
   for _ in 0..2 {
-    expect text_of(tab, ".record > header option") == "Dive 1: 9 of 9 good"
+    expect listed(tab) == ["Dive 1: 9 of 9 good"]
     expect tab.is_visible("1 sighting skipped") and tab.texts(css(".band b"))[0] == "9 of 9 good"
     expect tab.texts(css("tbody td:nth-child(3)")) == List.filled(9, "4 cm")
     expect tab.texts(css("tbody td:nth-child(4)")).map(it => centimeters(it)) == met
@@ -349,7 +337,7 @@ test "a tab and its duplicate log their dive once, whichever of them skips" {
   wait(1s)
   for tab in tabs {
     tab.click("Surface")
-    expect tab.count(css(".record > header option")) == 1
+    expect listed(tab).size == 1
     expect tab.is_visible("1 sighting skipped") == skipping.0
   }
 }
