@@ -1,7 +1,10 @@
 // A sighting has to fit its window, since nobody can scroll while they sway.
 import test_tabs { BoundingBox, BrowserTab, css, role, wait }
 import ./pixels { is_amber, is_green, is_octopus, stage }
-import ./playing { fire, hold, look_left, open_log, open_look_at, open_page, open_practice, resume_after, slide, sway, text_of }
+import ./playing {
+  fire, hold, look_left, open_log, open_look_at, open_page, open_practice, resume_after, slide,
+  sway, text_of,
+}
 import ./rules/animal { Animal }
 import ./samples { leaning_dives, log_of }
 import ./scene/frame { Frame }

@@ -181,9 +181,11 @@ pub fn finish(tab: BrowserTab, good: Int) {
 }
 
 // The dives in the log's list, oldest first.
-pub fn listed(tab: BrowserTab) -> List<Text> { tab.texts(css(".record > header option")).reversed() }
+pub fn listed(tab: BrowserTab) -> List<Text> {
+  tab.texts(css(".record > header option")).reversed()
+}
 
-pub fn erase(tab: BrowserTab) {
+pub fn erase_log(tab: BrowserTab) {
   tab.click("Erase the log")
   tab.click("Erase")
 }
@@ -197,4 +199,25 @@ pub fn start_over(tab: BrowserTab) {
 pub fn unfinished_dive(tab: BrowserTab) -> Dive {
   saved = json.decode<Bookmark>(tab.stored(:session, "bookmark") else "")
   saved.dive else panic("no dive was saved")
+}
+
+// Sets the slider to this notch first.
+pub fn fire_at(tab: BrowserTab, notch: Int) {
+  tab.type("Its size", "{notch}")
+  fire(tab)
+}
+
+// The words on "Skip", which are empty if it isn't there.
+pub fn skip_label(tab: BrowserTab) -> Text {
+  tab.texts(css("button")).filter(it => it.starts_with("Skip")).join("|")
+}
+
+pub fn skip(tab: BrowserTab) {
+  tab.click(skip_label(tab))
+  wait(200ms)
+}
+
+// Whether it's at a look that hasn't begun.
+pub fn is_waiting(tab: BrowserTab) -> Bool {
+  text_of(tab, ".dials dd") == "0 cm|6.0 s" and skip_label(tab) == ""
 }

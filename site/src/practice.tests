@@ -1,7 +1,10 @@
 import test_tabs { BrowserTab, css, wait }
 import ./luck { Luck }
 import ./pixels { cross_mantles, has_shifted }
-import ./playing { Loaded, fire, hold, measure_in_practice, nearest_notch, open_log, open_practice, real_span, reload, resume_after, slide, sway, text_of }
+import ./playing {
+  Loaded, fire, hold, measure_in_practice, nearest_notch, open_log, open_practice, real_span,
+  reload, resume_after, slide, sway, text_of,
+}
 import ./rules/animal { Range }
 import ./rules/deck { Deck }
 import ./samples { leaning_dives, log_of }

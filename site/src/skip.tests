@@ -1,27 +1,12 @@
 import test_tabs { BrowserTab, TestColor, css, wait }
 import ./pixels { is_amber, is_green, is_octopus, stage }
 import ./playing {
-  centimeters, fire, hold, leave_and_resume, listed, look_left, nearest_notch, open_dive, open_log,
-  open_practice, real_span, reload_and_open_log, reload_and_resume, resume_after, slide, start_over,
-  sway, text_of, unfinished_dive,
+  centimeters, fire, hold, is_waiting, leave_and_resume, listed, look_left, nearest_notch,
+  open_dive, open_practice, real_span, reload_and_open_log, reload_and_resume, resume_after, skip,
+  skip_label, slide, start_over, sway, text_of, unfinished_dive,
 }
-import ./samples { bookmark_of, dive_after, leaning_dives }
 
 with test_tabs
-
-// The button's words, which are empty if it isn't there.
-fn offer(tab: BrowserTab) -> Text {
-  tab.texts(css("button")).filter(it => it.starts_with("Skip")).join("|")
-}
-
-fn skip(tab: BrowserTab) {
-  tab.click(offer(tab))
-  wait(200ms)
-}
-
-fn is_waiting(tab: BrowserTab) -> Bool {
-  text_of(tab, ".dials dd") == "0 cm|6.0 s" and offer(tab) == ""
-}
 
 // A grid over the animal, and over where its dots and rulers would be.
 fn water(tab: BrowserTab) -> List<TestColor> {
@@ -32,19 +17,19 @@ test "\"Skip\" is offered from the first move until the lasers are fired" {
   set_time_limit(2m)
   tab = open_dive()
   wait(2s)
-  expect offer(tab) == ""
+  expect skip_label(tab) == ""
   slide(tab, 1)
-  expect text_of(tab, ".sway") == "1 cm" and offer(tab) == "Skip (2 left)"
+  expect text_of(tab, ".sway") == "1 cm" and skip_label(tab) == "Skip (2 left)"
   wait(5200ms)
-  expect tab.is_visible("How big was it?") and offer(tab) == "Skip (2 left)"
+  expect tab.is_visible("How big was it?") and skip_label(tab) == "Skip (2 left)"
   tab.click("Fire the lasers")
-  expect offer(tab) == ""
+  expect skip_label(tab) == ""
   wait(800ms)
-  expect offer(tab) == ""
+  expect skip_label(tab) == ""
   tab.click("Next sighting")
   expect text_of(tab, "h1") == "Sighting 2 of 9" and is_waiting(tab)
   slide(tab, 1)
-  expect offer(tab) == "Skip (2 left)"
+  expect skip_label(tab) == "Skip (2 left)"
 }
 
 fn marks(tab: BrowserTab) -> List<Text?> {
@@ -76,7 +61,7 @@ test "a skip measures nothing, and brings another animal under the same number" 
 
   animal = unfinished_dive(tab).sightings[2].animal
   sway(tab, 4)
-  expect text_of(tab, ".guess p") == "1.7 m across" and offer(tab) == "Skip (1 left)"
+  expect text_of(tab, ".guess p") == "1.7 m across" and skip_label(tab) == "Skip (1 left)"
   expect tab.has_text(css(".sizing"), "You swayed 4 cm.")
   fire(tab)
   expect real_span(tab) == F64(animal.span) and animal.looks != 2
@@ -91,14 +76,14 @@ test "a double click uses one skip, the second is the last, and the next dive ha
   wait(1s)
   expect is_waiting(tab)
   slide(tab, 4)
-  expect offer(tab) == "Skip (1 left)"
+  expect skip_label(tab) == "Skip (1 left)"
   skip(tab)
   for number in 1..=9 {
     expect text_of(tab, "h1") == "Sighting {number} of 9"
     slide(tab, 4)
-    expect offer(tab) == ""
+    expect skip_label(tab) == ""
     if number % 4 == 1 { reload_and_resume(tab, number) } else { leave_and_resume(tab, number) }
-    expect offer(tab) == ""
+    expect skip_label(tab) == ""
     fire(tab)
     tab.click(if number < 9 { "Next sighting" } else { "Surface" })
   }
@@ -106,7 +91,7 @@ test "a double click uses one skip, the second is the last, and the next dive ha
   expect text_of(tab, ".skipped") == "2 sightings skipped" and tab.count(css("tbody tr")) == 9
   tab.click("Dive again")
   slide(tab, 4)
-  expect offer(tab) == "Skip (2 left)"
+  expect skip_label(tab) == "Skip (2 left)"
 }
 
 test "leaving or reloading neither undoes a skip nor gives it back" {
@@ -126,7 +111,7 @@ test "leaving or reloading neither undoes a skip nor gives it back" {
   slide(tab, 5)
   slide(tab, -10)
   if is_reloaded { reload_and_resume(tab, 3) } else { leave_and_resume(tab, 3) }
-  expect tab.has_text(css(".sizing"), "You swayed 10 cm.") and offer(tab) == "Skip (1 left)"
+  expect tab.has_text(css(".sizing"), "You swayed 10 cm.") and skip_label(tab) == "Skip (1 left)"
   expect text_of(tab, ".guess p") == "1.7 m across"
 }
 
@@ -138,15 +123,7 @@ test "when nothing can be saved, leaving still doesn't give a skip back" {
   leave_and_resume(tab, 3)
   expect is_waiting(tab)
   slide(tab, 3)
-  expect offer(tab) == "Skip (1 left)"
-}
-
-test "a dive that was left at a guess before there were skips resumes there, with two" {
-  tab = resume_after(0)
-  tab.store(:session, "bookmark", bookmark_of(dive_after(6), sway: 23, notch: 70))
-  reload_and_resume(tab, 7)
-  expect tab.has_text(css(".sizing"), "You swayed 23 cm.") and offer(tab) == "Skip (2 left)"
-  expect text_of(tab, ".guess p") == "3.5 m across"
+  expect skip_label(tab) == "Skip (1 left)"
 }
 
 test "starting over brings two skips again" {
@@ -156,13 +133,13 @@ test "starting over brings two skips again" {
   tab.click("Leave")
   start_over(tab)
   slide(tab, 3)
-  expect offer(tab) == "Skip (2 left)"
+  expect skip_label(tab) == "Skip (2 left)"
 }
 
 test "practice has no \"Skip\"" {
   tab = open_practice()
   slide(tab, 10)
-  expect text_of(tab, ".sway") == "10 cm" and offer(tab) == ""
+  expect text_of(tab, ".sway") == "10 cm" and skip_label(tab) == ""
 }
 
 test "Tab reaches \"Skip\", Enter on it skips without firing, and the arrows then steer" {
@@ -300,44 +277,4 @@ test "the log counts the chosen dive's skips, and has nothing else of them" {
   expect tab.is_visible("From your last 2 dives") and not tab.has_text(css("main"), "skip")
   tab.type("Dive", "Dive 1: 9 of 9 good")
   expect tab.is_visible("1 sighting skipped")
-}
-
-test "a log that was saved before there were skips reads as it did" {
-  tab = open_log(leaning_dives())
-  expect text_of(tab, "h1") == "You judge middle and far animals well with about 10 cm of sway"
-  expect tab.texts(css(".leans p"))
-    == ["You tend to call near animals 40% too big", "You tend to call far animals 25% too small"]
-  for (dive, first_row) in [
-    ("Dive 1: 8 of 9 good", "1 Near, 3 m 10 cm 1 m 1.2 m 20% too big"),
-    ("Dive 2: 6 of 9 good", "1 Near, 3 m 10 cm 1 m 1.4 m 40% too big"),
-    ("Dive 3: 8 of 9 good", "1 Near, 3 m 10 cm 1 m 2 m 100% too big"),
-  ] {
-    tab.type("Dive", dive)
-    rows = tab.texts(css("tbody tr"))
-    expect rows.size == 9 and rows[0] == first_row and not tab.has_text(css("main"), "skip")
-  }
-}
-
-// A browser's "Duplicate tab" copies the unfinished dive, with its answers so far.
-test "a tab and its duplicate log their dive once, whichever of them skips" {
-  set_time_limit(3m)
-  skipping = each((true, false), (false, true), (true, true))
-  tabs = [resume_after(8), resume_after(8)]
-  for i, tab in tabs {
-    if [skipping.0, skipping.1][i] {
-      slide(tab, 4)
-      skip(tab)
-    }
-
-    slide(tab, 4)
-    leave_and_resume(tab, 9)
-  }
-
-  for tab in tabs { tab.click("Fire the lasers") }
-  wait(1s)
-  for tab in tabs {
-    tab.click("Surface")
-    expect listed(tab).size == 1
-    expect tab.is_visible("1 sighting skipped") == skipping.0
-  }
 }

@@ -1,6 +1,12 @@
 import test_tabs { BrowserTab, TestColor, css, wait }
-import ./pixels { Extent, animal_width, edge, extent_around, is_amber, is_diver, is_green, mantle_height, mantle_y, octopus_along, stage }
-import ./playing { centimeters, fire, hold, open_dive, open_dive_of, rail_length, real_span, resume_after, slide, sway, text_of }
+import ./pixels {
+  Extent, animal_width, edge, extent_around, is_amber, is_diver, is_green, mantle_height, mantle_y,
+  octopus_along, stage,
+}
+import ./playing {
+  centimeters, fire, hold, open_dive, open_dive_of, rail_length, real_span, resume_after, slide,
+  sway, text_of,
+}
 
 with test_tabs
 

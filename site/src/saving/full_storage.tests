@@ -1,13 +1,13 @@
-// Each finished dive is saved, or the player is told that it isn't.
+// When there's no room, the player is told, and each finished dive waits until there is.
 import random
 import test_tabs { BrowserTab, css, role }
-import ./playing {
-  erase, finish, fire, listed, open_log, open_page, reload, reload_and_open_log, reload_and_resume,
-  resume_after, sway,
+import ../playing {
+  erase_log, finish, fire, listed, open_log, open_page, reload, reload_and_open_log,
+  reload_and_resume, resume_after, sway,
 }
-import ./rules/findings { tally }
-import ./rules/logbook { from_text }
-import ./samples { bookmark_of, dive_with, log_of }
+import ../rules/findings { tally }
+import ../rules/logbook { from_text }
+import ../samples { bookmark_of, dive_with, log_of }
 
 with test_tabs
 
@@ -50,7 +50,7 @@ test "each dive that can't be saved brings a notice, and the log counts them unt
   expect listed(tab) == scoring([0, 1, 2]) and warnings(tab) == (true, "2 dives aren't saved")
   expect at_first == (true, "1 dive isn't saved")
 
-  if is_erased { erase(tab) }
+  if is_erased { erase_log(tab) }
   make_room(tab)
   finish(tab, 3)
   expect warnings(tab) == (false, "")
@@ -108,7 +108,7 @@ test "whatever two tabs do, each lists what's saved and then its unsaved dives, 
       unsaved[at] = []
       has_notice[at] = false
     } else if step <= 2 and tab.is_visible("Erase the log") {
-      erase(tab)
+      erase_log(tab)
       saved = []
       unsaved[at] = []
       has_notice[at] = false
@@ -153,7 +153,7 @@ test "text that isn't a log is still set aside when the save has had to wait for
 test "the log can be erased when nothing at all can be written" {
   tab = open_log([dive_with(0, 9)])
   tab.set_storage_full(true)
-  erase(tab)
+  erase_log(tab)
   expect tab.is_visible("The log is empty") and stored_dives(tab) == []
 }
 
@@ -169,4 +169,13 @@ test "with all storage full, a dismissed notice stays away until the dive is fin
   expect not warnings(tab).0
   fire(tab)
   expect warnings(tab).0 and tab.count(role(:alert)) == 1
+}
+
+test "a dive can be finished and read when nothing can be saved" {
+  tab = resume_after(8)
+  tab.set_storage_full(true)
+  sway(tab, 10)
+  fire(tab)
+  tab.click("Surface")
+  expect tab.count(css("tbody tr")) == 9
 }

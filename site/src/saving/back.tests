@@ -1,8 +1,8 @@
 // Back and Forward bring back a page that was put away. The tests' browser loads it afresh, so
 // these send what it would hear, and test/back.mjs tries the real thing.
 import test_tabs { BrowserTab, css, wait }
-import ./playing { fire, hold, leave_and_resume, open_page, reload, resume_after, text_of }
-import ./samples { bookmark_of, dive_after, log_of, spans }
+import ../playing { fire, hold, leave_and_resume, open_page, reload, resume_after, text_of }
+import ../samples { bookmark_of, dive_after, log_of, spans }
 
 with test_tabs
 
