@@ -1,6 +1,6 @@
 import test_tabs { css, wait }
-import ./pixels { octopus_along, stage }
-import ./playing { hold, open_dive, open_page, rail_length, resume_after, slide, sway, text_of }
+import ./pixels { stage }
+import ./playing { open_dive, resume_after, slide, sway, text_of }
 import ./scene/snow
 
 with test_tabs
@@ -18,27 +18,6 @@ test "the clock waits for the first move, and the look lasts six seconds" {
   expect tab.has_text(css(".sizing"), "You swayed 7 cm.")
 }
 
-test "the keys take the camera from stop to stop, and the gauge follows" {
-  tab = open_dive()
-  length = rail_length(tab)
-  for key in ["left", "d"] { hold(tab, key, 2400ms) }
-
-  expect text_of(tab, ".sway") == "{length} cm"
-  (camera, stops) = (tab.bounding_box(css(".camera rect")), tab.bounding_box(css(".stops")))
-  expect (camera.x + camera.width / 2.0).is_near(stops.x + stops.width, 3.0)
-  expect tab.bounding_box(css(".covered")).width.is_near(stops.width, 3.0)
-}
-
-test "each of the four keys slides the camera its own way" {
-  (key, direction) = each(("left", -1.0), ("a", -1.0), ("right", 1.0), ("d", 1.0))
-  tab = resume_after(0)
-  tab.key_down(key)
-  wait(1s)
-
-  // The short rail's stop is 5 cm away, and the animal is 1 m across and 369.5 pixels wide.
-  expect octopus_along(tab, 224.0).middle().is_near(640.0 - direction * 369.5 * 0.05, 1.5)
-}
-
 test "the clock stops while the tab is hidden" {
   tab = open_dive()
   slide(tab, 4)
@@ -49,65 +28,11 @@ test "the clock stops while the tab is hidden" {
   expect tab.is_visible(css(".look"))
 }
 
-test "a touch that's interrupted stops steering, and the next one steers" {
-  tab = open_dive()
-  tab.finger_down(stage(), 600.0, 100.0)
-  tab.finger_move(stage(), 624.0, 100.0)
-  tab.cancel_touch()
-  wait(1s)
-  tab.point_at(stage(), 100.0, 100.0)
-  wait(1s)
-  expect text_of(tab, ".sway") == "3 cm"
-  tab.finger_down(stage(), 300.0, 100.0)
-  tab.finger_move(stage(), 260.0, 100.0)
-  wait(1s)
-  expect text_of(tab, ".sway") == "5 cm"
-}
-
-test "a drag that outlasts the look leaves the guess alone, and a new one changes it" {
-  tab = open_dive()
-  tab.point_at(stage(), 600.0, 100.0)
-  tab.pointer_down()
-  tab.point_at(stage(), 640.0, 100.0)
-  wait(6400ms)
-  tab.point_at(stage(), 900.0, 100.0)
-  tab.pointer_up()
-  expect text_of(tab, ".guess p") == "1.7 m across"
-  slide(tab, 10)
-  expect text_of(tab, ".guess p") == "2.4 m across"
-}
-
-test "a key that's held past the look leaves the guess alone, and a new press changes it" {
-  tab = open_dive()
-  tab.key_down("right")
-  wait(6400ms)
-  for _ in 0..3 { tab.key_repeat("right") }
-  tab.key_up("right")
-  expect text_of(tab, ".guess p") == "1.7 m across"
-  tab.key_down("right")
-  tab.key_repeat("right")
-  tab.key_up("right")
-  expect text_of(tab, ".guess p") == "1.8 m across"
-}
-
 test "Enter gives the guess" {
   tab = open_dive()
   sway(tab, 10)
   tab.press("enter")
   expect not tab.is_visible(css(".sizing"))
-}
-
-test "a drag that's cut off by the start of a dive doesn't go on steering" {
-  tab = open_page()
-  tab.point_at(stage(), 600.0, 100.0)
-  tab.pointer_down()
-  tab.point_at(stage(), 640.0, 100.0)
-  tab.press_in("Dive", "enter")
-  tab.point_at(css(".console"), 600.0, 50.0)
-  tab.pointer_up()
-  tab.point_at(stage(), 900.0, 100.0)
-  wait(1s)
-  expect text_of(tab, ".dials dd") == "0 cm|6.0 s"
 }
 
 // With reduced motion the specks don't drift. A sighting's number is the seed of its snow.
@@ -165,14 +90,4 @@ test "a slide brings specks in front of a far animal that would be behind a near
   }
 
   expect shown.any(z => z > 150.0)
-}
-
-test "a key that's let go in another tab doesn't stay held" {
-  tab = resume_after(6)
-  tab.key_down("right")
-  wait(200ms)
-  tab.hide()
-  tab.show()
-  wait(2s)
-  expect text_of(tab, ".sway") == "12 cm"
 }

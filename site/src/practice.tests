@@ -105,15 +105,6 @@ test "on a phone, rounds can be played by keyboard alone" {
   }
 }
 
-test "an arrow that's steering when the slider gets the focus leaves the size alone" {
-  tab = open_practice()
-  tab.key_down("right")
-  tab.focus("Its size")
-  tab.key_repeat("right")
-  tab.key_up("right")
-  expect text_of(tab, ".guess p") == "1.7 m across"
-}
-
 fn choices(tab: BrowserTab) -> (Text, Text, Bool) {
   (tab.value("Rail"), tab.value("Distance"), tab.is_checked("Ghost"))
 }

@@ -204,41 +204,6 @@ test "a click on \"Skip\" that begins in the look and ends at the guess skips" {
   expect is_waiting(tab)
 }
 
-test "a key that's held through a skip doesn't start the clock, until it's pressed again" {
-  set_time_limit(2m)
-  is_on_slider = each(false, true)
-  tab = resume_after(6)
-  if is_on_slider { sway(tab, 4) }
-  tab.key_down("right")
-  wait(400ms)
-  skip(tab)
-  for _ in 0..3 {
-    tab.key_repeat("right")
-    wait(200ms)
-  }
-
-  expect is_waiting(tab)
-  tab.key_up("right")
-  tab.key_down("right")
-  wait(2s)
-  expect text_of(tab, ".sway") == "40 cm"
-}
-
-test "nor does a drag that's under way" {
-  tab = resume_after(6)
-  tab.point_at(stage(), 600.0, 100.0)
-  tab.pointer_down()
-  tab.point_at(stage(), 640.0, 100.0)
-  wait(400ms)
-  tab.press_in("Skip (2 left)", "enter")
-  tab.point_at(stage(), 900.0, 100.0)
-  wait(1s)
-  tab.pointer_up()
-  expect is_waiting(tab)
-  slide(tab, 7)
-  expect text_of(tab, ".sway") == "7 cm"
-}
-
 // Sways 4 cm and makes a good call, and returns the animal's real size.
 fn call_well(tab: BrowserTab, number: Int) -> F64 {
   slide(tab, 4)

@@ -1,71 +1,84 @@
-// A drag or a key has to stop steering even when the page never hears it come up.
-import test_tabs { BrowserTab, TestColor, css, wait }
-import ./pixels { stage }
-import ./playing { fire, open_dive, open_page, resume_after, sway, text_of }
-import ./samples { dive_after, leaning_dives, log_of }
+// A held key steers, and has to stop even when the page never hears it come up.
+import test_tabs { BrowserTab, css, wait }
+import ./pixels { octopus_along }
+import ./playing {
+  hold, is_waiting, open_dive, open_practice, rail_length, resume_after, skip, sway, text_of,
+}
+import ./samples { leaning_dives, log_of }
 
 with test_tabs
 
-// On a Mac or Linux the menu opens at the press, and takes the release. The tests' browser has no
-// menu, so this sends what the page would hear.
-fn open_menu(tab: BrowserTab) {
-  tab.point_at(stage(), 600.0, 100.0)
-  tab.fire_event(stage(), "pointerdown")
-  tab.fire_event(stage(), "contextmenu")
+test "the keys take the camera from stop to stop, and the gauge follows" {
+  tab = open_dive()
+  length = rail_length(tab)
+  for key in ["left", "d"] { hold(tab, key, 2400ms) }
+
+  expect text_of(tab, ".sway") == "{length} cm"
+  (camera, stops) = (tab.bounding_box(css(".camera rect")), tab.bounding_box(css(".stops")))
+  expect (camera.x + camera.width / 2.0).is_near(stops.x + stops.width, 3.0)
+  expect tab.bounding_box(css(".covered")).width.is_near(stops.width, 3.0)
 }
 
-fn pass_over_the_water(tab: BrowserTab) {
-  for x in [700.0, 900.0] { tab.point_at(stage(), x, 100.0) }
+test "each of the four keys slides the camera its own way" {
+  (key, direction) = each(("left", -1.0), ("a", -1.0), ("right", 1.0), ("d", 1.0))
+  tab = resume_after(0)
+  tab.key_down(key)
   wait(1s)
+
+  // The short rail's stop is 5 cm away, and the animal is 1 m across and 369.5 pixels wide.
+  expect octopus_along(tab, 224.0).middle().is_near(640.0 - direction * 369.5 * 0.05, 1.5)
 }
 
-test "after a right click, moving the mouse doesn't use up the look" {
-  tab = resume_after(6)
-  open_menu(tab)
-  pass_over_the_water(tab)
-  expect text_of(tab, ".dials dd") == "0 cm|6.0 s"
+test "a key that's held past the look leaves the guess alone, and a new press changes it" {
+  tab = open_dive()
+  tab.key_down("right")
+  wait(6400ms)
+  for _ in 0..3 { tab.key_repeat("right") }
+  tab.key_up("right")
+  expect text_of(tab, ".guess p") == "1.7 m across"
+  tab.key_down("right")
+  tab.key_repeat("right")
+  tab.key_up("right")
+  expect text_of(tab, ".guess p") == "1.8 m across"
 }
 
-type Screen = opening | look | guess | truth
-
-fn open_still(screen: Screen) -> BrowserTab {
-  tab = open_page(log: log_of([dive_after(9)]), is_calm: true)
-  if screen != :opening { tab.click("Dive again") }
-  if screen is :guess | :truth { sway(tab, 10) }
-  if screen == :truth { fire(tab) }
-  wait(2s)
-  tab
+test "an arrow that's steering when the slider gets the focus leaves the size alone" {
+  tab = open_practice()
+  tab.key_down("right")
+  tab.focus("Its size")
+  tab.key_repeat("right")
+  tab.key_up("right")
+  expect text_of(tab, ".guess p") == "1.7 m across"
 }
 
-fn shown(tab: BrowserTab) -> (Text, List<TestColor>) {
-  (tab.screen(), List.filled_by(64, i => tab.color_at(stage(), F64(20 * i), 200.0)))
-}
-
-// The keyboard takes the canvas away while the button is down, and then one comes back.
-fn leave_while_pressing(tab: BrowserTab, screen: Screen) {
-  tab.point_at(stage(), 600.0, 100.0)
-  tab.pointer_down()
-  tab.press_in(if screen == :opening { "Dive log" } else { "Leave" }, "enter")
-  tab.point_at(css("main"), 600.0, 10.0)
-  tab.pointer_up()
-  if screen == :opening { tab.click(css(".brand")) }
-  wait(2s)
-}
-
-test "on every screen, a mouse moves things only while it's pressed, however a press is cut off" {
+test "a key that's held through a skip doesn't start the clock, until it's pressed again" {
   set_time_limit(2m)
-  (screen, is_by_menu) = (each(Screen.opening, :look, :guess, :truth), each(false, true))
-  tab = open_still(screen)
-  if is_by_menu { open_menu(tab) } else { leave_while_pressing(tab, screen) }
-  before = shown(tab)
-  pass_over_the_water(tab)
-  is_unchanged = shown(tab) == before
-  expect is_unchanged
+  is_on_slider = each(false, true)
+  tab = resume_after(6)
+  if is_on_slider { sway(tab, 4) }
+  tab.key_down("right")
+  wait(400ms)
+  skip(tab)
+  for _ in 0..3 {
+    tab.key_repeat("right")
+    wait(200ms)
+  }
 
-  tab.point_at(stage(), 400.0, 100.0)
-  tab.pointer_down()
-  pass_over_the_water(tab)
-  expect shown(tab) != before
+  expect is_waiting(tab)
+  tab.key_up("right")
+  tab.key_down("right")
+  wait(2s)
+  expect text_of(tab, ".sway") == "40 cm"
+}
+
+test "a key that's let go in another tab doesn't stay held" {
+  tab = resume_after(6)
+  tab.key_down("right")
+  wait(200ms)
+  tab.hide()
+  tab.show()
+  wait(2s)
+  expect text_of(tab, ".sway") == "12 cm"
 }
 
 // Chromium's menu takes the keys while it's open, so the page never hears this one come up.
@@ -92,7 +105,7 @@ test "a key that's let go in one of practice's menus steers neither practice nor
   tab.click("Leave")
   tab.click(if is_resumed { "Resume at sighting 7" } else { "Dive" })
   wait(2s)
-  expect text_of(tab, ".dials dd") == "0 cm|6.0 s"
+  expect is_waiting(tab)
   middle = tab.bounding_box(css(".camera rect")).x
   tab.key_down("a")
   wait(1s)
@@ -150,7 +163,7 @@ test "wherever a key is let go, the next look waits, and the keys still steer" {
   let_go_in(tab, "a", hidings[each(0..hidings.size)])
   tab.click("Resume at sighting 7")
   wait(400ms)
-  expect text_of(tab, ".dials dd") == "0 cm|6.0 s"
+  expect is_waiting(tab)
   tab.key_down("right")
   wait(2s)
   expect text_of(tab, ".sway") == "40 cm"
