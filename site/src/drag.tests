@@ -1,10 +1,24 @@
 // A drag steers or sizes, and has to stop even when the page never hears it end.
 import test_tabs { BrowserTab, TestColor, css, wait }
 import ./pixels { stage }
-import ./playing { fire, is_waiting, open_dive, open_page, resume_after, slide, sway, text_of }
+import ./playing {
+  fire, is_waiting, open_dive, open_page, rail_length, resume_after, slide, sway, text_of,
+}
 import ./samples { dive_after, log_of }
 
 with test_tabs
+
+test "a sway of 20 cm takes 60 pixels in a narrow window, and 160 in a wide one" {
+  (width, pixels) = each((400, 60.0), (1920, 160.0))
+  tab = resume_after(6)
+  tab.resize(width, 800)
+  tab.point_at(stage(), 100.0, 100.0)
+  tab.pointer_down()
+  tab.point_at(stage(), 100.0 + pixels, 100.0)
+  tab.pointer_up()
+  wait(1s)
+  expect rail_length(tab) == 80 and text_of(tab, ".sway") == "20 cm"
+}
 
 test "a touch that's interrupted stops steering, and the next one steers" {
   tab = open_dive()

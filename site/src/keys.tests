@@ -29,6 +29,23 @@ test "each of the four keys slides the camera its own way" {
   expect octopus_along(tab, 224.0).middle().is_near(640.0 - direction * 369.5 * 0.05, 1.5)
 }
 
+test "opposite keys cancel, Ctrl and Alt don't steer, and two keys are no faster than one" {
+  tab = resume_after(6)
+  expect rail_length(tab) == 80
+  for (held, key) in [("left", "right"), ("ctrl", "right"), ("alt", "d")] {
+    tab.key_down(held)
+    hold(tab, key, 1s)
+    tab.key_up(held)
+    expect is_waiting(tab)
+  }
+
+  tab.key_down("right")
+  hold(tab, "d", 400ms)
+  tab.key_up("right")
+  wait(1s)
+  expect text_of(tab, ".sway") == "24 cm"
+}
+
 test "a key that's held past the look leaves the guess alone, and a new press changes it" {
   tab = open_dive()
   tab.key_down("right")

@@ -1,13 +1,13 @@
 // When there's no room, the player is told, and each finished dive waits until there is.
 import random
-import test_tabs { BrowserTab, css, role }
+import test_tabs { BrowserTab, css, role, wait }
 import ../playing {
-  erase_log, finish, fire, listed, open_log, open_page, reload, reload_and_open_log,
-  reload_and_resume, resume_after, sway,
+  erase_log, finish, fire, fire_at, listed, nearest_notch, open_log, open_page, reload,
+  reload_and_open_log, reload_and_resume, resume, resume_after, slide, sway, text_of,
 }
 import ../rules/findings { tally }
 import ../rules/logbook { from_text }
-import ../samples { bookmark_of, dive_with, log_of }
+import ../samples { bookmark_of, dive_after, dive_with, log_of, spans }
 
 with test_tabs
 
@@ -178,4 +178,53 @@ test "a dive can be finished and read when nothing can be saved" {
   fire(tab)
   tab.click("Surface")
   expect tab.count(css("tbody tr")) == 9
+}
+
+test "a sway that's saved doesn't take back the notice of a dive that wasn't" {
+  set_time_limit(2m)
+  tab = open_log([dive_with(0, 9)])
+  fill_storage(tab)
+  finish(tab, 1)
+  tab.click("Dive again")
+  slide(tab, 2)
+  expect text_of(tab, ".sway") == "2 cm" and warnings(tab).0
+  make_room(tab)
+  slide(tab, 2)
+  expect text_of(tab, ".sway") == "4 cm" and warnings(tab).0
+
+  tab.click("Dismiss")
+  tab.click("Leave")
+  tab.click("Dive log")
+  expect warnings(tab) == (false, "1 dive isn't saved")
+}
+
+test "the notice of a guess that couldn't be saved goes by itself once another is saved" {
+  set_time_limit(2m)
+  tab = resume_after(6)
+  sway(tab, 10)
+  tab.set_storage_full(true)
+  tab.type("Its size", "55")
+  expect text_of(tab, ".guess p") == "2 m across" and warnings(tab).0
+  tab.set_storage_full(false)
+  wait(1s)
+  expect warnings(tab).0
+  tab.type("Its size", "60")
+  expect not warnings(tab).0
+  reload_and_resume(tab, 7)
+  expect text_of(tab, ".guess p") == "2.5 m across"
+}
+
+test "an unsaved dive gives way to the one that a duplicate of its tab saves" {
+  set_time_limit(2m)
+  (log, bookmark) = (log_of([dive_with(0, 9)]), bookmark_of(dive_after(8), sway: 10))
+  (first, second) = (open_page(log: log, bookmark: bookmark), open_page(bookmark: bookmark))
+  for tab in [first, second] { resume(tab, 9) }
+  fill_storage(first)
+  fire_at(first, 0)
+  first.click("Surface")
+  expect listed(first) == scoring([0, 8]) and warnings(first).1 == "1 dive isn't saved"
+
+  make_room(first)
+  fire_at(second, nearest_notch(spans[8]))
+  expect listed(first) == scoring([0, 9]) and warnings(first).1 == ""
 }

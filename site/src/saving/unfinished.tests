@@ -1,10 +1,10 @@
 // A dive that's left or reloaded is resumed as far as it had been played.
 import test_tabs { css, wait }
 import ../playing {
-  fire, fire_at, leave_and_resume, real_span, reload, reload_and_resume, resume_after, skip_label,
-  slide, start_over, sway, text_of,
+  fire, fire_at, leave_and_resume, open_page, real_span, reload, reload_and_resume, resume_after,
+  skip_label, slide, start_over, sway, text_of,
 }
-import ../samples { bookmark_of, dive_after }
+import ../samples { bookmark_of, dive_after, log_of, mixed_dive }
 
 with test_tabs
 
@@ -160,4 +160,16 @@ test "a dive that was left at a guess before there were skips resumes there, wit
   reload_and_resume(tab, 7)
   expect tab.has_text(css(".sizing"), "You swayed 23 cm.") and skip_label(tab) == "Skip (2 left)"
   expect text_of(tab, ".guess p") == "3.5 m across"
+}
+
+test "an unfinished dive that's been cut short is dropped, and the next is saved in its place" {
+  whole = bookmark_of(dive_after(4))
+  tab = open_page(log: log_of([mixed_dive()]), bookmark: whole.first_bytes(whole.size - 2))
+  expect tab.texts(css("button")) == ["Dive again", "Practice", "Dive log"]
+  expect tab.count(css(".alert, [role=alert], [role=status]")) == 0
+  tab.click("Dive again")
+  expect text_of(tab, "h1") == "Sighting 1 of 9"
+  slide(tab, 4)
+  reload(tab)
+  expect text_of(tab, ".primary") == "Resume at sighting 1"
 }
