@@ -3,6 +3,8 @@ import ./game
 import ./helm
 import ./luck { Luck, PureChance }
 import ./rules/dive { Dive }
+import ./saving/dive_log
+import ./saving/unfinished
 import ./scene/scene { Scene }
 import ./views/log { DiveLog }
 import ./views/practice_screen { PracticeScreen }
@@ -13,13 +15,15 @@ import ./views/title { Title }
 with Luck = PureChance {}
 
 // The log is erased only once the player has said yes.
-claim before game.erase_log() { dialog.confirm returned true }
+claim before dive_log.erase() { dialog.confirm returned true }
 
 // Only these write to storage, so only they have to take care not to save over something newer.
-claim never uses Storage.set except [game.log_dive, game.erase_log, game.save_bookmark]
+claim never uses Storage.set except [dive_log.add, dive_log.erase, unfinished.save]
 
 // A new dive takes the place of an unfinished one only once the player has said yes.
-claim before game.start_dive() { game.resumable_at is none or dialog.confirm returned true }
+claim before game.start_dive() {
+  unfinished.resumable_at is none or dialog.confirm returned true
+}
 
 // Only firing the lasers answers a sighting, and only moving on makes a new scene for one. Practice
 // makes its own.

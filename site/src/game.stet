@@ -1,17 +1,16 @@
-// The state of the game, and everything that changes it.
-import json
-import storage
+// The screen that's showing, what's in the water, and the dive that's being played.
 import ./luck { Luck }
 import ./rules/animal { Animal, Range }
-import ./rules/bookmark { Bookmark, newer }
+import ./rules/bookmark { Bookmark }
 import ./rules/call { Call, Sway }
 import ./rules/carriage { Carriage }
 import ./rules/dive { Answer, Dive, sightings_per_dive }
-import ./rules/logbook { Logbook, from_text, to_text }
 import ./rules/look { Look }
 import ./rules/practice { Practice }
 import ./rules/sizing { Notch, Sizing }
 import ./rules/timeline { Timeline }
+import ./saving/dive_log
+import ./saving/unfinished
 import ./scene/scene { Scene }
 
 // The water in practice is always as it is at the start of a dive.
@@ -24,40 +23,6 @@ pub type Phase =
   | measuring(Call, Timeline)
   | log
   | practicing(Practice)
-
-// A slot whose save has failed stops following other tabs. So the log is read through one slot, and
-// written through another.
-pub live saved_log = storage.slot("logbook", Logbook(), from_text: from_text, to_text: to_text)
-
-live log_writer =
-  storage.slot("logbook", Logbook(), from_text: from_text, to_text: to_text, shows_notice: false)
-
-// The dives that were finished here and couldn't be saved, oldest first.
-var unsaved = List<Dive>()
-
-pub live logbook = @saved_log.value.followed_by(@unsaved)
-
-// This leaves out any that a duplicate of this tab has saved.
-pub live unsaved_count = @logbook.dives.size - @saved_log.value.dives.size
-
-live saved_bookmark = storage.slot("bookmark", Bookmark {}, area: :session, shows_notice: false)
-
-// What the page came back to after Back or Forward, which stands until its next save.
-var caught_up: Bookmark? = none
-
-live bookmark = @caught_up else @saved_bookmark.value
-
-// One notice serves for both, but a save that works takes back only its own.
-var has_log_notice = false
-var has_bookmark_notice = false
-pub live has_notice = @has_log_notice or @has_bookmark_notice
-
-// The number of the sighting at which an unfinished dive can be resumed.
-pub live resumable_at = if @bookmark.dive is some(left) and not left.is_finished() {
-  some(left.answers.size + 1)
-} else {
-  none
-}
 
 pub var phase = Phase.title
 pub var dive = new_dive()
@@ -100,25 +65,11 @@ tested claim match @phase {
   :title | :log => true
 }
 
-// Back and Forward bring a page back with its vars, though the tab may have played on in another.
-// So it leaves its dive as it's put away, and catches up when it returns.
-task follow_the_tab {
+// The tab may play on in another page, so one that's put away for Back or Forward leaves its dive.
+task leave_dive_with_page {
   loop {
     await Window.wait_for(["pagehide"])
     if @phase is :looking(_) | :sizing(_) | :measuring(_, _) { show_title() }
-    stored = Storage.get(:session, "bookmark")
-    var latest = copy @bookmark
-
-    await Window.wait_for(["pageshow"])
-    found = Storage.get(:session, "bookmark")
-    if found != stored {
-      latest = newer(latest, json.try_decode<Bookmark>(found else "") else Bookmark {})
-    }
-
-    // A browser may hand it an old copy, of a dive that has since been finished.
-    @saved_log.read_again()
-    is_over = latest.dive is some(left) and @logbook.has(left)
-    @caught_up = if is_over { Bookmark {} } else { latest }
   }
 }
 
@@ -130,16 +81,16 @@ fn new_dive() -> Dive { Dive(Random.below(1 << 48)) }
 
 pub fn start_dive() {
   @dive = new_dive()
-  save_bookmark(Bookmark {})
+  unfinished.save(Bookmark {})
   go_on()
 }
 
 pub fn resume_dive() {
-  @dive = @bookmark.dive else return
+  @dive = unfinished.bookmark.dive else return
   go_on()
-  if @phase is :looking(look) and @bookmark.sway is some(sway) {
+  if @phase is :looking(look) and unfinished.bookmark.sway is some(sway) {
     @phase = :sizing(Sizing(look.animal, sway))
-    if @bookmark.notch is some(notch) { set_guess(notch) }
+    if unfinished.bookmark.notch is some(notch) { set_guess(notch) }
   }
 }
 
@@ -185,7 +136,7 @@ pub fn nudge_guess(notches: F64) {
 }
 
 fn save_guess() {
-  if @phase is :sizing(sizing) and @bookmark.notch != sizing.notch() {
+  if @phase is :sizing(sizing) and unfinished.bookmark.notch != sizing.notch() {
     save_sighting(sizing.sway, sizing.notch())
   }
 }
@@ -193,24 +144,15 @@ fn save_guess() {
 fn save_sighting(sway: Sway, notch: Notch?) {
   proved require @phase is :looking(_) | :sizing(_)
 
-  save_bookmark(Bookmark { dive: @dive, sway, notch })
-}
-
-fn save_bookmark(latest: Bookmark) {
-  had_failed = @saved_bookmark.has_failed
-  @saved_bookmark.set(latest)
-  @caught_up = none
-
-  // A look saves at every centimeter, so a run of failures has just one notice.
-  if @saved_bookmark.has_failed != had_failed { @has_bookmark_notice = @saved_bookmark.has_failed }
+  unfinished.save(Bookmark { dive: @dive, sway, notch })
 }
 
 pub fn fire_lasers() {
   :sizing(sizing) = @phase else return
   @dive.answer(Answer { guess: sizing.guess(), sway: sizing.sway })
   call = @dive.calls().last() else panic("an answer was just given")
-  save_bookmark(Bookmark { dive: @dive })
-  if @dive.is_finished() { log_dive(@dive) }
+  unfinished.save(Bookmark { dive: @dive })
+  if @dive.is_finished() { dive_log.add(@dive) }
   @free_carriage = Carriage(:long)
   @is_swaying_itself = false
   @phase = :measuring(call, Timeline {})
@@ -219,7 +161,7 @@ pub fn fire_lasers() {
 pub fn skip_sighting() {
   if not @can_skip { return }
   bring_another_animal(Random.below(1 << 48))
-  save_bookmark(Bookmark { dive: @dive })
+  unfinished.save(Bookmark { dive: @dive })
 }
 
 // This is apart from the save, after which a proof knows nothing of the vars.
@@ -246,28 +188,6 @@ pub fn show_sway() {
 
   if @phase is :measuring(call, _) { @free_carriage.begin_sweep(call.sway) }
   if edit @phase is :practicing(practice) { practice.show_sway() }
-}
-
-fn log_dive(finished: Dive) {
-  @unsaved.push(finished)
-  @saved_log.read_again()  // It may not have heard of another tab's save.
-  @log_writer.set(@logbook)
-  @has_log_notice = @log_writer.has_failed
-  if not @log_writer.has_failed { @unsaved = [] }
-}
-
-pub fn erase_log() {
-  @unsaved = []
-  @log_writer.set(Logbook())
-
-  // Even an empty log takes room, but removing it doesn't.
-  is_erased = not @log_writer.has_failed or Storage.set(:local, "logbook", none)
-  @has_log_notice = not is_erased
-}
-
-pub fn dismiss_notice() {
-  @has_log_notice = false
-  @has_bookmark_notice = false
 }
 
 pub fn start_practice(range: Range?) {
@@ -321,7 +241,9 @@ pub fn advance(elapsed: F64) {
 fn advance_look(elapsed: F64) {
   if edit @phase is :looking(look) { look.advance(elapsed) }
   :looking(look) = @phase else return
-  if look.has_started and @bookmark.sway != look.sway() { save_sighting(look.sway(), none) }
+  if look.has_started and unfinished.bookmark.sway != look.sway() {
+    save_sighting(look.sway(), none)
+  }
 
   if look.is_over() { @phase = :sizing(Sizing(look.animal, look.sway())) }
 }

@@ -9,6 +9,9 @@ import ./sizing { Notch }
 // once it's been changed.
 pub data Bookmark is Json { dive: Dive? = none, sway: Sway? = none, notch: Notch? = none }
 
+// Returns none if the text is damaged.
+pub fn from_text(text: Str) -> Bookmark? { json.try_decode<Bookmark>(text) }
+
 // A page held one bookmark as it was put away, and finds that another has been saved since. That's
 // the newer, unless it's from earlier in the same dive.
 pub fn newer(held: Bookmark, found: Bookmark) -> Bookmark {

@@ -6,6 +6,7 @@ import ../rules/call { Call, good_percent }
 import ../rules/findings { Band, Need }
 import ../rules/leans { slight_percent }
 import ../rules/logbook { recent_dives }
+import ../saving/dive_log
 import ../wording
 import ./band_card { BandCard }
 import ./dive_button { DiveButton }
@@ -13,8 +14,8 @@ import ./dive_record { DiveRecord }
 import ./lean_list { LeanList }
 
 pub view DiveLog() {
-  live dives = game.logbook.dives
-  live unreadable = game.logbook.unreadable.size
+  live dives = dive_log.logbook.dives
+  live unreadable = dive_log.logbook.unreadable.size
 
   <header class="bar log-bar">
     <button class="plain brand" on.click={game.show_title()}>
@@ -31,9 +32,9 @@ pub view DiveLog() {
         "{@unreadable.with_noun("saved dive", "saved dives")} couldn't be read"
       </p>
     }
-    if game.unsaved_count > 0 {
+    if dive_log.unsaved_count > 0 {
       <p class="alert warning" role="status">
-        "{game.unsaved_count.with_noun("dive isn't", "dives aren't")} saved"
+        "{dive_log.unsaved_count.with_noun("dive isn't", "dives aren't")} saved"
       </p>
     }
     if @dives.is_empty() {
@@ -44,10 +45,10 @@ pub view DiveLog() {
         <p>"Finish a dive, and it will show how much sway you need."</p>
       </hgroup>
     } else {
-      <Findings calls={game.logbook.recent_calls()} dives={min(@dives.size, recent_dives)}/>
+      <Findings calls={dive_log.logbook.recent_calls()} dives={min(@dives.size, recent_dives)}/>
       <DiveRecord dives={@dives} key={@dives.size}/>
     }
-    if not game.logbook.is_empty() {
+    if not dive_log.logbook.is_empty() {
       <footer>
         <p>"The log is kept in this browser only."</p>
         <button class="ghost" on.click={await offer_to_erase()}>"Erase the log"</button>
@@ -63,7 +64,7 @@ fn offer_to_erase() {
     accept: "Erase",
     is_destructive: true,
   )
-  if is_sure { game.erase_log() }
+  if is_sure { dive_log.erase() }
 }
 
 view Findings(calls: [Call], dives: Int) {

@@ -1,5 +1,7 @@
 import widgets/dialog
 import ../game
+import ../saving/dive_log
+import ../saving/unfinished
 import ./dive_button { DiveButton }
 import ./stage { Stage }
 
@@ -22,16 +24,16 @@ pub view Title() {
         </li>
       </ol>
       <div class="choices">
-        if game.saved_log.is_unreadable {
+        if dive_log.is_unreadable {
           <p class="alert warning" role="status">"Your saved log couldn't be read"</p>
         }
         <DiveButton autofocus/>
         <div class="row">
           <button on.click={game.start_practice(none)}>"Practice"</button>
-          if game.resumable_at is not none {
+          if unfinished.resumable_at is not none {
             <button on.click={await offer_to_start_over()}>"Start over"</button>
           }
-          if not game.logbook.is_empty() {
+          if not dive_log.logbook.is_empty() {
             <button on.click={game.show_log()}>"Dive log"</button>
           }
         </div>
