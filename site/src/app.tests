@@ -1,6 +1,6 @@
 import test_tabs { BrowserTab, css, wait }
 import ./pixels { octopus_along, stage }
-import ./playing { fire, look_left, open_page, open_practice, resume_after }
+import ./playing { fire, look_left, open_page, open_practice, resume_after, slide, sway }
 
 with test_tabs
 
@@ -47,6 +47,19 @@ test "with reduced motion, the opening scene keeps still until it's moved" {
   expect three_heads(tab) == at_first
   tab.key_down("left")
   wait(200ms)
+  expect three_heads(tab)[0] > at_first[0] + 20.0
+}
+
+test "the opening scene glides in from where the last measuring left the camera" {
+  (tab, is_moved_on) = (resume_after(6, is_calm: true), each(false, true))
+  sway(tab, 10)
+  fire(tab)
+  slide(tab, 40)
+  if is_moved_on { tab.click("Next sighting") }
+  tab.click("Leave")
+  wait(200ms)
+  at_first = three_heads(tab)
+  wait(2s)
   expect three_heads(tab)[0] > at_first[0] + 20.0
 }
 

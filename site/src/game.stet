@@ -1,14 +1,15 @@
 // The screen that's showing, what's in the water, and the dive that's being played.
 import ./luck { Luck }
+import ./opening
 import ./rules/animal { Animal, Range }
 import ./rules/bookmark { Bookmark }
-import ./rules/call { Call, Sway }
-import ./rules/carriage { Carriage }
+import ./rules/call { Sway }
 import ./rules/dive { Answer, Dive, sightings_per_dive }
+import ./rules/ghost { Ghost }
 import ./rules/look { Look }
+import ./rules/measuring { Measuring }
 import ./rules/practice { Practice }
 import ./rules/sizing { Notch, Sizing }
-import ./rules/timeline { Timeline }
 import ./saving/dive_log
 import ./saving/unfinished
 import ./scene/scene { Scene }
@@ -20,7 +21,7 @@ pub type Phase =
   | title
   | looking(Look)
   | sizing(Sizing)
-  | measuring(Call, Timeline)
+  | measuring(Measuring)
   | log
   | practicing(Practice)
 
@@ -34,19 +35,27 @@ var is_calm = Window.matches_media("(prefers-reduced-motion: reduce)")
 // How long the water has been drifting.
 pub var seconds = 0.0
 
-// This carries the camera outside a look, when its moves aren't timed or logged.
-var free_carriage = Carriage(:long)
-
-// The opening scene sways by itself until the player takes over.
-var is_swaying_itself = true
-
 // Leaving practice goes back to where it was opened.
 var is_practicing_from_log = false
 
 pub live carriage = match @phase {
   :looking(look) => look.carriage
+  :measuring(measuring) => measuring.carriage
   :practicing(practice) => practice.round.carriage()
-  else => @free_carriage
+  :title | :sizing(_) | :log => opening.carriage
+}
+
+// The animal that the lasers have been fired at, in a dive or in practice.
+pub live measuring: Measuring? = match @phase {
+  :measuring(measuring) => measuring
+  :practicing(practice) if practice.round is :measuring(measuring) => measuring
+  else => none
+}
+
+pub live ghost: Ghost? = if @phase is :practicing(practice) {
+  practice.ghost()
+} else {
+  @measuring?.ghost()
 }
 
 pub live can_skip = @dive.skips_left() > 0 and match @phase {
@@ -60,7 +69,8 @@ pub live can_skip = @dive.skips_left() > 0 and match @phase {
 tested claim match @phase {
   :looking(look) => is_in_water(look.animal) and @dive.next_sighting()?.animal == look.animal
   :sizing(sizing) => is_in_water(sizing.animal) and @dive.next_sighting()?.animal == sizing.animal
-  :measuring(call, _) => is_in_water(call.animal) and @dive.calls().last() == call
+  :measuring(measuring) =>
+    is_in_water(measuring.call.animal) and @dive.calls().last() == measuring.call
   :practicing(practice) => is_in_water(practice.round.animal())
   :title | :log => true
 }
@@ -69,7 +79,7 @@ tested claim match @phase {
 task leave_dive_with_page {
   loop {
     await Window.wait_for(["pagehide"])
-    if @phase is :looking(_) | :sizing(_) | :measuring(_, _) { show_title() }
+    if @phase is :looking(_) | :sizing(_) | :measuring(_) { show_title() }
   }
 }
 
@@ -95,11 +105,16 @@ pub fn resume_dive() {
 }
 
 pub fn show_title() {
-  @is_swaying_itself = true
+  hand_camera_to_opening()
+  opening.sway_itself()
   @phase = :title
 }
 
 pub fn show_log() { @phase = :log }
+
+fn hand_camera_to_opening() {
+  if @phase is :measuring(measuring) { opening.carry_on_from(measuring.carriage) }
+}
 
 pub fn go_on() {
   // The animal in the water is the one that the next answer will be marked against.
@@ -111,6 +126,7 @@ pub fn go_on() {
       and @scene.residents[0].position == sighting.animal.position()
   }
 
+  hand_camera_to_opening()
   sighting = @dive.next_sighting() else return show_log()
   @scene = Scene.around(sighting.animal, F64(@dive.answers.size) / F64(sightings_per_dive - 1))
   @phase = :looking(Look(sighting))
@@ -119,10 +135,12 @@ pub fn go_on() {
 pub fn push(distance: F64) {
   claim identical(@scene, old @scene) and @dive == old @dive
 
-  if edit @phase is :looking(look) { return look.push(distance) }
-  if edit @phase is :practicing(practice) { return practice.push(distance) }
-  @is_swaying_itself = false
-  @free_carriage.push(distance)
+  match edit @phase {
+    :looking(look) => look.push(distance)
+    :measuring(measuring) => measuring.push(distance)
+    :practicing(practice) => practice.push(distance)
+    :title | :sizing(_) | :log => opening.push(distance)
+  }
 }
 
 pub fn set_guess(notch: Int) {
@@ -153,9 +171,7 @@ pub fn fire_lasers() {
   call = @dive.calls().last() else panic("an answer was just given")
   unfinished.save(Bookmark { dive: @dive })
   if @dive.is_finished() { dive_log.add(@dive) }
-  @free_carriage = Carriage(:long)
-  @is_swaying_itself = false
-  @phase = :measuring(call, Timeline {})
+  @phase = :measuring(Measuring(call, :long))
 }
 
 pub fn skip_sighting() {
@@ -186,7 +202,7 @@ pub fn show_sway() {
   // It's no part of the look, so the sway that was recorded stands.
   claim @dive == old @dive
 
-  if @phase is :measuring(call, _) { @free_carriage.begin_sweep(call.sway) }
+  if edit @phase is :measuring(measuring) { measuring.show_sway() }
   if edit @phase is :practicing(practice) { practice.show_sway() }
 }
 
@@ -230,16 +246,19 @@ pub fn advance(elapsed: F64) {
   claim if old @phase is :practicing(_) { @phase is :practicing(_) }
 
   if not @is_calm { @seconds += elapsed }
-  if @is_swaying_itself { @free_carriage.send_to(14.0 * (1.3 * @seconds).sin()) }
-  @free_carriage.glide(elapsed)
+  opening.advance(elapsed, @seconds)
+  match edit @phase {
+    :looking(look) => look.advance(elapsed)
+    :measuring(measuring) => measuring.advance(elapsed)
+    :practicing(practice) => practice.advance(elapsed)
+    :title | :sizing(_) | :log => {}
+  }
 
-  if edit @phase is :measuring(_, timeline) { timeline.seconds += elapsed }
-  if edit @phase is :practicing(practice) { practice.advance(elapsed) }
-  advance_look(elapsed)
+  follow_look()
 }
 
-fn advance_look(elapsed: F64) {
-  if edit @phase is :looking(look) { look.advance(elapsed) }
+// Saves a look's sway as it grows, and goes on to the guess when its time is up.
+fn follow_look() {
   :looking(look) = @phase else return
   if look.has_started and unfinished.bookmark.sway != look.sway() {
     save_sighting(look.sway(), none)

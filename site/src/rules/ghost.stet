@@ -7,6 +7,10 @@ import ./camera { Camera, Point }
 // any Animal.
 pub data Ghost { span: Guess, looks: u32 }
 
+pub fn Ghost.new(animal: Animal, guess: Guess) -> Ghost {
+  Ghost { span: guess, looks: animal.looks }
+}
+
 pub fn Ghost.position(self) -> Point { Point { z: F64(@span * spans_away) } }
 
 // How many pixels it covers from tip to tip.

@@ -8,33 +8,33 @@ import ./dive { Rail, Sighting }
 import ./findings { Tally }
 import ./ghost { Ghost }
 import ./look { Look }
+import ./measuring { Measuring }
 import ./sizing { Notch, first_notch, size_at }
-import ./timeline { Timeline }
 
-// The look's clock never runs. Once the lasers are fired, moves are no longer part of the sway.
-pub type Round = sizing(Look, Notch) | measuring(Call, Timeline, Carriage)
+// In `trying`, the player sways and sizes together, and the look's clock never runs.
+pub type Round = trying(Look, Notch) | measuring(Measuring)
 
 pub fn Round.animal(self) -> Animal {
   match self {
-    :sizing(look, _) => look.animal
-    :measuring(call, _, _) => call.animal
+    :trying(look, _) => look.animal
+    :measuring(measuring) => measuring.call.animal
   }
 }
 
 pub fn Round.carriage(self) -> Carriage {
   match self {
-    :sizing(look, _) => look.carriage
-    :measuring(_, _, carriage) => carriage
+    :trying(look, _) => look.carriage
+    :measuring(measuring) => measuring.carriage
   }
 }
 
 fn fresh_round(animal: Animal, rail: Rail) -> Round {
-  :sizing(Look(Sighting { animal, rail }), first_notch)
+  :trying(Look(Sighting { animal, rail }), first_notch)
 }
 
 // Neither the camera nor the slider starts from anything that the animal's size could set.
 spec fn Round.is_fresh(self) -> Bool {
-  self is :sizing(look, notch)
+  self is :trying(look, notch)
     and look.carriage.x == 0.0
     and look.leftmost == 0.0
     and look.rightmost == 0.0
@@ -63,7 +63,7 @@ pub fn Practice.rail(self) -> Rail { @round.carriage().rail }
 
 // The call, once the lasers have landed.
 pub fn Practice.measured(self) -> Call? {
-  if @round is :measuring(call, timeline, _) and timeline.has_landed() { call } else { none }
+  if @round is :measuring(measuring) and measuring.has_landed() { measuring.call } else { none }
 }
 
 pub fn Practice.tally(self) -> Tally {
@@ -78,13 +78,10 @@ pub fn Practice.tally(self) -> Tally {
 pub fn Practice.ghost(self) -> Ghost? {
   claim (result is not none) == (@is_ghost_on or @measured() is not none)
 
-  if not @is_ghost_on and @measured() is none { return none }
-  span = match @round {
-    :sizing(_, notch) => size_at(notch)
-    :measuring(call, _, _) => call.guess
+  match @round {
+    :trying(look, notch) => if @is_ghost_on { Ghost(look.animal, size_at(notch)) } else { none }
+    :measuring(measuring) => measuring.ghost(is_early: @is_ghost_on)
   }
-
-  Ghost { span, looks: @round.animal().looks }
 }
 
 // Brings the next animal, on this rail and at this distance.
@@ -100,45 +97,44 @@ pub fn Practice.deal(edit self, rail: Rail, range: Range?) {
 pub fn Practice.set_notch(edit self, notch: Notch) {
   claim @is_same_round(old self) and @measured() == old @measured()
 
-  if edit @round is :sizing(_, set) { set = notch }
+  if edit @round is :trying(_, set) { set = notch }
 }
 
 pub fn Practice.push(edit self, distance: F64) {
   claim @is_same_round(old self) and @measured() == old @measured()
 
   match edit @round {
-    :sizing(look, _) => look.push(distance)
-    :measuring(_, _, carriage) => carriage.push(distance)
+    :trying(look, _) => look.push(distance)
+    :measuring(measuring) => measuring.push(distance)
   }
 }
 
 pub fn Practice.fire(edit self) {
   claim @is_same_round(old self) and @measured() == old @measured()
-  claim if old @round is :sizing(look, notch) {
-    @round is :measuring(call, _, _) and call.guess == size_at(notch) and call.sway == look.sway()
+  claim if old @round is :trying(look, notch) {
+    @round is :measuring(measuring)
+      and measuring.call.guess == size_at(notch)
+      and measuring.call.sway == look.sway()
   }
 
-  :sizing(look, notch) = @round else return
+  :trying(look, notch) = @round else return
   call = Call { animal: look.animal, guess: size_at(notch), sway: look.sway() }
-  @round = :measuring(call, Timeline {}, Carriage(@rail()))
+  @round = :measuring(Measuring(call, @rail()))
 }
 
 pub fn Practice.show_sway(edit self) {
   claim @is_same_round(old self) and @measured() == old @measured()
 
-  if edit @round is :measuring(call, _, carriage) { carriage.begin_sweep(call.sway) }
+  if edit @round is :measuring(measuring) { measuring.show_sway() }
 }
 
 pub fn Practice.advance(edit self, seconds: F64) {
   // No amount of time ends a round.
-  claim @is_same_round(old self) and (@round is :sizing(_, _)) == (old @round is :sizing(_, _))
+  claim @is_same_round(old self) and (@round is :trying(_, _)) == (old @round is :trying(_, _))
 
   match edit @round {
-    :sizing(look, _) => look.follow(seconds)
-    :measuring(_, timeline, carriage) => {
-      timeline.seconds += seconds
-      carriage.glide(seconds)
-    }
+    :trying(look, _) => look.follow(seconds)
+    :measuring(measuring) => measuring.advance(seconds)
   }
 }
 
@@ -148,7 +144,7 @@ spec fn Practice.is_same_round(self, before: Practice) -> Bool {
     and @rail() == before.rail()
     and identical(@deck, before.deck)
     and @earlier == before.earlier
-    and if before.round is :measuring(made, _, _) {
-      @round is :measuring(call, _, _) and call == made
+    and if before.round is :measuring(earlier) {
+      @round is :measuring(measuring) and measuring.call == earlier.call
     }
 }

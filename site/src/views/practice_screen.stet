@@ -20,7 +20,7 @@ pub view PracticeScreen(practice: Practice) {
   claim never uses Storage.set except [game.save_sighting, DiveLog, Sighting, Title]
 
   live tally = practice.tally()
-  live picture = if practice.round is :measuring(_, _, _) {
+  live picture = if practice.round is :measuring(_) {
     measured_label
   } else if practice.is_ghost_on {
     "An octopus among drifting specks, and your ghost"
@@ -43,11 +43,11 @@ pub view PracticeScreen(practice: Practice) {
     // This outlasts each console, and takes the focus back when its button goes.
     <div class="consoles" role="group" aria-label="Console" tabindex="-1" autofocus>
       match practice.round {
-        :sizing(look, notch) => <PracticeConsole look={look} notch={notch}/>
-        :measuring(call, timeline, _) => {
+        :trying(look, notch) => <PracticeConsole look={look} notch={notch}/>
+        :measuring(measuring) => {
           <TruthConsole
-            call={call}
-            has_landed={timeline.has_landed()}
+            call={measuring.call}
+            has_landed={measuring.has_landed()}
             onward="Another"
             on.onward={game.change_practice(it => it.deal(it.rail(), it.deck.range))}
           />

@@ -8,11 +8,11 @@ import ./stage { Stage, measured_label }
 import ./truth_console { TruthConsole }
 
 pub view Sighting() {
-  live number = game.dive.answers.size + if game.phase is :measuring(_, _) { 0 } else { 1 }
-  live is_graded = game.phase is :measuring(_, timeline) and timeline.has_landed()
+  live number = game.dive.answers.size + if game.phase is :measuring(_) { 0 } else { 1 }
+  live is_graded = game.phase is :measuring(measuring) and measuring.has_landed()
   live picture = match game.phase {
     :sizing(_) => "The octopus at the size that you've set, above a diver who is 2 m long"
-    :measuring(_, _) => measured_label
+    :measuring(_) => measured_label
     else => "An octopus among drifting specks"
   }
 
@@ -44,9 +44,9 @@ pub view Sighting() {
     match game.phase {
       :looking(look) => <LookConsole look={look} key={game.dive.skips_used()}/>
       :sizing(sizing) => <SizingConsole sizing={sizing} takes_focus={not @is_skip_chosen}/>
-      :measuring(call, _) => {
+      :measuring(measuring) => {
         <TruthConsole
-          call={call}
+          call={measuring.call}
           has_landed={@is_graded}
           onward={if game.dive.is_finished() { "Surface" } else { "Next sighting" }}
           on.onward={go_on()}

@@ -10,8 +10,9 @@ import ../paint/measurement
 import ../paint/outline
 import ../paint/porthole
 import ../rules/call { Call }
-import ../rules/camera { Camera, Point }
+import ../rules/camera { Camera }
 import ../rules/ghost { Ghost }
+import ../rules/measuring { Measuring }
 import ../rules/sizing { size_at }
 import ../rules/timeline { Timeline }
 import ../scene/anatomy { Looks }
@@ -51,8 +52,8 @@ fn keep_painting(canvas: HTMLCanvasElement) {
 // The call that the lasers have been fired for, in a dive or in practice.
 spec fn fired_in(phase: Phase) -> (Call, Timeline)? {
   match phase {
-    :measuring(call, timeline) => (call, timeline)
-    :practicing(practice) if practice.round is :measuring(call, timeline, _) => (call, timeline)
+    :measuring(it) => (it.call, it.timeline)
+    :practicing(practice) if practice.round is :measuring(it) => (it.call, it.timeline)
     else => none
   }
 }
@@ -62,7 +63,7 @@ spec fn ghost_in(phase: Phase) -> Ghost? {
   is_early = phase is :practicing(practice) and practice.is_ghost_on
   if fired_in(phase) is some((call, timeline)) and (is_early or timeline.has_landed()) {
     Ghost { span: call.guess, looks: call.animal.looks }
-  } else if is_early and phase is :practicing(trying) and trying.round is :sizing(look, notch) {
+  } else if is_early and phase is :practicing(early) and early.round is :trying(look, notch) {
     Ghost { span: size_at(notch), looks: look.animal.looks }
   } else {
     none
@@ -120,57 +121,35 @@ fn paint(pen: CanvasRenderingContext2D, frame: Frame) {
       and identical(seconds, old game.seconds)
   }
 
-  camera = frame.camera_at(game.carriage.x)
   match game.phase {
     :title | :log => paint_showcase(pen, frame)
-    :looking(_) => paint_sighting(pen, frame, camera, none)
     :sizing(sizing) => {
       looks = Looks(sizing.animal.looks)
       comparison.paint_comparison(pen, frame, looks, sizing.guess(), game.seconds)
     }
-    :measuring(call, timeline) => {
-      guessed = Ghost { span: call.guess, looks: call.animal.looks }
-      paint_truth(
-        pen,
-        frame,
-        camera,
-        call,
-        timeline,
-        if timeline.has_landed() { guessed } else { none },
-      )
-    }
-    :practicing(practice) => match practice.round {
-      :sizing(_, _) => paint_sighting(pen, frame, camera, practice.ghost())
-      :measuring(call, timeline, _) =>
-        paint_truth(pen, frame, camera, call, timeline, practice.ghost())
-    }
+    :looking(_) | :measuring(_) | :practicing(_) =>
+      paint_sighting(pen, frame, game.ghost, game.measuring)
   }
 }
 
 fn paint_sighting(
   pen: CanvasRenderingContext2D,
   frame: Frame,
-  camera: Camera,
-  guessed: Ghost?,
-  diver_mask: Point? = none,
+  ghost: Ghost?,
+  measuring: Measuring?,
 ) {
-  seconds = game.seconds
+  (camera, seconds) = (frame.camera_at(game.carriage.x), game.seconds)
+  diver_mask = if measuring is some(it) { it.timeline.diver_mask(it.call.animal) } else { none }
   porthole.paint_scene(pen, frame, camera, game.scene, seconds, diver_mask: diver_mask)
-  if guessed is some(shown) { outline.paint_ghost(pen, camera, shown, seconds) }
+  if ghost is some(shown) { outline.paint_ghost(pen, camera, shown, seconds) }
+  if measuring is some(it) { paint_truth(pen, frame, camera, it) }
 }
 
-fn paint_truth(
-  pen: CanvasRenderingContext2D,
-  frame: Frame,
-  camera: Camera,
-  call: Call,
-  timeline: Timeline,
-  guessed: Ghost?,
-) {
-  paint_sighting(pen, frame, camera, guessed, diver_mask: timeline.diver_mask(call.animal))
-  measurement.paint_measurement(pen, frame, camera, call, timeline)
-  if timeline.has_landed() and markings.inset_area(frame, camera, call.animal) is some(area) {
-    inset.paint_inset(pen, area, call.animal)
+fn paint_truth(pen: CanvasRenderingContext2D, frame: Frame, camera: Camera, measuring: Measuring) {
+  animal = measuring.call.animal
+  measurement.paint_measurement(pen, frame, camera, measuring.call, measuring.timeline)
+  if measuring.has_landed() and markings.inset_area(frame, camera, animal) is some(area) {
+    inset.paint_inset(pen, area, animal)
   }
 }
 
