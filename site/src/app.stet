@@ -28,7 +28,7 @@ claim before game.start_dive() {
 // Only firing the lasers answers a sighting, and only moving on makes a new scene for one. Practice
 // makes its own.
 claim never uses Dive.answer except [game.fire_lasers]
-claim never uses Scene.around except [game.go_on, game.stock_practice_water]
+claim never uses Scene.around except [game.go_on, game.show_practice]
 
 // Nothing else changes a dive's animals or uses up its skips.
 claim never uses Dive.skip except [game.skip_sighting]

@@ -1,7 +1,6 @@
 // The screen that's showing, what's in the water, and the dive that's being played.
-import ./luck { Luck }
 import ./opening
-import ./rules/animal { Animal, Range }
+import ./rules/animal { Animal }
 import ./rules/bookmark { Bookmark }
 import ./rules/call { Sway }
 import ./rules/dive { Answer, Dive, sightings_per_dive }
@@ -34,9 +33,6 @@ var is_calm = Window.matches_media("(prefers-reduced-motion: reduce)")
 
 // How long the water has been drifting.
 pub var seconds = 0.0
-
-// Leaving practice goes back to where it was opened.
-var is_practicing_from_log = false
 
 pub live carriage = match @phase {
   :looking(look) => look.carriage
@@ -112,6 +108,20 @@ pub fn show_title() {
 
 pub fn show_log() { @phase = :log }
 
+pub fn show_practice(practice: Practice) {
+  // The animal in the water is the one that the guess will be marked against.
+  claim @phase is :practicing(shown)
+    and @scene.residents.size == 1
+    and @scene.residents[0].animal == shown.round.animal()
+    and @scene.residents[0].position == shown.round.animal().position()
+
+  claim before Scene.around(_, gloom) { gloom == 0.0 }
+
+  @phase = :practicing(practice)
+  animal = practice.round.animal()
+  if not is_in_water(animal) { @scene = Scene.around(animal, practice_gloom) }
+}
+
 fn hand_camera_to_opening() {
   if @phase is :measuring(measuring) { opening.carry_on_from(measuring.carriage) }
 }
@@ -130,17 +140,6 @@ pub fn go_on() {
   sighting = @dive.next_sighting() else return show_log()
   @scene = Scene.around(sighting.animal, F64(@dive.answers.size) / F64(sightings_per_dive - 1))
   @phase = :looking(Look(sighting))
-}
-
-pub fn push(distance: F64) {
-  claim identical(@scene, old @scene) and @dive == old @dive
-
-  match edit @phase {
-    :looking(look) => look.push(distance)
-    :measuring(measuring) => measuring.push(distance)
-    :practicing(practice) => practice.push(distance)
-    :title | :sizing(_) | :log => opening.push(distance)
-  }
 }
 
 pub fn set_guess(notch: Int) {
@@ -198,47 +197,23 @@ fn bring_another_animal(seed: Int) {
   go_on()
 }
 
+pub fn push(distance: F64) {
+  claim identical(@scene, old @scene) and @dive == old @dive
+
+  match edit @phase {
+    :looking(look) => look.push(distance)
+    :measuring(measuring) => measuring.push(distance)
+    :practicing(practice) => practice.push(distance)
+    :title | :sizing(_) | :log => opening.push(distance)
+  }
+}
+
 pub fn show_sway() {
   // It's no part of the look, so the sway that was recorded stands.
   claim @dive == old @dive
 
   if edit @phase is :measuring(measuring) { measuring.show_sway() }
   if edit @phase is :practicing(practice) { practice.show_sway() }
-}
-
-pub fn start_practice(range: Range?) {
-  // Its animals come from a draw of their own, and not from the dive's.
-  claim before Practice.new(chosen, seed) {
-    chosen == range and last Luck.seed returned drawn and seed == drawn
-  }
-
-  @is_practicing_from_log = @phase is :log
-  @phase = :practicing(Practice(range, Luck.seed()))
-  stock_practice_water()
-}
-
-pub fn change_practice(change: pure fn(edit Practice)) {
-  if edit @phase is :practicing(practice) { change(edit practice) }
-  stock_practice_water()
-}
-
-fn stock_practice_water() {
-  // The animal in the water is the one that the guess will be marked against.
-  claim if @phase is :practicing(practice) {
-    @scene.residents.size == 1
-      and @scene.residents[0].animal == practice.round.animal()
-      and @scene.residents[0].position == practice.round.animal().position()
-  }
-
-  claim before Scene.around(_, gloom) { gloom == 0.0 }
-
-  :practicing(practice) = @phase else return
-  animal = practice.round.animal()
-  if not is_in_water(animal) { @scene = Scene.around(animal, practice_gloom) }
-}
-
-pub fn leave_practice() {
-  if @is_practicing_from_log { show_log() } else { show_title() }
 }
 
 pub fn advance(elapsed: F64) {

@@ -1,8 +1,8 @@
 import test_tabs { BrowserTab }
 import ./pixels { stage }
 import ./playing {
-  is_waiting, measure_in_practice, open_dive, open_page, reload, resume, resume_after, skip, slide,
-  start_over, unfinished_dive,
+  is_waiting, open_dive, open_page, reload, resume, resume_after, skip, slide, start_over,
+  unfinished_dive,
 }
 import ./samples { bookmark_of, dive_after }
 
@@ -20,22 +20,6 @@ test "each dive has new animals, so their sizes can't be learned by heart" {
   }
 
   expect animals.size == 27
-}
-
-test "each visit to practice has new animals, and they aren't the unfinished dive's" {
-  set_time_limit(2m)
-  tab = open_dive()
-  slide(tab, 4)
-  tab.click("Leave")
-  unfinished = unfinished_dive(tab)
-  var met: List<List<F64>> = [unfinished.sightings[..3].map(it => F64(it.animal.span))]
-  for _ in 0..2 {
-    tab.click("Practice")
-    met.push(measure_in_practice(tab, 3))
-    tab.click("Leave")
-  }
-
-  expect met[0] != met[1] and met[0] != met[2] and met[1] != met[2]
 }
 
 test "each skip is a draw of its own, so five copies of a dive go five ways" {

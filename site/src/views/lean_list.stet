@@ -1,5 +1,5 @@
 // The distances at which the player keeps missing the same way.
-import ../game
+import ../practicing
 import ../rules/call { Call }
 import ../rules/leans { leans_in }
 import ../wording
@@ -11,7 +11,7 @@ pub view LeanList(calls: [Call], dives: Int) {
       for lean in leans key lean.range {
         <div class="lean">
           <p>{wording.lean(lean)}</p>
-          <button on.click={game.start_practice(lean.range)}>
+          <button on.click={practicing.start(lean.range)}>
             "Practice {wording.animals_at([lean.range])}"
           </button>
         </div>

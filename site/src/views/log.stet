@@ -1,6 +1,7 @@
 // The dive log, which says how much sway the player needs.
 import widgets/dialog
 import ../game
+import ../practicing
 import ../rules/animal { Range }
 import ../rules/call { Call, good_percent }
 import ../rules/findings { Band, Need }
@@ -22,7 +23,7 @@ pub view DiveLog() {
       "How big was that " <em>"octopus"</em> "?"
     </button>
     <div class="row">
-      <button on.click={game.start_practice(none)}>"Practice"</button>
+      <button on.click={practicing.start(none)}>"Practice"</button>
       <DiveButton/>
     </div>
   </header>

@@ -2,6 +2,7 @@
 // step.
 import ../game
 import ../helm
+import ../practicing
 import ../rules/animal { Range }
 import ../rules/dive { Rail }
 import ../rules/look { Look }
@@ -37,7 +38,7 @@ pub view PracticeScreen(practice: Practice) {
         range={practice.deck.range}
         is_ghost_on={practice.is_ghost_on}
       />
-      <button class="ghost" on.click={game.leave_practice()}>"Leave"</button>
+      <button class="ghost" on.click={practicing.leave()}>"Leave"</button>
     </header>
     <Stage label={@picture}/>
     // This outlasts each console, and takes the focus back when its button goes.
@@ -49,7 +50,7 @@ pub view PracticeScreen(practice: Practice) {
             call={measuring.call}
             has_landed={measuring.has_landed()}
             onward="Another"
-            on.onward={game.change_practice(it => it.deal(it.rail(), it.deck.range))}
+            on.onward={practicing.change(it => it.deal(it.rail(), it.deck.range))}
           />
         }
       }
@@ -61,7 +62,7 @@ view Choices(rail: Rail, range: Range?, is_ghost_on: Bool) {
   <div class="settings">
     <label>
       "Rail"
-      <select value={rail} on.change={game.change_practice(it => it.deal(value, it.deck.range))}>
+      <select value={rail} on.change={practicing.change(it => it.deal(value, it.deck.range))}>
         for choice in Rail.all {
           <option value={choice.name}>"{choice.length} cm"</option>
         }
@@ -71,7 +72,7 @@ view Choices(rail: Rail, range: Range?, is_ghost_on: Bool) {
       "Distance"
       <select
         value={range?.name else "any"}
-        on.change={game.change_practice(it => it.deal(it.rail(), Range.from_name(value)))}
+        on.change={practicing.change(it => it.deal(it.rail(), Range.from_name(value)))}
       >
         <option value="any">"Any"</option>
         for choice in Range.all {
@@ -85,14 +86,14 @@ view Choices(rail: Rail, range: Range?, is_ghost_on: Bool) {
         type="checkbox"
         role="switch"
         checked={is_ghost_on}
-        on.change={game.change_practice(it => { it.is_ghost_on = checked })}
+        on.change={practicing.change(it => { it.is_ghost_on = checked })}
       />
     </label>
   </div>
 }
 
 view PracticeConsole(look: Look, notch: Notch) {
-  <form class="console trying" on.submit={game.change_practice(it => it.fire())}>
+  <form class="console trying" on.submit={practicing.change(it => it.fire())}>
     <div class="prompt">
       <h2>"How big is it?"</h2>
       <p class="rule">"Size is the slide divided by the shift, in the animal's own widths."</p>
@@ -102,7 +103,7 @@ view PracticeConsole(look: Look, notch: Notch) {
     </div>
     <SizeSlider
       notch={notch}
-      on.set={game.change_practice(it => it.set_notch(value))}
+      on.set={practicing.change(it => it.set_notch(value))}
       on.keydown={helm.keep_arrows(event)}
     />
     <button class="primary">"Fire the lasers"</button>

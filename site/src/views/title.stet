@@ -1,5 +1,6 @@
 import widgets/dialog
 import ../game
+import ../practicing
 import ../saving/dive_log
 import ../saving/unfinished
 import ./dive_button { DiveButton }
@@ -29,7 +30,7 @@ pub view Title() {
         }
         <DiveButton autofocus/>
         <div class="row">
-          <button on.click={game.start_practice(none)}>"Practice"</button>
+          <button on.click={practicing.start(none)}>"Practice"</button>
           if unfinished.resumable_at is not none {
             <button on.click={await offer_to_start_over()}>"Start over"</button>
           }
