@@ -1,6 +1,6 @@
 import widgets/dialog
 import ./game
-import ./helm
+import ./keys
 import ./luck { Luck, PureChance }
 import ./rules/dive { Dive }
 import ./saving/dive_log
@@ -34,7 +34,7 @@ claim never uses Scene.around except [game.go_on, game.show_practice]
 claim never uses Dive.skip except [game.skip_sighting]
 
 view Page() {
-  <main class="dark" on.keydown={helm.press_key(event)} on.keyup={helm.release_key(event)}>
+  <main class="dark" on.keydown={keys.press(event)} on.keyup={keys.lift(event)}>
     <SaveNotice/>
     match game.phase {
       :title => <Title/>

@@ -54,6 +54,8 @@ pub live ghost: Ghost? = if @phase is :practicing(practice) {
   @measuring?.ghost()
 }
 
+pub live is_sizing = @phase is :sizing(_)
+
 pub live can_skip = @dive.skips_left() > 0 and match @phase {
   :looking(look) => look.has_started
   :sizing(_) => true

@@ -98,23 +98,40 @@ test "a key that's let go in another tab doesn't stay held" {
   expect text_of(tab, ".sway") == "12 cm"
 }
 
-// Chromium's menu takes the keys while it's open, so the page never hears this one come up.
-fn let_go_in_menu(tab: BrowserTab, key: Str, menu: Str) {
-  tab.click(menu)
+test "a key that's still down steers again after another tab, but not after the context menu" {
+  (is_away, swayed) = each((true, "40 cm"), (false, "12 cm"))
+  tab = resume_after(6)
+  tab.key_down("right")
+  wait(200ms)
+  if is_away {
+    tab.hide()
+    tab.show()
+  } else {
+    tab.fire_event(css("h1"), "contextmenu")
+  }
+
+  tab.key_repeat("right")
+  wait(2s)
+  expect text_of(tab, ".sway") == swayed
+}
+
+// Chromium's dropdown takes the keys while it's open, so the page never hears this one come up.
+fn let_go_in_dropdown(tab: BrowserTab, key: Str, dropdown: Str) {
+  tab.click(dropdown)
   tab.key_up(key)
   tab.press("escape")
 }
 
 test "a key that's let go in one of practice's menus steers neither practice nor a dive" {
   set_time_limit(2m)
-  (key, menu) = each(("d", "Rail"), ("left", "Distance"))
+  (key, dropdown) = each(("d", "Rail"), ("left", "Distance"))
   is_resumed = each(true, false)
   tab = if is_resumed { resume_after(6) } else { open_dive() }
   tab.click("Leave")
   tab.click("Practice")
   tab.key_down(key)
   wait(200ms)
-  let_go_in_menu(tab, key, menu)
+  let_go_in_dropdown(tab, key, dropdown)
   tab.type("Rail", "30 cm")
   wait(1s)
   expect text_of(tab, ".sway") == "0 cm"
@@ -133,8 +150,8 @@ test "a key that's let go in one of practice's menus steers neither practice nor
 type Hiding =
   | plain_sight
   | question
-  | log_menu
-  | menu_by_key(Text)
+  | log_dropdown
+  | dropdown_by_key(Text)
   | event(name: Text, target: Text)
   | command_key
 
@@ -148,12 +165,12 @@ fn let_go_in(tab: BrowserTab, key: Str, hiding: Hiding) {
       tab.key_up(key)
       tab.click("Cancel")
     }
-    :log_menu => {
+    :log_dropdown => {
       tab.click("Dive log")
-      let_go_in_menu(tab, key, "Dive")
+      let_go_in_dropdown(tab, key, "Dive")
       tab.click(css(".brand"))
     }
-    :menu_by_key(opener) => {
+    :dropdown_by_key(opener) => {
       tab.click("Practice")
       tab.press_in("Rail", opener)
       tab.press("escape")
@@ -166,11 +183,11 @@ fn let_go_in(tab: BrowserTab, key: Str, hiding: Hiding) {
 
 test "wherever a key is let go, the next look waits, and the keys still steer" {
   set_time_limit(2m)
-  openers = ["space", "enter", "f4", "alt+down", "up"].map(it => Hiding.menu_by_key(it))
+  openers = ["space", "enter", "f4", "alt+down", "up"].map(it => Hiding.dropdown_by_key(it))
   events = [
     ("contextmenu", "canvas"), ("contextmenu", "h1"), ("dragstart", "h1"), ("pagehide", "main"),
   ].map(((name, target)) => Hiding.event(name, target))
-  hidings = [Hiding.plain_sight, :question, :log_menu, :command_key] + openers + events
+  hidings = [Hiding.plain_sight, :question, :log_dropdown, :command_key] + openers + events
 
   tab = resume_after(6)
   tab.resize(390, 400)

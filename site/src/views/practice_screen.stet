@@ -1,7 +1,7 @@
 // The screen for practice: the tally and the choices, the view outside, and a console for each
 // step.
 import ../game
-import ../helm
+import ../keys
 import ../practicing
 import ../rules/animal { Range }
 import ../rules/dive { Rail }
@@ -16,7 +16,7 @@ import ./title { Title }
 import ./truth_console { TruthConsole }
 
 pub view PracticeScreen(practice: Practice) {
-  // Nothing here saves. The helm is shared with a dive, so it has a way to `save_sighting`, but
+  // Nothing here saves. Dragging is shared with a dive, so it has a way to `save_sighting`, but
   // that's proved to be called only during one. The other screens are never drawn with this one.
   claim never uses Storage.set except [game.save_sighting, DiveLog, Sighting, Title]
 
@@ -104,7 +104,7 @@ view PracticeConsole(look: Look, notch: Notch) {
     <SizeSlider
       notch={notch}
       on.set={practicing.change(it => it.set_notch(value))}
-      on.keydown={helm.keep_arrows(event)}
+      on.keydown={keys.keep_arrows(event)}
     />
     <button class="primary">"Fire the lasers"</button>
   </form>

@@ -25,7 +25,7 @@ pub view Sighting() {
 
   fn skip() {
     game.skip_sighting()
-    helm.let_go()
+    helm.stop_steering()
     choose_skip(false)
   }
 

@@ -1,7 +1,7 @@
 // The big canvas, which is repainted at every frame.
 import browser
+import ../drag
 import ../game { Phase }
-import ../helm
 import ../paint/comparison
 import ../paint/diver
 import ../paint/easel
@@ -30,13 +30,13 @@ pub view Stage(label: Str) {
     class="stage"
     role="img"
     aria-label={label}
-    on.pointerdown={helm.press(event)}
-    on.pointermove={helm.drag(event)}
-    on.pointerup={helm.lift(event)}
-    on.pointercancel={helm.cancel(event)}
-    on.contextmenu={helm.yield_to_menu(event)}
+    on.pointerdown={drag.press(event)}
+    on.pointermove={drag.move(event)}
+    on.pointerup={drag.lift(event)}
+    on.pointercancel={drag.cancel(event)}
+    on.contextmenu={drag.stop_for_context_menu(event)}
     on.mount={
-      helm.drop_drag()  // A canvas that went away during a drag never reported the release.
+      drag.stop()  // A canvas that went away during a drag never reported the release.
       await keep_painting(element)
     }
   ></canvas>
