@@ -1,6 +1,8 @@
-// What a set of calls says about how much sway the player needs.
+// What a set of calls says about how much sway the player needs. The claims check each rule against
+// findings_spec.stet.
 import ./animal { Range }
 import ./call { Call, Sway }
+import ./findings_spec
 
 // Calls are grouped by the sway that was really used, which may be less than the rail allowed.
 pub table Band | label: Str    | least: Sway | most: Sway {
@@ -14,7 +16,7 @@ claim every sway: Sway { Band.all.count(band => band.least <= sway <= band.most)
 
 pub const fewest_calls = 3
 
-pub fn Band.holds(self, call: Call) -> Bool { @least <= call.sway <= @most }
+pub fn Band.includes(self, call: Call) -> Bool { @least <= call.sway <= @most }
 
 pub data Tally { good: Size, total: Size }
 
@@ -36,18 +38,11 @@ fn is_enough(band: Band, calls: [Call]) -> Bool {
 }
 
 // The narrowest band in which the player judges well, if there's one.
-pub fn needed_band(calls: [Call]) -> Band? {
+fn needed_band(calls: [Call]) -> Band? {
   claim (result is none) == every band: Band { not is_enough(band, calls) }
   claim if result is some(needed) {
     is_enough(needed, calls)
       and every band: Band { band.most >= needed.most or not is_enough(band, calls) }
-  }
-
-  // Nobody is told that a sway is enough on the strength of a call or two, or of mostly bad ones.
-  claim if result is some(needed) {
-    spec made = calls.count(call => needed.least <= call.sway <= needed.most)
-    spec good = calls.count(call => needed.least <= call.sway <= needed.most and call.is_good())
-    made >= 3 and 3 * good >= 2 * made
   }
 
   Band.all.first_where(band => is_enough(band, calls))
@@ -55,32 +50,13 @@ pub fn needed_band(calls: [Call]) -> Band? {
 
 pub type Need = too_few_calls | not_found | found(band: Band, usual_sway: Int)
 
-// This says again what README.md does, apart from the code above, so that a slip there shows.
-spec fn judges_well(calls: [Call], least: Int, most: Int) -> Bool {
-  made = calls.count(call => least <= call.sway <= most)
-  good = calls.count(call => least <= call.sway <= most and call.is_good())
-  made >= 3 and 3 * good >= 2 * made
-}
-
-spec fn suffices(calls: [Call], least: Int, most: Int) -> Bool {
-  judges_well(calls, least, most) and judges_well(calls, least, 80)
-}
-
-// The widest band that has any calls has only one or two, and they're good.
-spec fn ends_well(calls: [Call]) -> Bool {
-  any band: Band {
-    spec made = calls.count(call => band.least <= call.sway <= band.most)
-    spec good = calls.count(call => band.least <= call.sway <= band.most and call.is_good())
-    1 <= made <= 2 and good == made and every call in calls { call.sway <= band.most }
-  }
-}
-
 pub fn need(calls: [Call]) -> Need {
-  claim if suffices(calls, 0, 10) {
+  // Nobody is told that a sway is enough on the strength of a call or two, or of mostly bad ones.
+  claim if findings_spec.is_enough(calls, 0, 10) {
     result is :found(:narrow, _)
-  } else if suffices(calls, 11, 30) {
+  } else if findings_spec.is_enough(calls, 11, 30) {
     result is :found(:moderate, _)
-  } else if suffices(calls, 31, 80) {
+  } else if findings_spec.is_enough(calls, 31, 80) {
     result is :found(:wide, _)
   } else {
     result is :not_found | :too_few_calls
@@ -91,11 +67,11 @@ pub fn need(calls: [Call]) -> Need {
   }
 
   claim if result is not :found(_, _) {
-    (result is :too_few_calls) == (is_sparse or ends_well(calls))
+    (result is :too_few_calls) == (is_sparse or findings_spec.is_widest_promising(calls))
   }
 
   claim if result is :found(band, sway) {
-    is_median(
+    findings_spec.is_median(
       sway,
       calls.filter(call => band.least <= call.sway <= band.most).map(call => Int(call.sway)),
     )
@@ -105,13 +81,13 @@ pub fn need(calls: [Call]) -> Need {
   claim if result is :found(band, sway) { band.least <= sway <= band.most }
 
   if needed_band(calls) is some(band) { return :found(band, usual_sway(band, calls)) }
-  has_evidence = Band.all.any(band => calls.count(call => band.holds(call)) >= fewest_calls)
+  has_evidence = Band.all.any(band => calls.count(call => band.includes(call)) >= fewest_calls)
   if has_evidence and not is_widest_promising(calls) { :not_found } else { :too_few_calls }
 }
 
 // The widest band that's been tried has gone well, but too seldom to tell.
 fn is_widest_promising(calls: [Call]) -> Bool {
-  widest = Band.all.last_where(band => calls.any(call => band.holds(call))) else return false
+  widest = Band.all.last_where(band => calls.any(call => band.includes(call))) else return false
   there = tally(calls, least: widest.least, most: widest.most)
   there.total < fewest_calls and there.good == there.total
 }
@@ -125,7 +101,7 @@ pub fn need_at(range: Range, calls: [Call]) -> Need {
 }
 
 fn usual_sway(band: Band, calls: [Call]) -> Int {
-  sways = calls.filter(call => band.holds(call)).map(call => Int(call.sway))
+  sways = calls.filter(call => band.includes(call)).map(call => Int(call.sway))
   median(sways) else panic("a band that's enough has calls")
 }
 
@@ -143,7 +119,7 @@ pub fn Headline.holds_everywhere(self) -> Bool {
 pub fn headline(calls: [Call]) -> Headline? {
   // Nobody is praised at a distance where that sway has no calls, or fewer than two in three good.
   claim if result is some(told) {
-    every range in told.ranges { does_well_at(range, told.band, calls) }
+    every range in told.ranges { findings_spec.is_mostly_good_at(range, told.band, calls) }
   }
 
   // Nor where "By distance" says that nothing is enough, or that it takes a wider sway.
@@ -156,19 +132,20 @@ pub fn headline(calls: [Call]) -> Headline? {
 
   // No distance that's earned is left out, and there's always one to name.
   claim if result is some(told) {
-    told.ranges == [Range.near, :middle, :far].filter(range => is_earned(range, told.band, calls))
-      and not told.ranges.is_empty()
+    told.ranges == [Range.near, :middle, :far].filter(
+      range => findings_spec.holds_at(range, told.band, calls)
+    ) and not told.ranges.is_empty()
   }
 
   claim (result is none) == every band: Band {
-    not suffices(calls, band.least, band.most)
-      or every range: Range { not is_earned(range, band, calls) }
+    not findings_spec.is_enough(calls, band.least, band.most)
+      or every range: Range { not findings_spec.holds_at(range, band, calls) }
   }
 
   claim if result is some(told) {
-    suffices(calls, told.band.least, told.band.most) and every other: Band {
-      spec held = Range.all.count(range => is_earned(range, other, calls))
-      if suffices(calls, other.least, other.most) {
+    findings_spec.is_enough(calls, told.band.least, told.band.most) and every other: Band {
+      spec held = Range.all.count(range => findings_spec.holds_at(range, other, calls))
+      if findings_spec.is_enough(calls, other.least, other.most) {
         held < told.ranges.size or (held == told.ranges.size and told.band.most <= other.most)
       }
     }
@@ -176,7 +153,7 @@ pub fn headline(calls: [Call]) -> Headline? {
 
   claim if result is some(Headline { band, usual_sway: sway, .. }) {
     band.least <= sway <= band.most
-      and is_median(
+      and findings_spec.is_median(
         sway,
         calls.filter(call => band.least <= call.sway <= band.most).map(call => Int(call.sway)),
       )
@@ -191,13 +168,14 @@ pub fn headline(calls: [Call]) -> Headline? {
 }
 
 fn ranges_held(band: Band, calls: [Call]) -> List<Range> {
-  claim result.size == Range.all.count(range => is_earned(range, band, calls))
+  claim result.size == Range.all.count(range => findings_spec.holds_at(range, band, calls))
 
   Range.all.filter(range => holds_at(range, band, calls))
 }
 
+// Whether the headline may name this distance, for this band.
 fn holds_at(range: Range, band: Band, calls: [Call]) -> Bool {
-  claim result == is_earned(range, band, calls)
+  claim result == findings_spec.holds_at(range, band, calls)
 
   is_mostly_good_at(range, band, calls) and match need_at(range, calls) {
     :found(needed, _) => needed.most <= band.most
@@ -207,32 +185,16 @@ fn holds_at(range: Range, band: Band, calls: [Call]) -> Bool {
 }
 
 fn is_mostly_good_at(range: Range, band: Band, calls: [Call]) -> Bool {
-  claim result == does_well_at(range, band, calls)
+  claim result == findings_spec.is_mostly_good_at(range, band, calls)
 
   there = tally(calls.filter(it => it.animal.range() == range), least: band.least, most: band.most)
   there.total > 0 and there.is_mostly_good()
 }
 
-spec fn is_earned(range: Range, band: Band, calls: [Call]) -> Bool {
-  there = need_at(range, calls)
-  takes_more = there is :found(needed, _) and needed.least > band.most
-  does_well_at(range, band, calls) and there is not :not_found and not takes_more
-}
-
-spec fn does_well_at(range: Range, band: Band, calls: [Call]) -> Bool {
-  made = calls.count(call => is_made_at(range, band, call))
-  good = calls.count(call => is_made_at(range, band, call) and call.is_good())
-  made >= 1 and 3 * good >= 2 * made
-}
-
-spec fn is_made_at(range: Range, band: Band, call: Call) -> Bool {
-  band.least <= call.sway <= band.most and range.least_span <= call.animal.span <= range.most_span
-}
-
 // This is a median, so that one wild guess doesn't swamp the rest.
 pub fn typical_miss(calls: [Call]) -> Int? {
   claim if result is some(miss) {
-    is_median(miss, calls.map(call => call.miss()))
+    findings_spec.is_median(miss, calls.map(call => call.miss()))
   } else {
     calls.is_empty()
   }
@@ -240,16 +202,10 @@ pub fn typical_miss(calls: [Call]) -> Int? {
   median(calls.map(call => call.miss()))
 }
 
-// At least half of the numbers are no larger than it, and at least half are no smaller.
-pub spec fn is_median(middle: Int, numbers: [Int]) -> Bool {
-  2 * numbers.count(it => it <= middle) >= numbers.size
-    and 2 * numbers.count(it => it >= middle) >= numbers.size
-}
-
 // Halfway between two numbers, it rounds up.
 pub fn median(numbers: [Int]) -> Int? {
   claim (result is none) == numbers.is_empty()
-  claim if result is some(middle) { is_median(middle, numbers) }
+  claim if result is some(middle) { findings_spec.is_median(middle, numbers) }
 
   if numbers.is_empty() { return none }
   sorted = numbers.sorted()

@@ -1,7 +1,8 @@
 // The distances at which the player keeps missing the same way.
 import ./animal { Range }
 import ./call { Call }
-import ./findings { is_median, median }
+import ./findings { median }
+import ./findings_spec { is_median }
 
 pub const fewest_dives = 3
 

@@ -115,7 +115,7 @@ view Findings(calls: [Call], dives: Int) {
     for band in Band.all {
       <BandCard
         band={band}
-        calls={calls.filter(call => band.holds(call))}
+        calls={calls.filter(call => band.includes(call))}
         is_needed={
           @headline is some(headline) and headline.holds_everywhere() and headline.band == band
         }
