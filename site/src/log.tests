@@ -10,6 +10,7 @@ test "the log names the sway that was enough, and tallies each band" {
   tab = open_log([mixed_dive()])
   expect text_of(tab, ".eyebrow").lower_ascii() == "a first estimate, from one dive"
   expect text_of(tab, "h1") == "You judge well with about 75 cm of sway"
+  expect text_of(tab, "h1 em") == "75 cm"
   expect text_of(tab, ".needed h2") == "31 to 80 cm of sway"
   expect tab.texts(css(".band p")) == [
     "1 of 3 good, typically 50% off",

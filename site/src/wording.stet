@@ -1,6 +1,7 @@
 // How figures are put into words.
 import ./rules/animal { Range }
 import ./rules/call { Call, shift_percent }
+import ./rules/findings { Headline, Need }
 import ./rules/leans { Lean }
 
 pub fn length(centimeters: Int) -> Text {
@@ -13,6 +14,34 @@ pub fn length(centimeters: Int) -> Text {
 pub fn miss(call: Call) -> Text {
   if call.guess == call.animal.span { return "exactly right" }
   off_by(call.miss(), call.is_too_big())
+}
+
+// A sentence whose figure, if it has one, is set off from the words around it.
+pub data Sentence { opening: Text, figure: Text? = none, ending: Text = "" }
+
+pub fn headline(found: Headline) -> Sentence {
+  match found {
+    :praise(told) => {
+      opening = if told.holds_everywhere() {
+        "You judge well with about "
+      } else {
+        "You judge {animals_at(told.ranges)} well with about "
+      }
+
+      Sentence { opening, figure: "{told.usual_sway} cm", ending: " of sway" }
+    }
+    :none_overall => Sentence { opening: "No sway has been enough overall" }
+    :none_yet => Sentence { opening: "No sway has been enough yet" }
+  }
+}
+
+// What "By distance" says of one distance.
+pub fn need(found: Need) -> Text {
+  match found {
+    :found(_, sway) => "About {sway} cm is enough"
+    :not_found => "Nothing is enough yet"
+    :too_few_calls => "Dive more to find out"
+  }
 }
 
 pub fn lean(found: Lean) -> Text {

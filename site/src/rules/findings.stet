@@ -106,17 +106,41 @@ fn usual_sway(band: Band, calls: [Call]) -> Int {
 }
 
 // The player is told that they judge well at these distances, which are listed nearest first.
-pub data Headline { band: Band, usual_sway: Int, ranges: List<Range> }
+pub data Praise { band: Band, usual_sway: Int, ranges: List<Range> }
 
-pub fn Headline.holds_everywhere(self) -> Bool {
+pub fn Praise.holds_everywhere(self) -> Bool {
   claim result == every range: Range { @ranges.has(range) }
 
   Range.all.all(range => @ranges.has(range))
 }
 
+// With nothing to praise, a sway may still be enough at some distance, though none is overall.
+pub type Headline = praise(Praise) | none_overall | none_yet
+
+pub fn headline(calls: [Call]) -> Headline {
+  spec has_figure = any range: Range { need_at(range, calls) is :found(_, _) }
+  claim match result {
+    :praise(told) => praise(calls) == told
+    :none_overall => praise(calls) is none and has_figure
+    :none_yet => praise(calls) is none and not has_figure
+  }
+
+  if praise(calls) is some(told) { return :praise(told) }
+  if Range.all.any(range => need_at(range, calls) is :found(_, _)) {
+    :none_overall
+  } else {
+    :none_yet
+  }
+}
+
+// The band whose card has the "Enough" badge.
+pub fn Headline.badged_band(self) -> Band? {
+  if self is :praise(told) and told.holds_everywhere() { told.band } else { none }
+}
+
 // Of the bands that are enough and hold somewhere, this takes the one that holds at the most
 // distances.
-pub fn headline(calls: [Call]) -> Headline? {
+fn praise(calls: [Call]) -> Praise? {
   // Nobody is praised at a distance where that sway has no calls, or fewer than two in three good.
   claim if result is some(told) {
     every range in told.ranges { findings_spec.is_mostly_good_at(range, told.band, calls) }
@@ -130,7 +154,7 @@ pub fn headline(calls: [Call]) -> Headline? {
     }
   }
 
-  // No distance that's earned is left out, and there's always one to name.
+  // No distance at which it holds is left out, and there's always one to name.
   claim if result is some(told) {
     told.ranges == [Range.near, :middle, :far].filter(
       range => findings_spec.holds_at(range, told.band, calls)
@@ -151,7 +175,7 @@ pub fn headline(calls: [Call]) -> Headline? {
     }
   }
 
-  claim if result is some(Headline { band, usual_sway: sway, .. }) {
+  claim if result is some(Praise { band, usual_sway: sway, .. }) {
     band.least <= sway <= band.most
       and findings_spec.is_median(
         sway,
@@ -164,7 +188,7 @@ pub fn headline(calls: [Call]) -> Headline? {
   band = try enough.max_by(it => ranges_held(it, calls).size)
   ranges = ranges_held(band, calls)
   if ranges.is_empty() { return none }
-  Headline { band, usual_sway: usual_sway(band, calls), ranges }
+  Praise { band, usual_sway: usual_sway(band, calls), ranges }
 }
 
 fn ranges_held(band: Band, calls: [Call]) -> List<Range> {

@@ -4,7 +4,7 @@ import ../game
 import ../practicing
 import ../rules/animal { Range }
 import ../rules/call { Call, good_percent }
-import ../rules/findings { Band, Need }
+import ../rules/findings { Band }
 import ../rules/leans { slight_percent }
 import ../rules/logbook { recent_dives }
 import ../saving/dive_log
@@ -70,24 +70,15 @@ fn offer_to_erase() {
 
 view Findings(calls: [Call], dives: Int) {
   live headline = findings.headline(calls)
+  live words = wording.headline(@headline)
 
   <hgroup>
     <p class="eyebrow">
       if dives == 1 { "A first estimate, from one dive" } else { "From your last {dives} dives" }
     </p>
     <h1 tabindex="-1" autofocus>
-      if @headline is some(headline) {
-        if headline.holds_everywhere() {
-          "You judge well with about "
-        } else {
-          "You judge {wording.animals_at(headline.ranges)} well with about "
-        }
-        <em>"{headline.usual_sway} cm"</em> " of sway"
-      } else if Range.all.any(range => findings.need_at(range, calls) is :found(_, _)) {
-        "No sway has been enough overall"
-      } else {
-        "No sway has been enough yet"
-      }
+      {@words.opening}
+      if @words.figure is some(figure) { <em>{figure}</em> {@words.ending} }
     </h1>
   </hgroup>
   <LeanList calls={calls} dives={dives}/>
@@ -116,9 +107,7 @@ view Findings(calls: [Call], dives: Int) {
       <BandCard
         band={band}
         calls={calls.filter(call => band.includes(call))}
-        is_needed={
-          @headline is some(headline) and headline.holds_everywhere() and headline.band == band
-        }
+        is_needed={@headline.badged_band() == band}
       />
     }
   </div>
@@ -128,17 +117,9 @@ view Findings(calls: [Call], dives: Int) {
       for range in Range.all {
         <div>
           <dt>"{range.label} animals"</dt>
-          <dd>{need_in_brief(findings.need_at(range, calls))}</dd>
+          <dd>{wording.need(findings.need_at(range, calls))}</dd>
         </div>
       }
     </dl>
   </section>
-}
-
-fn need_in_brief(need: Need) -> Text {
-  match need {
-    :found(_, sway) => "About {sway} cm is enough"
-    :not_found => "Nothing is enough yet"
-    :too_few_calls => "Dive more to find out"
-  }
 }
