@@ -1,6 +1,6 @@
 // The picture in which the player sets a size. It's told the guess, and never the real size.
 import browser
-import ../scene/anatomy { Looks }
+import ../scene/anatomy { Looks, ample_height, ample_reach_below }
 import ../scene/frame { Frame }
 import ../wording
 import ./bars
@@ -8,10 +8,6 @@ import ./colors
 import ./diver
 import ./easel
 import ./octopus
-
-// How far an octopus reaches above and below its middle, as shares of its span.
-const above = 0.4
-const below = 0.5
 
 // The pixels between the octopus and the diver, which hold their two bars.
 const gap = 62.0
@@ -31,10 +27,11 @@ pub fn paint_comparison(
   scale = scale_to_fit(frame, guess)
   width = F64(guess) * scale
   diver_height = 2.0 * diver.half_height * scale
-  bars_y = ((above + below) * width - diver_height) / 2.0
+  bars_y = (ample_height * width - diver_height) / 2.0
+  octopus_y = bars_y - gap / 2.0 - ample_reach_below * width
 
   paint_grid(pen, frame, 50.0 * scale, bars_y)
-  octopus.paint_octopus(pen, looks, 0.0, bars_y - gap / 2.0 - below * width, width, seconds)
+  octopus.paint_octopus(pen, looks, 0.0, octopus_y, width, seconds)
   bars.paint_bar(pen, frame, 0.0, bars_y - 9.0, width, colors.guess)
   easel.write(pen, wording.length(guess), 0.0, bars_y - 25.0, colors.guess, size: 16)
   bars.paint_bar(pen, frame, 0.0, bars_y + 9.0, F64(diver.length) * scale, colors.text)
@@ -45,7 +42,7 @@ pub fn paint_comparison(
 // Pixels to the centimeter. The view backs away smoothly as the guess grows, so that both fit.
 fn scale_to_fit(frame: Frame, guess: Int) -> F64 {
   room = F64(guess).hypot(F64(diver.length))
-  height = (above + below) * room + 2.0 * diver.half_height
+  height = ample_height * room + 2.0 * diver.half_height
   min(0.92 * frame.width / room, max(frame.height - gap - 24.0, 10.0) / height)
 }
 

@@ -4,7 +4,7 @@ import ../rules/animal { Animal }
 import ../rules/camera { Spot }
 import ../rules/lasers { dot_gap }
 import ../scene/anatomy { Looks }
-import ../scene/markings { Area }
+import ../scene/markings { Area, dots_label_rise }
 import ./colors
 import ./easel
 import ./measurement
@@ -41,5 +41,5 @@ pub fn paint_inset(pen: CanvasRenderingContext2D, area: Area, animal: Animal) {
     measurement.paint_dot(pen, Spot { x: x + beam.dot.x * scale, y, scale }, 4.5)
   }
 
-  easel.write(pen, "{dot_gap} cm", x, y - 19.0, colors.truth, size: 13)
+  easel.write(pen, "{dot_gap} cm", x, y - dots_label_rise, colors.truth, size: 13)
 }

@@ -6,7 +6,7 @@ import ../rules/camera { Camera, Spot }
 import ../rules/lasers { Beam, dot_gap }
 import ../rules/timeline { Timeline }
 import ../scene/frame { Frame }
-import ../scene/markings
+import ../scene/markings { dots_label_rise, guess_bar_rise, guess_label_rise }
 import ../wording
 import ./bars
 import ./colors
@@ -46,7 +46,7 @@ pub fn paint_measurement(
     pen,
     "{dot_gap} cm",
     left_dot.x + gap / 2.0,
-    left_dot.y - 19.0,
+    left_dot.y - dots_label_rise,
     colors.truth,
     size: 13,
   )
@@ -91,7 +91,13 @@ fn paint_rulers(
   bars.paint_ruler(pen, left, y, width * progress, F64(dot_gap) * spot.scale, colors.truth)
   pen.global_alpha = progress
   easel.write(pen, wording.length(call.animal.span), left + width + 38.0, y, colors.truth, size: 18)
-  bars.paint_bar(pen, frame, spot.x, y - 20.0, F64(call.guess) * spot.scale, colors.guess)
-  easel.write(pen, "You said {wording.length(call.guess)}", spot.x, y - 36.0, colors.guess)
+  bars.paint_bar(pen, frame, spot.x, y - guess_bar_rise, F64(call.guess) * spot.scale, colors.guess)
+  easel.write(
+    pen,
+    "You said {wording.length(call.guess)}",
+    spot.x,
+    y - guess_label_rise,
+    colors.guess,
+  )
   pen.global_alpha = 1
 }

@@ -1,6 +1,7 @@
 // The view out of the submarine. Everything in it is placed by the one camera that's passed in.
 import browser
 import ../rules/camera { Camera, Point }
+import ../scene/anatomy { usual_reach_below }
 import ../scene/frame { Frame }
 import ../scene/scene { Scene }
 import ../wording
@@ -63,7 +64,7 @@ pub fn paint_name_tags(pen: CanvasRenderingContext2D, camera: Camera, scene: Sce
   for resident in scene.residents {
     (animal, spot) = (resident.animal, camera.project(resident.position))
     width = animal.width_seen_by(camera)
-    y = spot.y + 0.48 * width + 10.0
+    y = spot.y + usual_reach_below * width + 10.0
     size = (width / 8.0).to_int_clamped(12, 17)
     easel.write(pen, "{wording.length(animal.span)} across", spot.x, y, colors.text, size: size)
     easel.write(

@@ -1,7 +1,7 @@
 // A group portrait of a dive's animals at their real sizes, led by the diver.
 import browser
 import ../rules/call { Call }
-import ../scene/anatomy { Looks }
+import ../scene/anatomy { Looks, ample_height, usual_reach_below }
 import ../scene/frame { Frame }
 import ../scene/lineup { Lineup }
 import ../wording
@@ -16,7 +16,7 @@ const caption_height = 60.0
 pub fn paint_portrait(pen: CanvasRenderingContext2D, frame: Frame, calls: [Call], seconds: F64) {
   by_size = calls.sorted_by(call => -call.animal.span)
   widths = [diver.length] + by_size.map(call => Int(call.animal.span))
-  tallest = 0.9 * F64(widths.max() else diver.length)
+  tallest = ample_height * F64(widths.max() else diver.length)
   lineup =
     Lineup.fitting(widths, frame.width - 24.0, (frame.height - caption_height - 16.0) / tallest)
   floor = frame.height / 2.0 - caption_height
@@ -36,7 +36,7 @@ pub fn paint_portrait(pen: CanvasRenderingContext2D, frame: Frame, calls: [Call]
       pen,
       Looks(call.animal.looks),
       x,
-      floor - 0.48 * width,
+      floor - usual_reach_below * width,
       width,
       seconds + F64(i),
     )

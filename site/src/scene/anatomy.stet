@@ -12,6 +12,20 @@ pub data Joint { x: F64, y: F64, radius: F64 }
 
 const joints_per_arm = 44
 
+// How far an octopus reaches above its middle, with a little to spare over its mantle and fins.
+pub const reach_above = 0.4
+
+// How far it reaches below depends on its pose, so there are three figures. A caption or a floor
+// goes at the usual one, which an arm's tip passes about one time in twenty-five. A picture that's
+// scaled to fit allows the ample one, which is hardly ever passed. What must never touch an arm
+// keeps outside the utmost.
+pub const usual_reach_below = 0.48
+pub const ample_reach_below = 0.5
+pub const utmost_reach_below = 0.53
+
+// The height that a picture allows for it.
+pub const ample_height = reach_above + ample_reach_below
+
 // The arms are listed from left to right. Rank 0 is the outer pair.
 pub fn Looks.new(seed: u32) -> Looks {
   var rng = random.new(seed)

@@ -8,3 +8,13 @@ test "however the arms ripple, the animal is exactly its span across" (seed: u32
 test "the mantle never shrinks from under the laser dots" (tenths: u16) {
   expect breath(F64(tenths) / 10.0) >= 1.0 - 1e-12
 }
+
+test "the arms seldom pass their usual reach, and hardly ever the ample one" {
+  reaches = List.filled_by(3000, i => {
+    joints = Looks(u32(i)).arms.flat_map(arm => arm.joints(0.37 * F64(i)))
+    joints.map(joint => joint.y + joint.radius).max() else panic("arms have joints")
+  })
+
+  expect 100 <= reaches.count(it => it > usual_reach_below) <= 150
+  expect reaches.count(it => it > ample_reach_below) <= 3
+}

@@ -1,8 +1,27 @@
-// Where the rulers and the inset go, in pixels from the middle of the canvas.
+// Where the rulers, the labels and the inset go, in pixels from the middle of the canvas.
 import ../rules/animal { Animal }
 import ../rules/camera { Camera }
 import ../rules/lasers
+import ./anatomy { reach_above, utmost_reach_below }
 import ./frame { Frame }
+
+// How far the middle of the dots' label is above the dots.
+pub const dots_label_rise = 19.0
+
+// How far the middles of the guess's bar and its label are above the ruler's.
+pub const guess_bar_rise = 20.0
+pub const guess_label_rise = 36.0
+
+// What those take up around the ruler's middle. Each side ends in half of a label, with its edge.
+const rulers_above = guess_label_rise + 10.0
+const rulers_below = 11.0
+
+// The ruler's middle keeps this far from the middle of the dots' label, and from the bottom edge.
+const ruler_clearance = 14.0
+
+// The ruler is this share of a span above the animal's middle, and then this many pixels more.
+const ruler_rise = 0.41
+const ruler_gap = 10.0
 
 // Dots that are closer than this look like one.
 const least_clear_gap = 8.0
@@ -28,15 +47,20 @@ fn Area.is_inside(self, frame: Frame) -> Bool {
 // The rulers go above the animal, unless a short canvas would press them down onto the dots' label.
 pub fn ruler_y(frame: Frame, camera: Camera, animal: Animal) -> F64 {
   (spot, width) = (camera.project(animal.position()), animal.width_seen_by(camera))
-  above = max(spot.y - 0.41 * width - 10.0, 46.0 - frame.height / 2.0)
-  has_room = above <= spot.y + lasers.mantle_y * width - 33.0
-  if has_room { above } else { frame.height / 2.0 - 14.0 }
+  above = max(spot.y - ruler_rise * width - ruler_gap, rulers_above - frame.height / 2.0)
+  has_room = above <= spot.y + lasers.mantle_y * width - (dots_label_rise + ruler_clearance)
+  if has_room { above } else { frame.height / 2.0 - ruler_clearance }
 }
 
 // This has both rulers and their labels. A guess's bar can cross the whole canvas.
 fn rulers_area(frame: Frame, camera: Camera, animal: Animal) -> Area {
   y = ruler_y(frame, camera, animal)
-  Area { left: -frame.width / 2.0, top: y - 46.0, right: frame.width / 2.0, bottom: y + 11.0 }
+  Area {
+    left: -frame.width / 2.0,
+    top: y - rulers_above,
+    right: frame.width / 2.0,
+    bottom: y + rulers_below,
+  }
 }
 
 // This has the fins, and the arms wherever they ripple.
@@ -44,9 +68,9 @@ fn animal_area(camera: Camera, animal: Animal) -> Area {
   (spot, width) = (camera.project(animal.position()), animal.width_seen_by(camera))
   Area {
     left: spot.x - width / 2.0,
-    top: spot.y - 0.4 * width,
+    top: spot.y - reach_above * width,
     right: spot.x + width / 2.0,
-    bottom: spot.y + 0.53 * width,
+    bottom: spot.y + utmost_reach_below * width,
   }
 }
 
