@@ -1,8 +1,21 @@
 import test_tabs { BrowserTab, css, wait }
 import ./pixels { octopus_along, stage }
-import ./playing { fire, look_left, open_page, open_practice, resume_after, slide, sway }
+import ./playing { fire, hold, look_left, open_page, open_practice, resume_after, slide, sway }
 
 with test_tabs
+
+test "the example in README.md runs as it's shown" {
+  set_time_limit(2m)
+  tab = open_page()
+  tab.click("Dive")
+  hold(tab, "left", 7s)
+  tab.press("enter")
+  wait(1s)
+  expect tab.texts(css(".truth p")) == [
+    "It's 91 cm across. You said 1.7 m, which is 87% too big.",
+    "Your 40 cm of sway shifted it 44% of its width. At 1.7 m, it would have shifted 24%.",
+  ]
+}
 
 // Where the three heads are, from left to right.
 fn three_heads(tab: BrowserTab) -> List<F64> {

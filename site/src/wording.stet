@@ -1,4 +1,4 @@
-// How figures are put into words.
+// How figures and findings are put into words.
 import ./rules/animal { Range }
 import ./rules/call { Call, shift_percent }
 import ./rules/findings { Headline, Need }
